@@ -1,0 +1,30 @@
+// The design of the experiment, as the lab wrote it in study.json.
+import json { Json }
+
+pub data Study is Json {
+  versions: Names,
+  booths: Names,
+  trials: Positive,
+  allowed_failed_checks: Size = 0,
+  abandoned_after_seconds: Positive = 600,
+}
+
+pub type Positive = Int where it >= 1
+
+// A booth's name becomes a file name, and both kinds of name are written in CSV cells.
+pub type Name = Text where is_name(it), "must be letters, digits, - and _"
+
+pub type Names = List<Name>
+  where it.size > 0 and not has_repeat(it), "must list at least one name, and none twice"
+
+fn is_name(text: Str) -> Bool {
+  text.size > 0 and text.bytes.all(b => b.is_letter() or b.is_digit() or b is '-' | '_')
+}
+
+fn has_repeat(names: [Name]) -> Bool { names.any(name => names.count(other => other == name) > 1) }
+
+// Refuses unknown fields, so that a misspelled rule isn't silently left out.
+pub fn parse(source: [u8]) -> Study { json.decode_strict<Study>(source) }
+
+// How long an unfinished session may go without a new row, and still be running.
+pub fn Study.patience(self) -> Duration { Duration.from_seconds(@abandoned_after_seconds) }
