@@ -1,0 +1,133 @@
+// One row of a trial file. Only the seven columns that the watcher needs are picked out, so the
+// measured outcome gets no further than this module.
+import time
+import ./study { Positive }
+
+pub data Row {
+  session: Text,
+  booth: Text,
+  ticket: Text,  // This is empty if the session was started without an assignment.
+  version: Text,
+  time: Moment,
+  trial: Positive?,  // A row with no trial only says that the participant is there.
+  has_failed_check: Bool,
+}
+
+pub table Flaw  | message: Str {
+  wrong_width   | "the row has more or fewer cells than the header"
+  unnamed       | "session, booth and version can't be empty"
+  bad_time      | "time must be seconds since 1970, or like 2027-01-09T14:30:00Z"
+  bad_trial     | "trial must be empty or a whole number from 1"
+  bad_attention | "attention must be empty, or else pass or fail in a row that has a trial"
+}
+
+// Where each of the seven columns is, and how many a row has in all.
+pub data Columns {
+  session: Size,
+  booth: Size,
+  ticket: Size,
+  version: Size,
+  time: Size,
+  trial: Size,
+  attention: Size,
+  width: Size,
+}
+
+pub data BadHeader { column: Text }
+
+fn position(header: [Text], name: Str) -> Size {
+  claim if succeeds { result < header.size and header[result] == name }
+
+  at = header.find_where(cell => cell == name) else fail BadHeader { column: name }
+  if header.count(cell => cell == name) > 1 { fail BadHeader { column: name } }
+  at
+}
+
+spec fn Columns.fit(self, header: [Text]) -> Bool {
+  @width == header.size
+    and header.get(@session) == "session"
+    and header.get(@booth) == "booth"
+    and header.get(@ticket) == "ticket"
+    and header.get(@version) == "version"
+    and header.get(@time) == "time"
+    and header.get(@trial) == "trial"
+    and header.get(@attention) == "attention"
+}
+
+pub fn Columns.of(header: [Text]) -> Columns {
+  claim if succeeds { result.fit(header) }
+
+  Columns {
+    session: position(header, "session"),
+    booth: position(header, "booth"),
+    ticket: position(header, "ticket"),
+    version: position(header, "version"),
+    time: position(header, "time"),
+    trial: position(header, "trial"),
+    attention: position(header, "attention"),
+    width: header.size,
+  }
+}
+
+pub type Reading = row(Row) | flawed(Flaw)
+
+pub fn Columns.read(self, cells: [Text]) -> Reading {
+  if cells.size != @width { return :flawed(:wrong_width) }
+
+  read_cells(
+    cells[@session].trim(),
+    cells[@booth].trim(),
+    cells[@ticket].trim(),
+    cells[@version].trim(),
+    cells[@time].trim(),
+    cells[@trial].trim(),
+    cells[@attention].trim(),
+  )
+}
+
+fn read_cells(
+  session: Str,
+  booth: Str,
+  ticket: Str,
+  version: Str,
+  time_cell: Str,
+  trial_cell: Str,
+  attention: Str,
+) -> Reading {
+  if session == "" or booth == "" or version == "" { return :flawed(:unnamed) }
+  written = parse_time(time_cell) else return :flawed(:bad_time)
+
+  trial = parse_trial(trial_cell)
+  if trial is none and trial_cell != "" { return :flawed(:bad_trial) }
+
+  has_failed_check = attention.equals_no_case_ascii("fail")
+  is_check = has_failed_check or attention.equals_no_case_ascii("pass")
+  if attention != "" and (not is_check or trial is none) { return :flawed(:bad_attention) }
+
+  :row(Row { session, booth, ticket, version, time: written, trial, has_failed_check })
+}
+
+fn parse_trial(cell: Str) -> Positive? { Positive.of(try cell.to_int()) }
+
+// The ledger writes times in RFC 3339, which ends with the year 9999.
+const seconds_to_year_10000 = 253_402_300_800.0
+
+fn parse_time(cell: Str) -> Moment? {
+  seconds = cell.to_float() else return time.parse(cell)
+  if not (0.0 <= seconds < seconds_to_year_10000) { return none }
+  Moment.epoch() + try Duration.from_float_seconds(seconds)
+}
+
+spec fn is_needed(column: Str) -> Bool {
+  column is "session" | "booth" | "ticket" | "version" | "time" | "trial" | "attention"
+}
+
+// Two rows that differ only in the lab's own columns are read alike.
+pub proof fn outcome_is_ignored(header: [Text], columns: Columns, cells: [Text], others: [Text]) {
+  require columns.fit(header), cells.size == header.size, others.size == header.size
+  require every at in 0..header.size {
+    if is_needed(header[at]) { cells[at] == others[at] }
+  }
+
+  claim columns.read(cells) == columns.read(others)
+}

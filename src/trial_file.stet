@@ -1,0 +1,43 @@
+// Reads a trial file, which a booth may still be writing, or may have left torn in a crash.
+import csv
+import ./rows { BadHeader, Columns, Row }
+
+// Passes on each whole, valid row, and returns what was wrong with the rest. Fails if the first row
+// isn't a trial file's header.
+pub fn read(contents: [u8], handle: fn(Row)) -> List<Text> {
+  // An answer's encoding, quotes or length mustn't decide whether its trial counts.
+  text = contents.utf8_lossy().replace("\r", "")
+  var reader = csv.line_reader_with(csv.Options {
+    leniency: csv.Leniency { quotes: :allow_stray },
+    max_row_bytes: text.size,
+  })
+
+  // What follows the last line break may be cut short, as trial 12 is when it reads "1".
+  (whole_lines, tail) = match text.cut_last('\n') {
+    (before, some(after)) => (before, after)
+    (all, none) => ("", all)
+  }
+
+  var header = List<Text>(), columns: Columns? = none, problems = List<Text>()
+  for line in whole_lines.split('\n') {
+    match reader.add_line(line) {
+      :need_input => {}
+      :invalid(kind) => problems.push("line {reader.error_line()}: {kind.message()}")
+      :row => if columns is some(known) {
+        // A program that's resumed may write its header again.
+        if reader.row == header { continue }
+        match known.read(reader.row) {
+          :row(row) => handle(row)
+          :flawed(flaw) => problems.push("line {reader.line}: {flaw.message}")
+        }
+      } else {
+        header = reader.row
+        columns = Columns.of(header.map(name => name.trim().lower_ascii()))
+      }
+    }
+  }
+
+  if columns is none and not problems.is_empty() { fail BadHeader { column: "session" } }
+  if tail != "" or reader.is_mid_row() { problems.push("the last row isn't finished") }
+  problems
+}

@@ -1,0 +1,90 @@
+import tasks
+
+const header = "session,booth,ticket,version,time,trial,attention,answer\n"
+
+fn rows_of(contents: [u8]) -> List<Row> {
+  var found = List<Row>()
+  _ = read(contents, row => found.push(row))
+  found
+}
+
+fn trials_of(contents: [u8]) -> List<Int> { rows_of(contents).filter_map(row => row.trial) }
+
+fn problems_of(contents: [u8]) -> List<Text> {
+  read(contents, _ => {})
+}
+
+test "columns are found by name, in a file that was written on Windows" {
+  contents = "\u{feff}Trial,rt,attention,time,version,ticket,booth, session\r\n"
+    + "7,0.4,FAIL,1970-01-01T01:00:01.5+01:00,A,t1,b1, ann \r\r\n"
+  expect rows_of(contents) == [
+    Row {
+      session: "ann",
+      booth: "b1",
+      ticket: "t1",
+      version: "A",
+      time: Moment.from_ms(1500),
+      trial: 7,
+      has_failed_check: true,
+    },
+  ]
+}
+
+test "a row counts only once its line has ended" {
+  contents = header + "ann,b1,t1,A,1.5,1,,yes\nann,b1,t1,A,2,2,,\"two\nlines\"\n"
+  size = each(0..=contents.size)
+  written = contents[..size]
+  expect trials_of(written) == [1, 2].first_items(written.count("yes\n") + written.count("s\"\n"))
+}
+
+test "an unfinished row is reported" {
+  tail = each("ann,b1,t1,A,1,1,,yes", "ann,b1,t1,A,1,1,,\"yes\n")
+  expect problems_of(header + tail) == ["the last row isn't finished"]
+}
+
+test "a start row and a repeated header are no problem" {
+  contents = header + "ann,b1,,A,1,,,\n" + header + "ann,b1,,A,2,1,pass,\n"
+  expect rows_of(contents).map(row => row.trial) == [none, 1]
+  expect problems_of(contents).is_empty()
+}
+
+test "a bad row is reported and left out, and the next one is read" {
+  (row, flaw) = each(
+    ("ann,b1,t1,A,1,1,,yeann,b1,t1,A,1,2,,no", rows.Flaw.wrong_width),
+    (",b1,t1,A,1,1,,", rows.Flaw.unnamed),
+    ("ann,b1,t1,,1,1,,", rows.Flaw.unnamed),
+    ("ann,b1,t1,A,noon,1,,", rows.Flaw.bad_time),
+    ("ann,b1,t1,A,nan,1,,", rows.Flaw.bad_time),
+    ("ann,b1,t1,A,1800000000000,1,,", rows.Flaw.bad_time),
+    ("ann,b1,t1,A,1,0,,", rows.Flaw.bad_trial),
+    ("ann,b1,t1,A,1,99999999999999999999,,", rows.Flaw.bad_trial),
+    ("ann,b1,t1,A,1,1,0,", rows.Flaw.bad_attention),
+    ("ann,b1,t1,A,1,,fail,", rows.Flaw.bad_attention),
+  )
+  contents = "{header}{row}\nann,b1,t1,A,1,3,,\n"
+  expect trials_of(contents) == [3] and problems_of(contents) == ["line 2: {flaw.message}"]
+}
+
+test "each needed column has to be there, once" {
+  expect rows_of(header.replace("attention", "atention")) fails BadHeader { column: "attention" }
+  expect rows_of(header.replace("answer", "trial")) fails BadHeader { column: "trial" }
+}
+
+test "any bytes may be a quoted answer" (answer: List<u8>) {
+  contents = concat([header, "ann,b1,t1,A,1,1,,\"", answer.replace("\"", "\"\""), "\"\n"])
+  expect rows_of(contents) == rows_of(header + "ann,b1,t1,A,1,1,,\n")
+}
+
+test "an answer may have a stray quote" {
+  answer = each(`5" nail`, `"no" he said`, `no "never"`)
+  expect trials_of("{header}ann,b1,t1,A,1,1,,{answer}\n") == [1]
+}
+
+test "damage never crashes the reader or hangs it" (position: u16, new_bytes: List<u8>) {
+  valid = header + "ann,b1,t1,A,1.5,1,pass,\"a,b\"\nann,b1,t1,A,2027-01-09T10:00:00Z,2,,c\n"
+  at = Int(position) % valid.size
+  damaged = concat([valid.bytes[..at], new_bytes, valid.bytes[at + 1..]])
+  _ = tasks.isolated(limits: tasks.Limits { cpu: :total(1s) }, () => {
+    rows_of(damaged).size catch BadHeader { .. } { 0 }
+  })
+}
