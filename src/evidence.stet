@@ -1,0 +1,109 @@
+// What the trial files say about each session. It's all kept in sets, so a row that turns up again
+// in a copy adds nothing.
+import ./rows { Row }
+import ./study { Positive }
+import ./trial_file
+
+pub data Source {
+  name: Text,  // the file's path in the lab's folder
+  modified: Moment,
+  is_excluded: Bool,
+}
+
+// A session's newest row. `time` is by the booth's clock, and `written` by the disk's.
+pub data Newest { time: Moment, booth: Text, written: Moment }
+
+// Of two copies of a row, the older file's is the one that says when it was written.
+fn Newest.is_replaced_by(self, other: Newest) -> Bool {
+  other.time > @time or (other.time == @time and other.written < @written)
+}
+
+pub data Evidence {
+  versions: Set<Text> = Set(),
+  tickets: Set<Text> = Set(),
+  trials: Set<Int> = Set(),
+  failed_checks: Set<Int> = Set(),  // the numbers of those trials
+  newest: Newest,
+  files: List<Text>,
+  is_excluded: Bool,
+}
+
+fn Evidence.add_row(edit self, row: Row, written: Moment) {
+  @versions.add(row.version)
+  @tickets.add(row.ticket)
+  if row.trial is some(trial) {
+    @trials.add(trial)
+    if row.has_failed_check { @failed_checks.add(trial) }
+  }
+
+  if row.time >= @newest.time {
+    @newest = Newest { time: row.time, booth: row.booth, written }
+  }
+}
+
+fn Evidence.merge(edit self, other: Evidence) {
+  // A trial or a failure is there once if any file has it, and a second file can't hide it.
+  claim every trial: Int {
+    @trials.has(trial) == ((old @trials).has(trial) or other.trials.has(trial))
+  }
+
+  claim every trial: Int {
+    @failed_checks.has(trial) == ((old @failed_checks).has(trial) or other.failed_checks.has(trial))
+  }
+
+  claim @is_excluded == (old @is_excluded or other.is_excluded)
+
+  // A later copy doesn't make the session look recent.
+  claim if other.newest.time <= old @newest.time and other.newest.written >= old @newest.written {
+    @newest == old @newest
+  }
+
+  @versions.add_all(other.versions)
+  @tickets.add_all(other.tickets)
+  @trials.add_all(other.trials)
+  @failed_checks.add_all(other.failed_checks)
+  if @newest.is_replaced_by(other.newest) { @newest = other.newest }
+  @files.extend(other.files)
+  @is_excluded = @is_excluded or other.is_excluded
+}
+
+pub fn Evidence.first_missing_trial(self) -> Positive {
+  claim not @trials.has(result) and every trial in 1..result { @trials.has(trial) }
+
+  var next: Positive = 1
+  while @trials.has(next) { next += 1 }
+  next
+}
+
+// What was found in one file, or in several. Sessions are known by their IDs, and never by a file.
+pub data Findings { sessions: Map<Text, Evidence> = Map(), problems: List<Text> = [] }
+
+pub fn Findings.of_file(source: Source, contents: [u8]) -> Findings {
+  var sessions = Map<Text, Evidence>()
+  problems = trial_file.read(contents, row => {
+    edit found = sessions.get_or_insert_by(row.session, () => Evidence {
+      newest: Newest { time: row.time, booth: row.booth, written: source.modified },
+      files: [source.name],
+      is_excluded: source.is_excluded,
+    })
+
+    found.add_row(row, source.modified)
+  })
+
+  Findings { sessions, problems: summarize(source.name, problems) }
+}
+
+// A booth that makes one mistake usually makes it in every row, so a file gets only one line.
+fn summarize(name: Str, problems: [Text]) -> List<Text> {
+  first = problems.first() else return []
+  more = if problems.size > 1 { " (and {problems.size - 1} more)" } else { "" }
+  ["{name}: {first}{more}"]
+}
+
+pub fn Findings.merge(edit self, other: Findings) {
+  for id, more in other.sessions {
+    if edit @sessions.get(id) is some(known) { known.merge(more) } else { @sessions[id] = more }
+  }
+
+  @problems.extend(other.problems)
+}

@@ -1,0 +1,62 @@
+fn file(name: Str, modified: Int, lines: [Text]) -> Findings {
+  source = Source {
+    name,
+    modified: Moment.epoch() + 1s * modified,
+    is_excluded: name.starts_with("excluded/"),
+  }
+
+  header = "session,booth,ticket,version,time,trial,attention\n"
+  Findings.of_file(source, header + lines.map(line => "{line}\n").join(""))
+}
+
+fn merged(files: [Findings]) -> Findings {
+  var all = Findings {}
+  for one in files { all.merge(one) }
+  all
+}
+
+test "one file may hold several sessions" {
+  found = file("data/b1.csv", 9, ["ann,b1,t1,A,1,1,", "bob,b1,t2,B,2,1,fail", "ann,b1,t1,A,3,2,"])
+  expect found.sessions.keys() == ["ann", "bob"]
+  expect found.sessions["ann"].first_missing_trial() == 3
+  expect found.sessions["ann"].failed_checks.is_empty()
+  expect found.sessions["bob"].failed_checks == Set.of([1])
+}
+
+test "a copy adds no session, trial or failure, and isn't newer than its original" {
+  lines: List<Text> = ["ann,b1,t1,A,1,1,fail", "ann,b1,t1,A,2,2,"]
+  var files: List<Findings> = [
+    file("data/ann.csv", 2, lines),
+    file("data/copy.csv", 500, lines),
+    file("data/early-copy.csv", 1, lines[..1]),
+  ]
+  files.swap(0, each(0..3))
+  found = merged(files)
+  ann = found.sessions["ann"]
+  expect found.sessions.size == 1 and ann.trials.size == 2 and ann.failed_checks.size == 1
+  expect ann.newest.written == Moment.from_seconds(2) and ann.files.size == 3
+}
+
+test "a session that's resumed in another booth is joined up, and keeps its failed check" {
+  ann = copy merged([
+    file("data/a.csv", 2, ["ann,b1,t1,A,1,1,", "ann,b1,t1,A,2,2,fail"]),
+    file("data/b.csv", 9, ["ann,b2,t1,A,8,2,pass", "ann,b2,t1,A,9,3,"]),
+  ]).sessions["ann"]
+  expect ann.first_missing_trial() == 4 and ann.failed_checks.size == 1 and ann.newest.booth == "b2"
+}
+
+test "a gap is found, whatever order the trials came in" {
+  found = file("data/a.csv", 3, ["ann,b1,t1,A,1,4,", "ann,b1,t1,A,2,1,", "ann,b1,t1,A,3,2,"])
+  expect found.sessions["ann"].first_missing_trial() == 3
+}
+
+test "one excluded file excludes the session" {
+  lines: List<Text> = ["ann,b1,t1,A,1,1,"]
+  found = merged([file("excluded/a.csv", 1, lines), file("data/a.csv", 1, lines)])
+  expect found.sessions["ann"].is_excluded
+}
+
+test "a file's problems take one line" {
+  expect file("data/a.csv", 1, ["x", "y"]).problems
+    == ["data/a.csv: line 2: the row has more or fewer cells than the header (and 1 more)"]
+}
