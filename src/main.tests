@@ -20,7 +20,7 @@ test "a study that's missing or wrong is refused, with the reason" {
     write_file("lab/study.json", study_json.replace("B", "A"))
     expect run_command("lab") == CommandResult {
       exit_code: 2,
-      stderr: "next-condition: study.json: \"versions\": must list at least one name, and none twice\n",
+      stderr: "next-condition: study.json: \"versions\": must be one or more different names, made of letters, digits, - and _\n",
     }
   })
 }

@@ -1,0 +1,150 @@
+// Judges each session, and follows it as its files change.
+import ./evidence { Evidence }
+import ./study { Positive, Study }
+
+pub table Status | is_counted: Bool {
+  complete       | true
+  running        | true
+  abandoned      | false
+  failed         | false  // It failed too many attention checks.
+  excluded       | false
+  invalid        | false  // It didn't run exactly one of the study's versions.
+  missing        | false  // Its files are gone.
+}
+
+// The facts that a session is judged by.
+pub data Record {
+  versions: List<Text>,
+  booth: Text,
+  trial_count: Size,
+  first_missing_trial: Positive,
+  failed_checks: Set<Int>,
+  newest_row: Moment,  // by the booth's clock, so it's only compared with the session's other rows
+  last_heard: Moment,
+  files: List<Text>,
+  is_excluded: Bool,
+  is_missing: Bool = false,
+}
+
+pub fn Record.of(seen: Evidence) -> Record {
+  claim every trial in 1..result.first_missing_trial { seen.trials.has(trial) }
+  claim result.failed_checks == seen.failed_checks and result.is_excluded == seen.is_excluded
+
+  Record {
+    versions: seen.versions.keys().sorted(),
+    booth: seen.newest.booth,
+    trial_count: seen.trials.size,
+    first_missing_trial: seen.first_missing_trial(),
+    failed_checks: seen.failed_checks,
+    newest_row: seen.newest.time,
+    last_heard: seen.newest.written,
+    files: seen.files,
+    is_excluded: seen.is_excluded,
+  }
+}
+
+fn Record.is_finished(self, design: Study) -> Bool { @first_missing_trial > design.trials }
+
+fn Record.is_active(self, design: Study, now: Moment) -> Bool {
+  not @is_finished(design) and now - @last_heard < design.patience()
+}
+
+// Someone who has failed the checks no longer counts, but is still sitting there.
+pub fn Record.occupies(self, booth: Str, design: Study, now: Moment) -> Bool {
+  @booth == booth and @is_active(design, now) and not @is_excluded and not @is_missing
+}
+
+pub fn Record.judge(self, design: Study, now: Moment) -> Status {
+  spec is_usable = not @is_excluded
+    and not @is_missing
+    and @versions.size == 1
+    and design.versions.has(@versions[0])
+    and @failed_checks.size <= design.allowed_failed_checks
+  spec has_every_trial = @first_missing_trial > design.trials
+  spec is_quiet = now - @last_heard >= Duration.from_seconds(design.abandoned_after_seconds)
+  claim (result == :complete) == (is_usable and has_every_trial)
+  claim (result == :running) == (is_usable and not has_every_trial and not is_quiet)
+  claim (result == :abandoned) == (is_usable and not has_every_trial and is_quiet)
+
+  if @is_excluded { return :excluded }
+  if @is_missing { return :missing }
+  if @versions.size != 1 or not design.versions.has(@versions[0]) { return :invalid }
+  if @failed_checks.size > design.allowed_failed_checks { return :failed }
+  if @is_finished(design) { return :complete }
+  if @is_active(design, now) { :running } else { :abandoned }
+}
+
+// The lab is never told that it has a participant whose data it can't use.
+pub proof fn complete_means_usable(seen: Evidence, design: Study, now: Moment) {
+  claim if Record.of(seen).judge(design, now) == :complete {
+    not seen.is_excluded
+      and seen.failed_checks.size <= design.allowed_failed_checks
+      and every trial in 1..=design.trials { seen.trials.has(trial) }
+  }
+}
+
+pub data Session {
+  record: Record,
+  status: Status,
+  was_resumed: Bool = false,      // It went on after it had been judged abandoned.
+  doubted_since: Moment? = none,  // when its files began to show less than its record does
+}
+
+// How long rows have to stay away before they're taken to be lost. A file that's being rewritten,
+// or moved by way of another folder, is back sooner.
+const grace = 1m
+
+pub fn Session.new(take record: Record, design: Study, now: Moment) -> Session {
+  record.last_heard = min(record.last_heard, now)
+  Session { status: record.judge(design, now), record }
+}
+
+// What a pass over the files found of a session that's already known.
+pub data Sighting { record: Record?, has_unreadable_file: Bool = false }
+
+pub fn Session.follow(edit self, sighting: Sighting, design: Study, now: Moment) {
+  claim @status == @record.judge(design, now)
+
+  // Starting over in a new file doesn't undo a failed check.
+  claim every trial: Int {
+    if (old @record.failed_checks).has(trial) { @record.failed_checks.has(trial) }
+  }
+
+  // An exclusion takes effect at once.
+  claim if sighting.record is some(seen) and seen.is_excluded { @status == :excluded }
+
+  if sighting.record is some(seen) and seen.has_more_than(@record) {
+    if @status == :abandoned { @was_resumed = true }
+    @adopt(seen, seen.last_heard)
+  } else if not sighting.has_unreadable_file and not @awaits_lost_rows(sighting.record, now) {
+    // Nothing is new, so the files' dates are ignored. A copy or a `touch` revives nobody.
+    match sighting.record {
+      some(seen) => @adopt(seen, @record.last_heard)
+      none => @record.is_missing = true
+    }
+  } else if sighting.record is some(seen) and seen.is_excluded {
+    @record.is_excluded = true
+  }
+
+  // A date in the future mustn't keep a session running until then.
+  @record.last_heard = min(@record.last_heard, now)
+  @status = @record.judge(design, now)
+}
+
+fn Record.has_more_than(self, other: Record) -> Bool {
+  @newest_row > other.newest_row or @trial_count > other.trial_count
+}
+
+// Returns true if rows have disappeared so recently that they may come back.
+fn Session.awaits_lost_rows(edit self, seen: Record?, now: Moment) -> Bool {
+  if seen is some(record) and not @record.has_more_than(record) { return false }
+  since = min(@doubted_since else now, now)
+  @doubted_since = since
+  now - since < grace
+}
+
+fn Session.adopt(edit self, seen: Record, last_heard: Moment) {
+  failed_checks = @record.failed_checks.union(seen.failed_checks)
+  @record = Record { ..seen, last_heard, failed_checks }
+  @doubted_since = none
+}
