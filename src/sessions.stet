@@ -99,6 +99,10 @@ pub fn Session.new(take record: Record, design: Study, now: Moment) -> Session {
   Session { status: record.judge(design, now), record }
 }
 
+pub fn Session.counts_for(self, version: Str) -> Bool {
+  @status.is_counted and @record.versions.first() == version
+}
+
 // What a pass over the files found of a session that's already known.
 pub data Sighting { record: Record?, has_unreadable_file: Bool = false }
 
