@@ -76,7 +76,15 @@ pub fn Evidence.first_missing_trial(self) -> Positive {
 }
 
 // What was found in one file, or in several. Sessions are known by their IDs, and never by a file.
-pub data Findings { sessions: Map<Text, Evidence> = Map(), problems: List<Text> = [] }
+pub data Findings {
+  sessions: Map<Text, Evidence> = Map(),
+  problems: List<Text> = [],
+  unreadable: List<Text> = [],  // files and folders whose contents are unknown
+}
+
+pub fn Findings.is_unreadable(self, file: Str) -> Bool {
+  @unreadable.any(name => file == name or file.starts_with("{name}/"))
+}
 
 pub fn Findings.of_file(source: Source, contents: [u8]) -> Findings {
   var sessions = Map<Text, Evidence>()
@@ -106,4 +114,5 @@ pub fn Findings.merge(edit self, other: Findings) {
   }
 
   @problems.extend(other.problems)
+  @unreadable.extend(other.unreadable)
 }

@@ -95,6 +95,8 @@ pub data Session {
 const grace = 1m
 
 pub fn Session.new(take record: Record, design: Study, now: Moment) -> Session {
+  claim result.status == result.record.judge(design, now)
+
   record.last_heard = min(record.last_heard, now)
   Session { status: record.judge(design, now), record }
 }

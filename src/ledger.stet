@@ -1,0 +1,85 @@
+// All that the watcher knows, and how one pass over the trial files changes it.
+import ./balance { Assignment }
+import ./evidence { Findings }
+import ./sessions { Record, Session, Sighting }
+import ./study { Study }
+
+// An assignment that's no longer waiting. If nobody used it, its booth or version left the study.
+pub data Closed { assignment: Assignment, used_by: Text? }
+
+pub data Ledger {
+  sessions: Map<Text, Session> = Map(),
+  reserved: List<Assignment> = [],
+  closed: List<Closed> = [],
+}
+
+pub fn Ledger.update(edit self, found: Findings, design: Study, now: Moment) {
+  // Every session that was ever found has one entry, and a verdict that's up to date.
+  claim every id: Text {
+    @sessions.has(id) == ((old @sessions).has(id) or found.sessions.has(id))
+  }
+
+  claim every _, session in @sessions { session.status == session.record.judge(design, now) }
+
+  // An assignment is either an earlier one, or was drawn by the tally as it now stands.
+  claim every at in 0..@reserved.size {
+    (old @reserved).has(@reserved[at])
+      or balance.has_fewest(@reserved[at].version, design, @sessions, @reserved[..at])
+  }
+
+  claim every booth in design.booths {
+    balance.is_busy(booth, design, @sessions, now) or @reserved.any(one => one.booth == booth)
+  }
+
+  // An assignment waits until it's used, for as long as the study has a place for it.
+  claim every one in old @reserved {
+    if is_waiting(one, found, design) { @reserved.has(one) }
+  }
+
+  follow_sessions(edit @sessions, found, design, now)
+
+  for assignment in @reserved {
+    if not is_waiting(assignment, found, design) {
+      @closed.push(Closed { assignment, used_by: user_of(assignment.ticket, found) })
+    }
+  }
+
+  @reserved.retain(assignment => is_waiting(assignment, found, design))
+  balance.fill_booths(design, @sessions, edit @reserved, now)
+}
+
+fn follow_sessions(edit all: Map<Text, Session>, found: Findings, design: Study, now: Moment) {
+  claim every id: Text { all.has(id) == ((old all).has(id) or found.sessions.has(id)) }
+  claim every _, session in all { session.status == session.record.judge(design, now) }
+
+  for id, edit session in all {
+    sighting = Sighting {
+      record: found.sessions.get(id).map(seen => Record.of(seen)),
+      has_unreadable_file: session.record.files.any(name => found.is_unreadable(name)),
+    }
+
+    session.follow(sighting, design, now)
+  }
+
+  for id, seen in found.sessions {
+    if not all.has(id) { all[id] = Session.new(Record.of(seen), design, now) }
+  }
+}
+
+fn user_of(ticket: Str, found: Findings) -> Text? {
+  for id, seen in found.sessions {
+    if seen.tickets.has(ticket) { return id }
+  }
+
+  none
+}
+
+fn is_waiting(assignment: Assignment, found: Findings, design: Study) -> Bool {
+  not found.sessions.any((_, seen) => seen.tickets.has(assignment.ticket))
+    and design.booths.has(assignment.booth)
+    and design.versions.has(assignment.version)
+}
+
+pub fn Ledger.assignment_of(self, booth: Str) -> read Assignment? {
+  @reserved.first_where(assignment => assignment.booth == booth)
+}
