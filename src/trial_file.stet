@@ -41,3 +41,10 @@ pub fn read(contents: [u8], handle: fn(Row)) -> List<Text> {
   if tail != "" or reader.is_mid_row() { problems.push("the last row isn't finished") }
   problems
 }
+
+pub fn starts_with_header(start: [u8]) -> Bool {
+  end = start.find('\n') else return false
+  first_line = start[..=end]
+  not first_line.trim().is_empty()
+    and (read(first_line, _ => {}).is_empty() catch BadHeader { .. } { false })
+}

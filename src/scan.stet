@@ -1,0 +1,90 @@
+// Finds and reads the trial files below data/ and excluded/. A file is known by its header and not
+// by its name, since people rename them to anything.
+import io
+import ./evidence { Findings, Source }
+import ./rows { BadHeader }
+import ./trial_file
+
+table Area | folder_name: Str {
+  active   | "data"
+  excluded | "excluded"
+}
+
+// Remembers what each file held, so that only those that have changed are read again.
+pub type Scanner { lab: Path, known: Map<Text, Known> = Map() }
+
+type Known { stat: io.Stat, findings: Findings }
+
+pub fn Scanner.new(lab: Path) -> Scanner { Scanner { lab } }
+
+// Fails if data/ or excluded/ can't be listed. Trouble with anything in them is in the findings.
+pub fn Scanner.scan(edit self) -> Findings {
+  // A file that's moved during one look may be missed in both places, but the next look finds it.
+  // Finding it under both names does no harm.
+  var present = Set<Text>(), unreadable = Map<Text, Text>()
+  for _ in 0..2 {
+    for area in Area.all { @look(area, edit present, edit unreadable) }
+  }
+
+  @known.retain((name, _) => present.has(name))
+
+  var all = Findings {}
+  for name in present.keys().sorted() { all.merge(@known[name].findings) }
+  for name, reason in unreadable {
+    all.unreadable.push(name)
+    all.problems.push("{name}: can't be read: {reason}")
+  }
+
+  all
+}
+
+fn Scanner.look(edit self, area: Area, edit present: Set<Text>, edit unreadable: Map<Text, Text>) {
+  top: Path = "{@lab}/{area.folder_name}"
+  entries = io.walk(top, below => not is_hidden(below), on_failure: (below, e) => {
+    unreadable["{area.folder_name}/{below}"] = "{e.reason}"
+  })
+
+  for entry in entries {
+    if is_hidden(entry.name) { continue }
+    name = "{area.folder_name}/{entry.name}"
+    if entry.stat.kind is :link { unreadable[name] = "links aren't followed" }
+    if entry.stat.kind is not :file { continue }
+
+    if @known.get(name)?.stat != entry.stat {
+      source = Source {
+        name,
+        modified: entry.stat.modified.moment(),
+        is_excluded: area is :excluded,
+      }
+
+      findings = read_file(entry.path, source) catch e {
+        if e.reason is :canceled { fail e }
+        if e.reason is not :missing { unreadable[name] = "{e.reason}" }
+        continue
+      }
+
+      @known[name] = Known { stat: entry.stat, findings }
+    }
+
+    present.add(name)
+  }
+}
+
+// This leaves out a desktop's trash, and the temporary files of editors and of rsync.
+fn is_hidden(below: Str) -> Bool { below.starts_with(".") or below.contains("/.") }
+
+fn read_file(path: Path, source: Source) -> Findings {
+  // Recordings may be kept beside the trial files, and are too large to read whole.
+  file = io.open(path)
+  if not source.name.lower_ascii().ends_with(".csv") and not has_header(file) { return Findings {} }
+
+  Findings.of_file(source, file.read_all()) catch BadHeader { column } {
+    Findings { problems: ["{source.name}: the header needs exactly one column named {column}"] }
+  }
+}
+
+fn has_header(file: io.File) -> Bool {
+  var start = List.filled(1 << 16, u8(0))
+  size = file.read_at(0, edit start)
+  trial_file.starts_with_header(start[..size])
+}

@@ -1,0 +1,61 @@
+import file_details
+import system { FakeDisk }
+
+const ann = "session,booth,ticket,version,time,trial,attention\nann,b1,t1,A,1,1,\n"
+
+with Fs, Disk, FileInfo, FileControl = FakeDisk.new()
+
+fn new_scanner() -> Scanner {
+  io.make_folders("lab/data/b1")
+  io.make_folders("lab/excluded")
+  Scanner.new("lab")
+}
+
+test "a file is followed as it grows, is excluded under another name, and is deleted" {
+  var scanner = new_scanner()
+  io.save("lab/data/b1/ann.csv", ann)
+  expect scanner.scan().sessions["ann"].trials.size == 1
+
+  io.append_lines("lab/data/b1/ann.csv", "ann,b1,t1,A,2,2,\n")
+  expect scanner.scan().sessions["ann"].trials.size == 2
+
+  io.rename("lab/data/b1/ann.csv", "lab/excluded/fell asleep")
+  moved = copy scanner.scan().sessions["ann"]
+  expect moved.is_excluded and moved.files == ["excluded/fell asleep"]
+
+  io.remove("lab/excluded/fell asleep")
+  expect scanner.scan().sessions.is_empty()
+}
+
+test "other files are passed over, unless they look like trial files" {
+  var scanner = new_scanner()
+  io.make_folders("lab/data/.Trash")
+  io.save("lab/data/.Trash/ann.csv", ann)
+  io.save("lab/data/b1/.ann.csv.tmp", ann)
+  io.save("lab/data/notes.txt", "Ann was late.\n")
+  io.save("lab/data/empty.csv", "")
+  io.save("lab/data/typo.CSV", ann.replace("ticket", "tiket"))
+  found = scanner.scan()
+  expect found.sessions.is_empty()
+  expect found.problems == ["data/typo.CSV: the header needs exactly one column named ticket"]
+}
+
+test "what can't be read is reported, and the rest is still read" {
+  var scanner = new_scanner()
+  io.save("lab/data/ann.csv", ann)
+  io.save("lab/data/bob.csv", ann.replace("ann", "bob"))
+  file_details.make_symlink("ann.csv", "lab/data/link.csv")
+  file_details.chmod("lab/data/b1", 0)
+  file_details.chmod("lab/data/bob.csv", 0)
+  found = scanner.scan()
+  expect found.sessions.keys() == ["ann"]
+  expect found.unreadable.sorted() == ["data/b1", "data/bob.csv", "data/link.csv"]
+  expect found.is_unreadable("data/b1/x.csv") and not found.is_unreadable("data/b10/x.csv")
+  expect found.problems.has("data/link.csv: can't be read: links aren't followed")
+}
+
+test "a missing folder isn't taken for an empty one" {
+  var scanner = new_scanner()
+  io.remove_tree(each<Path>("lab/data", "lab/excluded"))
+  expect scanner.scan() fails io.Error { reason: :missing, .. }
+}
