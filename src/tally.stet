@@ -1,0 +1,102 @@
+// Writes the tally, and the reason for each number in it, for the lab's staff to read.
+import printf
+import unicode
+import ./balance { Assignment }
+import ./ledger { Ledger }
+import ./sessions { Session }
+import ./study { Study }
+
+pub fn text(state: Ledger, problems: [Text], design: Study, now: Moment) -> Text {
+  ids = state.sessions.keys().sorted()
+  totals_table(state, design)
+    + section("Problems", problems)
+    + section("Booths", design.booths.map(booth => describe_booth(booth, state, design, now)))
+    + section("Sessions", ids.map(id => describe_with_files(id, state.sessions[id], design)))
+    + section("Assignments", describe_assignments(state))
+}
+
+fn section(title: Str, lines: [Text]) -> Text {
+  if lines.is_empty() { return "" }
+
+  // IDs and file names come from outside, and mustn't be able to forge a line.
+  "\n{title}\n" + lines.map(line => "  {printf.replace_control_chars(line)}\n").join("")
+}
+
+fn totals_table(state: Ledger, design: Study) -> Text {
+  var rows: List<List<Text>> = [["Version", "Complete", "Running", "Reserved", "Total"]]
+  for version in design.versions {
+    complete = state.sessions.count((_, one) => one.counts_for(version) and one.status is :complete)
+    running = state.sessions.count((_, one) => one.counts_for(version) and one.status is :running)
+    reserved = state.reserved.count(one => one.version == version)
+    total = balance.total(version, state.sessions, state.reserved)
+    rows.push([version, "{complete}", "{running}", "{reserved}", "{total}"])
+  }
+
+  unicode.format_table(rows, [:left, :right, :right, :right, :right])
+}
+
+fn describe_booth(booth: Str, state: Ledger, design: Study, now: Moment) -> Text {
+  occupants =
+    state.sessions.keys().filter(id => { state.sessions[id].record.occupies(booth, design, now) })
+  use = if occupants.is_empty() { "free" } else { "in use by {occupants.join(" and ")}" }
+  next = state.assignment_of(booth) else return "{booth}: {use}"
+  "{booth}: {use}, next is {next.version}"
+}
+
+fn describe_with_files(id: Str, session: Session, design: Study) -> Text {
+  "{describe_session(id, session, design)} [{session.record.files.join(", ")}]"
+}
+
+pub fn describe_session(id: Str, session: Session, design: Study) -> Text {
+  record = session.record
+  var notes: List<Text> = [reason(session, design)]
+  if session.was_resumed { notes.push("resumed after it had been abandoned") }
+  if record.files.size > 1 { notes.push("one session in {record.files.size} files") }
+  if not design.booths.has(record.booth) { notes.push("its booth isn't in the study") }
+
+  versions = record.versions.join(" and ")
+  verdict = if session.status.is_counted { "counted" } else { "not counted" }
+  "{id} ({versions}, {record.booth}): {session.status.name}, {verdict}: {notes.join("; ")}"
+}
+
+fn reason(session: Session, design: Study) -> Text {
+  record = session.record
+  progress = "{record.trial_count} of {design.trials.with_noun("trial")}"
+  match session.status {
+    :complete => "did every trial"
+    :running => progress
+    :abandoned => {
+      since = clock_time(record.last_heard)
+      "{progress}, no trial {record.first_missing_trial}, quiet since {since}"
+    }
+    :failed => {
+      checks = record.failed_checks.size.with_noun("attention check")
+      trials = record.failed_checks.keys().sorted().map(trial => "trial {trial}").join(", ")
+      "failed {checks} ({trials}), and the study allows {design.allowed_failed_checks}"
+    }
+    :excluded => "a file of it was put in excluded/"
+    :invalid => "it didn't run exactly one of the study's versions"
+    :missing => "its rows are no longer in any file"
+  }
+}
+
+fn describe_assignments(state: Ledger) -> List<Text> {
+  var all = state.closed.map(one => {
+    (one.assignment, one.used_by.map(id => "used by {id}") else "withdrawn, as the study changed")
+  })
+
+  for one in state.reserved { all.push((one, "waiting")) }
+
+  // Within one pass, each draw sees one more place taken than the draw before it.
+  all.sort_by(((one, _)) => (one.drawn, one.totals.values().sum()))
+  all.map(((one, fate)) => "{clock_time(one.drawn)} {describe_assignment(one)}; {fate}")
+}
+
+pub fn describe_assignment(assignment: Assignment) -> Text {
+  Assignment { ticket, version, totals, .. } = assignment
+  is_tied = totals.count((_, total) => total == totals.get(version)) > 1
+  why = if is_tied { "drawn from a tie for the fewest" } else { "which had the fewest" }
+  "{ticket}: {version}, {why} ({totals.map((name, total) => "{name} {total}").join(", ")})"
+}
+
+fn clock_time(moment: Moment) -> Text { "{moment.round_down(1s)}".replace(".000Z", "Z") }
