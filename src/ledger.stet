@@ -1,4 +1,5 @@
 // All that the watcher knows, and how one pass over the trial files changes it.
+import json { Json }
 import ./balance { Assignment }
 import ./evidence { Findings }
 import ./sessions { Record, Session, Sighting }
@@ -12,6 +13,8 @@ pub data Ledger {
   reserved: List<Assignment> = [],
   closed: List<Closed> = [],
 }
+
+pub Ledger is Json { is_saved = true }
 
 pub fn Ledger.update(edit self, found: Findings, design: Study, now: Moment) {
   // Every session that was ever found has one entry, and a verdict that's up to date.

@@ -135,6 +135,8 @@ test "whatever happens in the lab, the ledger agrees with the truth" (steps: Lis
     lab.pass()
     lab.check(waiting_before)
   }
+
+  expect json.decode_saved<Ledger>(json.encode(lab.ledger)) == lab.ledger
 }
 
 test "a used assignment is closed in its session's name" {

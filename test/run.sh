@@ -2,6 +2,7 @@
 # Runs the built program, $PROGRAM, in an empty folder.
 set -eu
 
-mkdir lab
+mkdir -p lab/data lab/excluded
 echo '{"versions": ["A", "B"], "booths": ["b1"], "trials": 3}' > lab/study.json
-"$PROGRAM" lab | grep -q '2 versions'
+"$PROGRAM" lab --once | grep -q 'b1: free'
+grep -q '"version"' lab/status/next/b1.json

@@ -1,0 +1,74 @@
+// The folder status/, which holds all that the watcher writes. Each file is replaced in one step,
+// so a reader never sees half of one.
+import io
+import json { Json }
+import ./ledger { Ledger }
+
+// What a booth reads in next/BOOTH.json.
+data Offer is Json { ticket: Text, version: Text }
+
+pub type StatusFolder {
+  top: Path,
+  // The ledger as this process last saved it. That the file reads the same isn't enough, since an
+  // interrupted save may not have reached the disk.
+  saved: Text? = none,
+}
+
+pub data DamagedLedger { reason: Text }
+
+pub fn StatusFolder.create(lab: Path) -> StatusFolder {
+  top: Path = "{lab}/status"
+  io.make_folders(top)
+  StatusFolder { top }
+}
+
+pub fn StatusFolder.lock_file(self) -> Path { "{@top}/lock" }
+fn StatusFolder.ledger_file(self) -> Path { "{@top}/ledger.json" }
+fn StatusFolder.next(self) -> Path { "{@top}/next" }
+
+pub fn StatusFolder.load(self) -> Ledger {
+  contents = io.read(@ledger_file()) catch io.Error { reason: :missing, .. } { return Ledger {} }
+  json.decode_saved<Ledger>(contents) catch e { fail DamagedLedger { reason: "{e}" } }
+}
+
+// Makes this the state that a restart begins with.
+pub fn StatusFolder.commit(edit self, state: Ledger) {
+  // Used tickets go first, since removing them works even when the disk is full.
+  io.make_folders(@next())
+  @withdraw_all_but(offers_of(state))
+
+  encoded = json.encode(state)
+  if @saved == encoded and io.exists(@ledger_file()) { return }
+  @saved = none
+  io.save(@ledger_file(), encoded)
+  @saved = encoded
+}
+
+// Shows a committed state to the booths and the staff.
+pub fn StatusFolder.publish(self, state: Ledger, tally: Str) {
+  for name, offer in offers_of(state) { save_if_different("{@next()}/{name}", offer) }
+  save_if_different("{@top}/tally.txt", tally)
+}
+
+// Returns the name and the contents of each file that belongs in next/.
+fn offers_of(state: Ledger) -> Map<Text, Text> {
+  Map.of(state.reserved, one => {
+    ("{one.booth}.json", json.encode(Offer { ticket: one.ticket, version: one.version }) + "\n")
+  })
+}
+
+fn StatusFolder.withdraw_all_but(self, offers: Map<Text, Text>) {
+  for name in io.list_names(@next()) {
+    file: Path = "{@next()}/{name}"
+    is_current = offers.get(name) is some(offer) and holds(file, offer)
+    if name.ends_with(".json") and not is_current { io.remove(file) }
+  }
+}
+
+fn save_if_different(file: Path, text: Str) {
+  if not holds(file, text) { io.save(file, text) }
+}
+
+fn holds(file: Path, text: Str) -> Bool {
+  (io.read(file) == text.bytes) catch io.Error { reason: :missing, .. } { false }
+}
