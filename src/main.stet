@@ -1,8 +1,10 @@
-// next-condition LAB --once
+// next-condition LAB [--once]
 import cli
 import io
 import json
+import sockets
 import system
+import tasks
 import ./status_folder { DamagedLedger, StatusFolder }
 import ./study
 import ./watcher { Watcher }
@@ -19,7 +21,7 @@ fn report(exit_code: u8, message: Str) -> u8 {
   io.report(exit_code, "next-condition: {system.unquoted_line(message)}")
 }
 
-fn run(lab: Path) -> u8 {
+fn run(lab: Path, is_once: Bool) -> u8 {
   design = study.parse(io.read("{lab}/study.json")) catch e {
     return match e {
       io.Error(cause) => report(2, "{cause}")
@@ -37,11 +39,20 @@ fn run(lab: Path) -> u8 {
     return report(1, "status/ledger.json is damaged: {reason}")
   }
 
-  io.write_stdout(keeper.pass())
+  if is_once { io.write_stdout(keeper.pass()) } else { keeper.run(lab) }
   0
 }
 
 fn main() -> u8 {
   options = cli.read<Options>("next-condition") catch e { return cli.report(e) }
-  run(options.lab.path()) catch e { report(1, "{e}") }
+
+  // Being killed would be safe too, but could leave a temporary file behind.
+  (exit_code, received) = sockets.until_signal([:int, :term, :hup], 5s, () => {
+    run(options.lab.path(), options.once) catch e {
+      if tasks.is_canceled() { 1 } else { report(1, "{e}") }
+    }
+  })
+
+  if received is some(signal) { Signals.exit_with_signal(signal) }
+  exit_code
 }

@@ -1,5 +1,8 @@
 // These tests run the real main on a simulated machine.
-import server/scenarios { CommandResult, read_file, remove_file, run_command, wait, write_file }
+import server/scenarios {
+  CommandResult, HostProcess, becomes_true, main_host, read_file, remove_file, run_command,
+  set_disk_fault, start_command, wait, write_file,
+}
 
 with scenarios
 
@@ -54,6 +57,80 @@ test "assignments outlast a restart, and each is replaced only once it's used" {
     wait(11m)
     expect once().contains("ann ({first.version}, b1): abandoned")
     expect offer_at("b1") is some(new) and new.version == first.version and new != first
+  })
+}
+
+fn tally_has(text: Str) -> Bool { read_file("lab/status/tally.txt")?.contains(text) else false }
+
+fn start_watching() -> HostProcess {
+  process = start_command("lab")
+  expect becomes_true(1s, () => tally_has("b2: free"))
+  process
+}
+
+test "a session is followed as it runs, stalls, resumes and is excluded" {
+  in_lab(() => {
+    process = start_watching()
+    version = copy (offer_at("b1") else panic("no offer")).version
+    whole = trials_for("ann", "b1", 3)
+
+    write_file("lab/data/ann.csv", trials_for("ann", "b1", 1))
+    expect becomes_true(3s, () => tally_has("running, counted") and offer_at("b1") is none)
+    wait(9m)
+    expect offer_at("b1") is none
+    wait(2m)
+    expect tally_has("abandoned, not counted") and offer_at("b1")?.version == version
+
+    write_file("lab/data/ann-again.csv", whole)
+    expect becomes_true(3s, () => tally_has("complete, counted: did every trial; resumed"))
+    write_file("lab/excluded/ann.csv", whole)
+    expect becomes_true(3s, () => tally_has("excluded, not counted"))
+
+    process.signal(:term)
+    expect process.wait_for_exit(1s) == 143
+    expect process.stderr().count("ann ({version}, b1)") == 4
+  })
+}
+
+test "a second watcher is turned away" {
+  in_lab(() => {
+    _ = start_watching()
+    expect run_command(each("lab", "lab --once")) == CommandResult {
+      exit_code: 1,
+      stderr: "next-condition: another watcher is using this lab\n",
+    }
+  })
+}
+
+test "while the disk is full, a used ticket is withdrawn and no new one is offered" {
+  in_lab(() => {
+    process = start_watching()
+    write_file("lab/data/ann.csv", trials_for("ann", "b1", 3))
+    set_disk_fault(:full)
+    wait(20s)
+    expect offer_at("b1") is none and process.stderr().count("still trying") == 1
+
+    set_disk_fault(:ok)
+    expect becomes_true(3s, () => offer_at("b1") is not none and tally_has("complete, counted"))
+  })
+}
+
+test "the files are polled if the system has run out of watches" {
+  in_lab(() => {
+    main_host().edit_disk(disk => disk.max_watches = 0)
+    process = start_watching()
+    write_file("lab/data/ann.csv", trials_for("ann", "b1", 3))
+    expect becomes_true(3s, () => tally_has("complete, counted"))
+    expect process.stderr().contains("can't watch for changes")
+  })
+}
+
+test "a lab with no data folder is refused at the start" {
+  scenarios.run(main, autostart: false, files: [("lab/study.json", study_json)], () => {
+    expect run_command("lab") == CommandResult {
+      exit_code: 1,
+      stderr: "next-condition: \"lab/data\": no such file or folder\n",
+    }
   })
 }
 

@@ -15,6 +15,18 @@ pub fn text(state: Ledger, problems: [Text], design: Study, now: Moment) -> Text
     + section("Assignments", describe_assignments(state))
 }
 
+// Returns a line for each new verdict and each new assignment.
+pub fn news(before: Ledger, after: Ledger, design: Study) -> List<Text> {
+  var lines = List<Text>()
+  for id, session in after.sessions {
+    if before.sessions.get(id)?.status != session.status {
+      lines.push(describe_session(id, session, design))
+    }
+  }
+
+  lines + after.reserved.filter(one => not before.reserved.has(one)).map(describe_assignment)
+}
+
 fn section(title: Str, lines: [Text]) -> Text {
   if lines.is_empty() { return "" }
 
@@ -47,7 +59,7 @@ fn describe_with_files(id: Str, session: Session, design: Study) -> Text {
   "{describe_session(id, session, design)} [{session.record.files.join(", ")}]"
 }
 
-pub fn describe_session(id: Str, session: Session, design: Study) -> Text {
+fn describe_session(id: Str, session: Session, design: Study) -> Text {
   record = session.record
   var notes: List<Text> = [reason(session, design)]
   if session.was_resumed { notes.push("resumed after it had been abandoned") }
@@ -92,7 +104,7 @@ fn describe_assignments(state: Ledger) -> List<Text> {
   all.map(((one, fate)) => "{clock_time(one.drawn)} {describe_assignment(one)}; {fate}")
 }
 
-pub fn describe_assignment(assignment: Assignment) -> Text {
+fn describe_assignment(assignment: Assignment) -> Text {
   Assignment { ticket, version, totals, .. } = assignment
   is_tied = totals.count((_, total) => total == totals.get(version)) > 1
   why = if is_tied { "drawn from a tie for the fewest" } else { "which had the fewest" }

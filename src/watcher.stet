@@ -1,11 +1,20 @@
 // Keeps status/ up to date with the trial files.
+import system
+import tasks
 import ./ledger { Ledger }
 import ./scan { Scanner }
 import ./status_folder { StatusFolder }
 import ./study { Study }
 import ./tally
+import ./wakeups { Wakeups }
 
-pub type Watcher { design: Study, scanner: Scanner, status: StatusFolder, state: Ledger }
+pub type Watcher {
+  design: Study,
+  scanner: Scanner,
+  status: StatusFolder,
+  state: Ledger,
+  problem_count: Size = 0,
+}
 
 pub fn Watcher.new(lab: Path, take design: Study, take status: StatusFolder) -> Watcher {
   state = status.load()
@@ -25,8 +34,44 @@ pub fn Watcher.pass(edit self) -> Text {
   next.update(found, @design, now)
   @status.commit(next)
   @state = next
+  @problem_count = found.problems.size
 
   text = tally.text(@state, found.problems, @design, now)
   @status.publish(@state, text)
   text
+}
+
+// Makes passes until the task is canceled. Only the first may fail, since that usually means a
+// mistake in setting up. Later trouble, such as a full disk, is logged and waited out.
+pub fn Watcher.run(edit self, lab: Path) {
+  // The watch begins before the first pass, so that no change falls between them.
+  var wakeups = Wakeups.start(lab), trouble: Text? = none
+  @pass_and_log()
+
+  loop {
+    wakeups.wait()
+    if tasks.is_canceled() { return }
+    @pass_and_log() catch e {
+      if tasks.is_canceled() { return }
+      if trouble != "{e}" {
+        Log.line("can't update the assignments, but still trying: {e}")
+      }
+
+      trouble = "{e}"
+      continue
+    }
+
+    if trouble.take() is not none { Log.line("the assignments are up to date again") }
+  }
+}
+
+fn Watcher.pass_and_log(edit self) {
+  before = copy @state
+  problems_before = @problem_count
+  _ = @pass()
+
+  for line in tally.news(before, @state, @design) { Log.line(system.unquoted_line(line)) }
+  if @problem_count > problems_before {
+    Log.line("a file has a problem, which status/tally.txt describes")
+  }
 }
