@@ -1,3 +1,4 @@
+import clock { FakeRandom }
 import ./evidence { Source }
 import ./helpers { at, small_study }
 import ./sessions { Status }
@@ -153,4 +154,25 @@ test "an assignment is withdrawn when its booth or its version leaves the study"
   ledger.update(Findings {}, Study { versions: ["C"], booths: ["b1"], trials: 3 }, at(1s))
   expect ledger.reserved.size == 1 and ledger.assignment_of("b1")?.version == "C"
   expect ledger.closed.size == 2 and ledger.closed.all(one => one.used_by is none)
+}
+
+fn ledger_after(steps: [Step]) -> Ledger {
+  var lab = Lab {}
+  with Random = FakeRandom.new() {
+    lab.pass()
+    for step in steps {
+      lab.play(step)
+      lab.pass()
+    }
+  }
+
+  lab.ledger
+}
+
+test "with the same luck, other scores lead to the same ledger" (steps: List<Step>, score: Int) {
+  rescored = steps.map(step => {
+    if step is :answer(person, attention, _) { Step.answer(person, attention, score) } else { step }
+  })
+
+  expect ledger_after(rescored) == ledger_after(steps)
 }

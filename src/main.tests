@@ -1,4 +1,5 @@
 // These tests run the real main on a simulated machine.
+import sim
 import server/scenarios {
   CommandResult, HostProcess, becomes_true, main_host, read_file, remove_file, run_command,
   set_disk_fault, start_command, wait, write_file,
@@ -163,5 +164,52 @@ test "a study that's missing or wrong is refused, with the reason" {
       exit_code: 2,
       stderr: "next-condition: study.json: \"versions\": must be one or more different names, made of letters, digits, - and _\n",
     }
+  })
+}
+
+test "whatever fails, an assignment that a booth could have read is never changed" {
+  in_lab(() => {
+    _ = once()
+    waiting = offer_at("b2") else panic("no offer")
+    used = offer_at("b1") else panic("no offer")
+    write_file("lab/data/ann.csv", trials_for("ann", "b1", 3))
+
+    var shown: Offer? = none
+    simulate(() => {
+      _ = run_command("lab --once")
+      shown = offer_at("b1")
+    })
+
+    tally = once()
+    next = offer_at("b1") else panic("a free booth has no offer")
+    expect next != used and (shown is none or shown == used or shown == next)
+    expect offer_at("b2") == waiting
+    expect tally.count("complete, counted") == 1 and tally.count("; waiting") == 2
+  })
+}
+
+test "booths that work at the same time end up with equal numbers" {
+  in_lab(() => {
+    _ = start_watching()
+    simulate(only: [], () => {
+      // One second is less than the polling interval, so a missed change fails this test.
+      sim.set_max_delay(5ms)
+      _ = tasks.map(["b1", "b2"], booth => {
+        for turn in 0..3 {
+          id = "{booth}-{turn}"
+          whole = trials_for(id, booth, 3)
+          write_file("lab/data/{id}.csv", trials_for(id, booth, 1))
+          expect becomes_true(1s, () => offer_at(booth) is none)
+          write_file("lab/data/{id}.csv", whole)
+          expect becomes_true(1s, () => offer_at(booth) is not none)
+        }
+      })
+    })
+
+    // Six sessions and two reservations make four places for each version.
+    expect becomes_true(3s, () => tally_has("b1: free") and tally_has("b2: free"))
+    tally = read_file("lab/status/tally.txt") else panic("no tally")
+    expect tally.count("complete, counted") == 6
+    expect tally.lines()[1..3].all(line => line.ends_with(" 4"))
   })
 }

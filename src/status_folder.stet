@@ -37,6 +37,9 @@ pub fn StatusFolder.commit(edit self, state: Ledger) {
   io.make_folders(@next())
   @withdraw_all_but(offers_of(state))
 
+  // A run that was killed may have changed next/ without syncing it.
+  if @saved is none { io.sync(@next()) }
+
   encoded = json.encode(state)
   if @saved == encoded and io.exists(@ledger_file()) { return }
   @saved = none
