@@ -1,0 +1,25 @@
+#!/bin/sh
+# Runs the built program, $PROGRAM, on a study far larger than most: 2,000 sessions of 500 trials,
+# every tenth of them copied, beside a recording of 8 GB.
+set -eu
+
+mkdir -p lab/data lab/excluded
+echo '{"versions": ["A", "B"], "booths": ["b1"], "trials": 500}' > lab/study.json
+truncate -s 8G lab/data/video.mp4
+awk 'BEGIN {
+  for (person = 1; person <= 2000; person++) {
+    file = "lab/data/p" person ".csv"
+    print "session,booth,ticket,version,time,trial,attention,stimulus,reaction_ms" > file
+    for (trial = 1; trial <= 500; trial++) {
+      version = person <= 1001 ? "A" : "B"
+      print "p" person ",b1,," version "," 1800000000 + trial "," trial ",,\"a, b\",412" > file
+    }
+    close(file)
+  }
+}'
+mkdir lab/data/backup
+cp lab/data/p*0.csv lab/data/backup
+
+timeout 60 "$PROGRAM" lab --once > tally
+grep -qE '^A +1001 +0 +0 +1001$' tally
+grep -qE '^B +999 +0 +1 +1000$' tally
