@@ -135,6 +135,15 @@ test "a lab with no data folder is refused at the start" {
   })
 }
 
+test "two people who share a ticket while the watcher is stopped both count" {
+  in_lab(() => {
+    _ = once()
+    for id in ["ann", "bob"] { write_file("lab/data/{id}.csv", trials_for(id, "b1", 3)) }
+    expect once().count("complete, counted") == 2
+    expect offer_at("b1")?.version == offer_at("b2")?.version
+  })
+}
+
 test "a booth that leaves the study loses its assignment" {
   in_lab(() => {
     _ = once()
