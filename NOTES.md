@@ -8,6 +8,8 @@
   of the study.
 - **Does a session still count once its files are deleted?** It doesn't, since the lab can't analyze
   data that it no longer has.
+- **Who scores an attention check?** The booth does, as `pass` or `fail`, so that the watcher never
+  has to read an answer.
 - **When is the study over?** SPEC.md gives no sample size, so assignments never stop.
 
 ## Rules that must always hold
@@ -17,4 +19,28 @@
 3. A session counts once, however often its file is copied, renamed or resumed.
 4. Nobody counts as complete who skipped a trial, failed the attention checks or was excluded.
 5. A free booth has one assignment, which stays the same until it's used, even through a crash.
+   Only taking its booth or its version out of the study withdraws it.
 6. The watcher never changes a trial file.
+
+## Other rules
+- A booth is in use while an unfinished session's newest row names it and isn't too old, even if that
+  session has failed or is invalid. Excluding the session frees the booth at once.
+- If a session resumes in a booth that already has its next assignment, that assignment stays.
+- A session counts for the version in its rows, even if its ticket is empty, unknown or for another
+  version. While the watcher is stopped, nothing replaces a used ticket, and everyone who shares it counts.
+- Session IDs and versions are compared exactly, apart from spaces around them. Column names, `pass`
+  and `fail` may be in any case.
+- A quiet spell is timed from the date of the file that brought the newest row, and not by the booth's
+  clock. So an unfinished file that the watcher has never seen is running if its date is recent.
+- A row counts only once its line has ended. A repeated header is skipped.
+- A failed check stays on a session's record, even if the trial is repeated or the file is edited. To
+  rescore, stop the watcher and delete status/ledger.json, which also drops the waiting assignments
+  and the list of past ones.
+- When a session's files lose rows and gain none, its old record stands for a minute. It stands for
+  as long as one of its files can't be read.
+- Names that begin with a dot are passed over, and links are reported and not followed. A file that
+  isn't named .csv is a trial file only if its first 64 KB begin with a valid header.
+- data/ and excluded/ must exist. If one can't be listed, or status/ can't be written, a watcher that's
+  starting exits. One that's running logs it, makes no new assignments, and keeps trying.
+- Changes that Linux doesn't report, as on a network share, are noticed in about two seconds.
+- Only one watcher may use a lab at a time, and a damaged ledger stops it from starting.

@@ -1,4 +1,97 @@
 # Next Participant's Condition
 
-A watcher that judges from growing trial files who really completed an experiment, and keeps each
-booth's next assignment balanced.
+A watcher for a behavioral lab, on Linux. It follows every booth's trial files, judges who really
+completed the experiment, and writes each free booth's next assignment. That goes to a version with
+the fewest completed, running and reserved sessions, and chance breaks a tie.
+
+## Try it
+
+    stet build -o tmp/next-condition
+
+    mkdir -p tmp/lab/data tmp/lab/excluded
+    echo '{"versions": ["A", "B"], "booths": ["b1", "b2"], "trials": 5}' > tmp/lab/study.json
+    tmp/next-condition tmp/lab &
+
+    demo/booth.sh tmp/lab b1 ann 5      # Ann finishes.
+    demo/booth.sh tmp/lab b1 bob 5 3    # Bob fails the attention check at trial 3.
+    demo/booth.sh tmp/lab b2 cat 2      # Cat's program crashes after trial 2,
+    demo/booth.sh tmp/lab b2 cat 5      # and she resumes.
+    mv tmp/lab/data/b1-ann.csv tmp/lab/excluded/
+    sleep 1; cat tmp/lab/status/tally.txt
+    kill $!
+
+`next-condition LAB` runs until it gets a signal, and logs each verdict and assignment. With `--once`
+it updates everything once, prints the tally and exits. The exit code is 2 for a bad command line or
+study, and 1 for any other failure.
+
+## The lab's folder
+
+| Path | What it is |
+|-|-|
+| `study.json` | The design. Restart the watcher after you change it |
+| `data/` | Trial files, under any names and in any subfolders |
+| `excluded/` | Move any of a session's files here to exclude it, and back to undo that |
+| `status/next/BOOTH.json` | The booth's next assignment, as in `{"ticket":"b1-640c4f640231f36d","version":"B"}` |
+| `status/tally.txt` | The totals, the reason for every verdict and assignment, and any problems with files |
+| `status/ledger.json` | The watcher's memory |
+
+study.json needs `versions`, `booths` and `trials`. It may also have `allowed_failed_checks` (0 by
+default) and `abandoned_after_seconds` (600). Make that longer than any break in the experiment.
+
+## What a booth's program does
+
+It reads its assignment when a participant sits down, and waits if there's none yet. Then it adds a
+row to a CSV file as the session starts and after each trial, and flushes it. The header needs these
+columns, in any order. All others are the lab's own, and are ignored.
+
+| Column | What it holds |
+|-|-|
+| `session` | An ID that no other session in the study has |
+| `booth` | The booth's name |
+| `ticket`, `version` | Those of the assignment |
+| `time` | When the row was written, in seconds since 1970 or like `2027-01-09T14:30:00Z` |
+| `trial` | The trial's number, from 1. Leave it empty in the starting row, or to show life in a break |
+| `attention` | `pass` or `fail` if the trial is an attention check, and otherwise empty |
+
+A resumed session keeps its ID, ticket and version. If a crash may have left half a row, resume in a
+new file. demo/booth.sh is a small example.
+
+## Verdicts
+
+The first that fits applies. Only complete and running sessions count.
+
+| Verdict | When |
+|-|-|
+| excluded | One of its files is in `excluded/` |
+| missing | Its rows have been gone from every file for a minute |
+| invalid | Its rows name two versions, or one that isn't in the study |
+| failed | It failed more attention checks than the study allows |
+| complete | It has every trial from 1 to `trials` |
+| running | It had a new row within `abandoned_after_seconds` |
+| abandoned | It didn't |
+
+## What's proved
+
+- Each new assignment goes to a version with the fewest complete, running and reserved sessions in
+  the ledger, counting the assignments just before it. It never puts a version more than one ahead
+  of another, unless it was already that far ahead, and then it doesn't widen the gap.
+- Every free booth has an assignment in the ledger, and no booth is given a second one. Telling that
+  a booth is free, and that its ticket was used, is only tested.
+- Two rows whose cells differ only in the lab's own columns are read alike. Splitting a file into
+  cells is only tested, and a row that isn't valid CSV is reported and left out.
+- The ledger has one entry for each session ID. Joining a session's files keeps exactly the trials
+  and failed checks that any of them has, and one excluded file excludes it. Gathering those from a
+  file's rows is only tested.
+- A session's record is judged complete, running or abandoned exactly as in the table, and starting
+  over doesn't remove a failed check from it. Keeping the rest of the record up to date as files
+  grow, shrink and move is only tested.
+
+## What's only tested, or checked at run time
+
+- A model lab seats, copies, renames, resumes and excludes at random, and the ledger has to match
+  the truth after every step. With the same luck, other scores have to give the same ledger.
+- Tied versions have equal chances.
+- Assignments outlast kills, power cuts and a full disk, in simulation.
+- The tally's wording, finding the files, and reacting to real booths and signals.
+- A study of 2,000 sessions and a million rows, which takes under a second to read.
+- The runtime refuses any write outside `status/`, so the trial files can't be changed.
