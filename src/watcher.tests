@@ -1,9 +1,11 @@
-// A model lab, which runs the real watcher on a fake disk. Beside its files it keeps the truth
-// about each person, which it never works out by reading them.
+// A model lab, which runs the real watcher on a fake disk. It keeps its own list of the rows in
+// each file, and works out from those what the watcher should say, without any of the watcher's
+// code.
 import clock { FakeClock, FakeRandom }
 import file_details
 import io
 import json { Json }
+import random
 import system { FakeDisk, FileTime }
 import ./helpers { at, small_study }
 import ./sessions { Status }
@@ -16,7 +18,7 @@ const booths: List<Text> = ["b1", "b2"]
 data Offer is Json { ticket: Text, version: Text }
 
 type Lab {
-  watcher: Watcher,
+  watcher: Watcher?,
   offers: Map<Text, Offer> = Map(),  // what each booth was offered after the last pass
   files: List<File> = [],
   people: List<Person> = [],
@@ -24,34 +26,67 @@ type Lab {
   now: Moment = at(1000h),
 }
 
-type File { owner: Size, name: Text, text: Text, is_excluded: Bool = false }
+type Row { booth: Text, time: Moment, trial: Int?, has_failed: Bool, line: Text }
+
+type File {
+  owner: Size,
+  name: Text,
+  date: Moment,
+  rows: List<Row> = [],
+  torn: (Row, Size)? = none,  // a last row, and how many of its bytes have been written
+  is_open: Bool = true,       // Its owner's next row goes here.
+  is_excluded: Bool = false,
+  is_away: Bool = false,
+}
 
 type Person {
   offer: Offer,
   booth: Text,
-  file: Size,
-  last_seen: Moment,
-  done: Size = 0,
-  has_failed: Bool = false,
+  last_trial: Size = 0,
+  known: Known? = none,
+  has_failed: Bool = false,  // A failed check was there to be seen at some pass.
+}
+
+// What the watcher should believe about a person.
+type Known {
+  rows: List<Row>,
+  booth: Text,
+  last_heard: Moment,
+  is_excluded: Bool,
+  is_missing: Bool = false,
+  lost_rows_at: Moment? = none,
 }
 
 type Step =
-  | seat(is_first_booth: Bool)
+  | seat(booth: u8)
   | answer(person: u8, attention: u8, score: Int)
-  | resume_in_new_file(person: u8)
-  | copy_file(file: u8)
-  | rename_file(file: u8)
-  | move_across(file: u8)  // into the exclusion folder, or back
-  | restart
+  // Their next answer ends the row, unless they resume.
+  | tear(person: u8, attention: u8, size: u8)
+  | resume(person: u8, booth: u8, starts_over: Bool)
+  | write_over(person: u8)  // Their program starts again, and empties its file.
+  | change_file(file: u8, Change)
+  | stop_watcher
+  | start_watcher  // This restarts one that's running.
+  | wait_seconds(u8)
   | wait_minutes(u8)
+
+type Change =
+  | duplicate(keeps_date: Bool)
+  | rename
+  | touch
+  | move_across  // into the exclusion folder, or back
+  | move_away    // out of the lab, or back
+  | delete
+  | replace_with(other: u8)
+
+// The steps
 
 fn start_watcher() -> Watcher {
   Watcher.new("lab", small_study(), StatusFolder.create("lab"))
 }
 
 fn Lab.open() -> Lab {
-  io.make_folders("lab/data")
-  io.make_folders("lab/excluded")
+  for folder in ["data", "excluded", "away"] { io.make_folders("lab/{folder}") }
   var lab = Lab { watcher: start_watcher() }
   lab.pass()
   lab
@@ -64,23 +99,126 @@ fn Lab.new_name(edit self) -> Text {
 }
 
 fn File.path(self) -> Path {
-  "lab/{if @is_excluded { "excluded" } else { "data" }}/{@name}"
+  folder = if @is_away { "away" } else if @is_excluded { "excluded" } else { "data" }
+  "lab/{folder}/{@name}"
 }
 
-fn Lab.set_date(self, file: File) {
-  file_details.set_times(file.path(), FileTime.of(@now), FileTime.of(@now))
+fn File.text(self) -> Text {
+  whole = header + @rows.map(row => copy row.line).join("")
+  if @torn is some((row, size)) { whole + row.line[..size] } else { whole }
 }
 
-fn Lab.add_file(edit self, take file: File) -> Size {
-  io.save(file.path(), file.text)
-  @set_date(file)
-  @files.push(file)
+// Writes in place, so that the file keeps its identity.
+fn File.write(edit self, date: Moment) {
+  @date = date
+  var file = io.open_to_write(@path())
+  file.resize(0)
+  file.add(@text())
+  file_details.set_times(@path(), FileTime.of(date), FileTime.of(date))
+}
+
+fn Lab.row_for(self, who: Size, trial: Int?, has_failed: Bool, score: Int) -> Row {
+  Person { offer, booth, .. } = @people[who]
+  attention = if has_failed { "fail" } else { "pass" }
+  rest = if trial is some(number) { "{number},{attention},{score}" } else { ",," }
+  line = "p{who},{booth},{offer.ticket},{offer.version},{@now},{rest}\n"
+  Row { booth, time: @now, trial, has_failed, line }
+}
+
+fn Lab.next_trial(edit self, who: Size, attention: u8, score: Int) -> Row {
+  @people[who].last_trial += 1
+  @row_for(who, @people[who].last_trial, attention % 8 == 7, score)
+}
+
+// Returns the index of the file that a person is writing, which may have to be a new one.
+fn Lab.open_file(edit self, who: Size) -> Size {
+  if @files.find_where(file => file.owner == who and file.is_open) is some(index) { return index }
+  name = @new_name()
+  @files.push(File { owner: who, name, date: @now })
   @files.size - 1
 }
 
-fn Lab.new_file(edit self, owner: Size) -> Size {
-  name = @new_name()
-  @add_file(File { owner, name, text: header })
+fn Lab.start_session(edit self, who: Size) {
+  index = @open_file(who)
+  row = @row_for(who, none, false, 0)
+  (@files[index].rows, @files[index].torn) = ([row], none)
+  @files[index].write(@now)
+}
+
+fn Lab.play(edit self, step: Step) {
+  @now += 1s
+  match step {
+    :seat(choice) => {
+      booth = booths[Int(choice) % booths.size]
+      @people.push(Person { offer: offer_at(booth) else return, booth })
+      @start_session(@people.size - 1)
+    }
+    :stop_watcher => @watcher = none
+    :start_watcher => @watcher = start_watcher()
+    :wait_seconds(seconds) => @now += 1s * (Int(seconds) % 61)
+    :wait_minutes(minutes) => @now += 1m * (Int(minutes) % 12)
+    :change_file(file, change) => if not @files.is_empty() {
+      @change_file(Int(file) % @files.size, change)
+    }
+    _ if @people.is_empty() => {}
+    :answer(person, attention, score) => {
+      who = @person_for(person)
+      index = @open_file(who)
+      row = @files[index].torn.take()?.0 else @next_trial(who, attention, score)
+      @files[index].rows.push(row)
+      @files[index].write(@now)
+    }
+    :tear(person, attention, size) => {
+      who = @person_for(person)
+      index = @open_file(who)
+      if @files[index].torn is not none { return }
+      row = @next_trial(who, attention, 0)
+      @files[index].torn = (row, row.line.size - 1 - Int(size) % row.line.size)
+      @files[index].write(@now)
+    }
+    :resume(person, booth, starts_over) => {
+      who = @person_for(person)
+      for edit file in @files {
+        if file.owner == who { file.is_open = false }
+      }
+
+      @people[who].booth = booths[Int(booth) % booths.size]
+      if starts_over { @people[who].last_trial = 0 }
+      @start_session(who)
+    }
+    :write_over(person) => {
+      who = @person_for(person)
+      @people[who].last_trial = 0
+      @start_session(who)
+    }
+  }
+}
+
+// Small numbers choose those who came last.
+fn Lab.person_for(self, choice: u8) -> Size { @people.size - 1 - Int(choice) % @people.size }
+
+fn Lab.change_file(edit self, index: Size, change: Change) {
+  var file = copy @files[index]
+  match change {
+    :duplicate(keeps_date) => {
+      (file.name, file.is_open) = (@new_name(), false)
+      file.write(if keeps_date { file.date } else { @now })
+      @files.push(file)
+    }
+    :rename => {
+      name = @new_name()
+      @move_file(index, File { ..file, name })
+    }
+    :touch => @files[index].write(@now)
+    :move_across => @move_file(index, File { ..file, is_excluded: not file.is_excluded })
+    :move_away => @move_file(index, File { ..file, is_away: not file.is_away })
+    :delete => io.remove(@files.remove(index).path())
+    :replace_with(other) => {
+      File { owner, rows, torn, .. } = @files[Int(other) % @files.size]
+      @files[index] = File { ..file, owner, rows, torn, is_open: false }
+      @files[index].write(@now)
+    }
+  }
 }
 
 fn Lab.move_file(edit self, index: Size, take moved: File) {
@@ -88,90 +226,82 @@ fn Lab.move_file(edit self, index: Size, take moved: File) {
   @files[index] = moved
 }
 
-fn Lab.write_row(edit self, who: Size, rest: Str) {
-  Person { offer, booth, file, .. } = @people[who]
-  line = "p{who},{booth},{offer.ticket},{offer.version},{@now},{rest}\n"
-  io.append_lines(@files[file].path(), line)
-  @set_date(@files[file])
-  @files[file].text.add(line)
-  @people[who].last_seen = @now
+// What the watcher should make of them
+
+fn trials_in(rows: [Row]) -> Set<Int> { Set.of(rows.filter_map(row => row.trial)) }
+
+fn goes_beyond(rows: [Row], others: [Row]) -> Bool {
+  rows.any(row => others.all(other => row.time > other.time))
+    or trials_in(rows).size > trials_in(others).size
 }
 
-fn Lab.play(edit self, step: Step) {
-  @now += 1s
-  match step {
-    :seat(is_first_booth) => {
-      booth = if is_first_booth { "b1" } else { "b2" }
-      offer = copy (@offers.get(booth) else return)
-      file = @new_file(@people.size)
-      @people.push(Person { offer, booth, file, last_seen: @now })
-      @write_row(@people.size - 1, ",,")
-    }
-    :wait_minutes(minutes) => @now += 1m * (Int(minutes) % 12)
-    :restart => @watcher = start_watcher()
-    _ if @people.is_empty() => {}
-    :answer(person, attention, score) => {
-      who = Int(person) % @people.size
-      is_failure = attention % 8 == 7
-      @people[who].done += 1
-      if is_failure { @people[who].has_failed = true }
-      @write_row(who, "{@people[who].done},{if is_failure { "fail" } else { "pass" }},{score}")
-    }
-    :resume_in_new_file(person) => {
-      who = Int(person) % @people.size
-      file = @new_file(who)
-      @people[who].file = file
-      @write_row(who, ",,")
-    }
-    :copy_file(file) => {
-      name = @new_name()
-      _ = @add_file(File { ..@files[Int(file) % @files.size], name })
-    }
-    :rename_file(file) => {
-      (index, name) = (Int(file) % @files.size, @new_name())
-      @move_file(index, File { ..@files[index], name })
-    }
-    :move_across(file) => {
-      index = Int(file) % @files.size
-      @move_file(index, File { ..@files[index], is_excluded: not @files[index].is_excluded })
-    }
+// `files` are those that hold any of this person's rows.
+fn Person.notice(edit self, files: [File], now: Moment) {
+  rows = files.flat_map(file => copy file.rows)
+  is_excluded = files.any(file => file.is_excluded)
+  if rows.any(row => row.has_failed) { @has_failed = true }
+
+  if goes_beyond(rows, @known?.rows else []) {
+    newest = rows.max_by(row => row.time) else panic("there's a row")
+    dates = files.filter(file => file.rows.has(newest)).map(file => file.date)
+    last_heard = dates.min() else panic("a file has it")
+    @known = Known { rows, booth: newest.booth, last_heard, is_excluded }
+    return
+  }
+
+  edit known = @known else return
+  if goes_beyond(known.rows, rows) {
+    since = known.lost_rows_at else now
+    known.lost_rows_at = since
+    if is_excluded { known.is_excluded = true }
+    if now - since < 1m { return }
+  }
+
+  if rows.max_by(row => row.time) is some(newest) {
+    known = Known { rows, booth: newest.booth, last_heard: known.last_heard, is_excluded }
+  } else {
+    known.is_missing = true
   }
 }
 
-fn Lab.is_excluded(self, who: Size) -> Bool {
-  @files.any(file => file.owner == who and file.is_excluded)
+fn Known.has_finished(self) -> Bool { trials_in(@rows).has_all(Set.of([1, 2, 3])) }
+
+fn Known.is_working(self, now: Moment) -> Bool {
+  not (@is_excluded or @is_missing or @has_finished()) and now - @last_heard < 10m
 }
 
-fn Lab.is_working(self, who: Size) -> Bool {
-  @people[who].done < 3 and @now - @people[who].last_seen < 10m and not @is_excluded(who)
+fn Person.status(self, now: Moment) -> Status? {
+  known = try @known
+  if known.is_excluded { return :excluded }
+  if known.is_missing { return :missing }
+  if @has_failed { return :failed }
+  if known.has_finished() { return :complete }
+  if known.is_working(now) { :running } else { :abandoned }
 }
 
-fn Lab.true_status(self, who: Size) -> Status {
-  if @is_excluded(who) { return :excluded }
-  if @people[who].has_failed { return :failed }
-  if @people[who].done >= 3 { return :complete }
-  if @is_working(who) { :running } else { :abandoned }
-}
-
-// Has the watcher make one pass, and compares what the booths and the staff are told with the
-// truth.
+// If the watcher is running, has it make one pass, and checks all that it then shows or saves.
 fn Lab.pass(edit self) {
-  shown = with Clock = FakeClock { ms: @now.ms(), frozen: true } { @watcher.pass() }
+  edit watcher = @watcher else return
+  shown = with Clock = FakeClock { ms: @now.ms(), frozen: true } { watcher.pass() }
+  expect watcher.status.load() == watcher.state
+  expect watcher.scanner.scan() == Scanner.new("lab").scan()
+  for file in @files { expect io.read_text(file.path()) == file.text() }
+
+  state = copy watcher.state
   var totals = Map.of(small_study().versions, version => (copy version, 0)), busy = Set<Text>()
-  expect @watcher.state.sessions.size == @people.size
-  for who, person in @people {
-    status = @true_status(who)
-    expect @watcher.state.sessions["p{who}"].status == status
-    if status is :complete | :running { totals.increment(person.offer.version) }
-    if @is_working(who) { busy.add(person.booth) }
+  for who, edit person in @people {
+    files = @files.filter(file => file.owner == who and not file.is_away and file.rows.size > 0)
+    person.notice(files, @now)
+    status = person.status(@now)
+    expect state.sessions.get("p{who}")?.status == status
+    if status is some(:complete | :running) { totals.increment(person.offer.version) }
+    if person.known is some(known) and known.is_working(@now) { busy.add(known.booth) }
   }
 
   @check_offers(edit totals, busy)
+  expect state.sessions.size == @people.count(person => person.known is not none)
+  expect state.reserved.size == @offers.size
   for line in shown.lines()[1..3] { expect line.ends_with(" {totals[line[..1]]}") }
-
-  expect @watcher.status.load() == @watcher.state
-  expect @watcher.scanner.scan() == Scanner.new("lab").scan()
-  for file in @files { expect io.read_text(file.path()) == file.text }
 }
 
 fn offer_at(booth: Str) -> Offer? {
@@ -181,7 +311,8 @@ fn offer_at(booth: Str) -> Offer? {
 
 // Adds the reserved places to the totals.
 fn Lab.check_offers(edit self, edit totals: Map<Text, Int>, busy: Set<Text>) {
-  @offers.retain((_, offer) => not @people.any(person => person.offer == offer))
+  used = @people.filter(person => person.known is not none).map(person => copy person.offer.ticket)
+  @offers.retain((_, offer) => not used.has(offer.ticket))
   for _, offer in @offers { totals.increment(offer.version) }
 
   for booth in booths {
@@ -191,18 +322,15 @@ fn Lab.check_offers(edit self, edit totals: Map<Text, Int>, busy: Set<Text>) {
     }
 
     offer = offer_at(booth) else panic("{booth} is free, and has no offer")
-    expect totals[offer.version] == min(totals["A"], totals["B"])
-    expect not @people.any(person => person.offer.ticket == offer.ticket)
+    expect totals[offer.version] == min(totals["A"], totals["B"]) and not used.has(offer.ticket)
     totals.increment(offer.version)
     @offers[booth] = offer
   }
-
-  expect @watcher.state.reserved.size == @offers.size
 }
 
 fn lab_after(steps: [Step]) -> Lab {
   var lab = Lab.open()
-  for step in steps {
+  for step in steps + [:start_watcher] {
     lab.play(step)
     lab.pass()
   }
@@ -210,13 +338,50 @@ fn lab_after(steps: [Step]) -> Lab {
   lab
 }
 
-test "whatever happens in the lab, the watcher agrees with the truth" (steps: List<Step>) {
+test "whatever happens in the lab, the watcher agrees with the model" (steps: List<Step>) {
   _ = lab_after(steps)
 }
 
-fn ledger_after(steps: [Step]) -> Ledger {
+// Generated lists are short, and seldom do several things to one session. These steps dwell on the
+// last two people.
+fn busy_day(seed: Int, length: Size) -> List<Step> {
+  var rng = random.new(seed), steps: List<Step> = [:seat(0)]
+  for _ in 0..length {
+    (person, a, b) = (u8(rng.below(2)), u8(rng.below(256)), u8(rng.below(256)))
+    changes: List<Change> = [
+      :duplicate(a < 128),
+      :rename,
+      :touch,
+      :move_across,
+      :move_away,
+      :delete,
+      :replace_with(a),
+    ]
+    steps.push(match rng.below(24) {
+      0 => :seat(a)
+      1..=5 => :answer(person, a % 32, 0)
+      6 => :tear(person, a, b)
+      7..=8 => :resume(person, a, b < 128)
+      9 => :write_over(person)
+      10 => :stop_watcher
+      11..=13 => :start_watcher
+      14..=15 => :wait_seconds(a)
+      16..=17 => :wait_minutes(a)
+      else => :change_file(b, rng.choice(changes) else panic("there are changes"))
+    })
+  }
+
+  steps
+}
+
+test "the watcher agrees with the model all through a busy day" (seed: Int) {
+  set_time_limit(120s)
+  _ = lab_after(busy_day(seed, 60))
+}
+
+fn ledger_after(steps: [Step]) -> Ledger? {
   with Random = FakeRandom.new() {
-    with Fs, Disk, FileInfo, FileControl = FakeDisk.new() { lab_after(steps).watcher.state }
+    with Fs, Disk, FileInfo, FileControl = FakeDisk.new() { lab_after(steps).watcher?.state }
   }
 }
 
