@@ -37,7 +37,8 @@
   rescore, stop the watcher and delete status/ledger.json, which also drops the waiting assignments
   and the list of past ones.
 - When a session's files lose rows and gain none, its old record stands for a minute. It stands for
-  as long as one of its files can't be read.
+  as long as one of its files can't be read. Meanwhile a failed check or an exclusion still counts at
+  once. New rows replace the record, but don't lift an exclusion while a file can't be read.
 - Names that begin with a dot are passed over, and links are reported and not followed. A file that
   isn't named .csv is a trial file only if its first 64 KB begin with a valid header.
 - data/ and excluded/ must exist. If one can't be listed, or status/ can't be written, a watcher that's

@@ -58,7 +58,7 @@ fn follow_sessions(edit all: Map<Text, Session>, found: Findings, design: Study,
   for id, edit session in all {
     sighting = Sighting {
       record: found.sessions.get(id).map(seen => Record.of(seen)),
-      has_unreadable_file: session.record.files.any(name => found.is_unreadable(name)),
+      unreadable_files: session.record.files.filter(name => found.is_unreadable(name)),
     }
 
     session.follow(sighting, design, now)

@@ -106,35 +106,54 @@ pub fn Session.counts_for(self, version: Str) -> Bool {
 }
 
 // What a pass over the files found of a session that's already known.
-pub data Sighting { record: Record?, has_unreadable_file: Bool = false }
+pub data Sighting { record: Record?, unreadable_files: List<Text> = [] }
 
 pub fn Session.follow(edit self, sighting: Sighting, design: Study, now: Moment) {
   claim @status == @record.judge(design, now)
 
-  // Starting over in a new file doesn't undo a failed check.
+  // A failed check is recorded at once, and starting over in a new file doesn't undo it.
   claim every trial: Int {
-    if (old @record.failed_checks).has(trial) { @record.failed_checks.has(trial) }
+    @record.failed_checks.has(trial)
+      == ((old @record.failed_checks).has(trial)
+        or (sighting.record is some(seen) and seen.failed_checks.has(trial)))
   }
 
   // An exclusion takes effect at once.
   claim if sighting.record is some(seen) and seen.is_excluded { @status == :excluded }
 
+  // It isn't lifted while the file that caused it may still be there.
+  claim if old @record.is_excluded and not sighting.unreadable_files.is_empty() {
+    @status == :excluded and every name in sighting.unreadable_files { @record.files.has(name) }
+  }
+
+  is_all_read = sighting.unreadable_files.is_empty()
   if sighting.record is some(seen) and seen.has_more_than(@record) {
     if @status == :abandoned { @was_resumed = true }
+    stays_excluded = @record.is_excluded and not is_all_read
     @adopt(seen, seen.last_heard)
-  } else if not sighting.has_unreadable_file and not @awaits_lost_rows(sighting.record, now) {
+    if stays_excluded { @record.is_excluded = true }
+  } else if is_all_read and not @awaits_lost_rows(sighting.record, now) {
     // Nothing is new, so the files' dates are ignored. A copy or a `touch` revives nobody.
     match sighting.record {
       some(seen) => @adopt(seen, @record.last_heard)
       none => @record.is_missing = true
     }
-  } else if sighting.record is some(seen) and seen.is_excluded {
-    @record.is_excluded = true
+  } else if sighting.record is some(seen) {
+    // The old record stands, but what counts against the session doesn't wait.
+    if seen.is_excluded { @record.is_excluded = true }
+    @record.failed_checks.add_all(seen.failed_checks)
+    @record.add_files(seen.files)
   }
+
+  @record.add_files(sighting.unreadable_files)
 
   // A date in the future mustn't keep a session running until then.
   @record.last_heard = min(@record.last_heard, now)
   @status = @record.judge(design, now)
+}
+
+fn Record.add_files(edit self, names: [Text]) {
+  for name in names { @files.push_unique(name) }
 }
 
 fn Record.has_more_than(self, other: Record) -> Bool {

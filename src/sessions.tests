@@ -75,8 +75,26 @@ test "rows that disappear are given up after a minute, and count again if they c
 test "a session keeps its record for as long as its file can't be read" {
   var session = started(record_after(3, 0s))
   for time in [1h, 2h] {
-    session.follow(Sighting { record: none, has_unreadable_file: true }, small_study(), at(time))
+    session.follow(
+      Sighting { record: none, unreadable_files: ["data/a.csv"] },
+      small_study(),
+      at(time),
+    )
   }
 
   expect session.status == :complete
+}
+
+test "new rows don't lift an exclusion whose file can't be read" {
+  var session = started(Record { ..record_after(1, 0s), files: ["excluded/a"], is_excluded: true })
+  sighting = Sighting { record: record_after(3, 1m), unreadable_files: ["excluded/a"] }
+  session.follow(sighting, small_study(), at(1m))
+  expect session.status == :excluded and session.record.files == ["data/a.csv", "excluded/a"]
+  expect session.see(record_after(3, 1m), 2m) == :complete
+}
+
+test "a failed check counts at once, even while other rows are lost" {
+  var session = started(record_after(3, 0s))
+  expect session.see(Record { ..record_after(1, 0s), failed_checks: Set.of([1]) }, 1s) == :failed
+  expect session.see(record_after(3, 0s), 2s) == :failed
 }

@@ -37,6 +37,7 @@ type File {
   is_open: Bool = true,       // Its owner's next row goes here.
   is_excluded: Bool = false,
   is_away: Bool = false,
+  is_locked: Bool = false,  // The watcher may not open its folder.
 }
 
 type Person {
@@ -53,6 +54,7 @@ type Known {
   booth: Text,
   last_heard: Moment,
   is_excluded: Bool,
+  places: Set<Text>,  // the folders of the files that this came from
   is_missing: Bool = false,
   lost_rows_at: Moment? = none,
 }
@@ -76,6 +78,7 @@ type Change =
   | touch
   | move_across  // into the exclusion folder, or back
   | move_away    // out of the lab, or back
+  | lock         // or unlock
   | delete
   | replace_with(other: u8)
 
@@ -98,10 +101,13 @@ fn Lab.new_name(edit self) -> Text {
   "{@names_used * 7 % 10}-{@names_used}{if @names_used % 2 == 0 { ".csv" } else { "" }}"
 }
 
-fn File.path(self) -> Path {
-  folder = if @is_away { "away" } else if @is_excluded { "excluded" } else { "data" }
-  "lab/{folder}/{@name}"
+// Each file has a folder to itself.
+fn File.folder(self) -> Path {
+  area = if @is_away { "away" } else if @is_excluded { "excluded" } else { "data" }
+  "lab/{area}/{@name}"
 }
+
+fn File.path(self) -> Path { "{@folder()}/{@name}" }
 
 fn File.text(self) -> Text {
   whole = header + @rows.map(row => copy row.line).join("")
@@ -111,6 +117,7 @@ fn File.text(self) -> Text {
 // Writes in place, so that the file keeps its identity.
 fn File.write(edit self, date: Moment) {
   @date = date
+  io.make_folders(@folder())
   var file = io.open_to_write(@path())
   file.resize(0)
   file.add(@text())
@@ -212,7 +219,8 @@ fn Lab.change_file(edit self, index: Size, change: Change) {
     :touch => @files[index].write(@now)
     :move_across => @move_file(index, File { ..file, is_excluded: not file.is_excluded })
     :move_away => @move_file(index, File { ..file, is_away: not file.is_away })
-    :delete => io.remove(@files.remove(index).path())
+    :lock => @files[index].is_locked = not file.is_locked
+    :delete => io.remove_tree(@files.remove(index).folder())
     :replace_with(other) => {
       File { owner, rows, torn, .. } = @files[Int(other) % @files.size]
       @files[index] = File { ..file, owner, rows, torn, is_open: false }
@@ -222,7 +230,12 @@ fn Lab.change_file(edit self, index: Size, change: Change) {
 }
 
 fn Lab.move_file(edit self, index: Size, take moved: File) {
-  io.rename(@files[index].path(), moved.path())
+  if moved.folder().display() != @files[index].folder().display() {
+    io.make_folders(moved.folder())
+    io.rename(@files[index].path(), moved.path())
+    io.remove(@files[index].folder())
+  }
+
   @files[index] = moved
 }
 
@@ -235,8 +248,12 @@ fn goes_beyond(rows: [Row], others: [Row]) -> Bool {
     or trials_in(rows).size > trials_in(others).size
 }
 
-// `files` are those that hold any of this person's rows.
-fn Person.notice(edit self, files: [File], now: Moment) {
+fn places_of(files: [File]) -> Set<Text> { Set.of(files.map(file => file.folder().display())) }
+
+// `files` are those that can be read, and hold any of this person's rows.
+fn Person.notice(edit self, files: [File], locked: Set<Text>, now: Moment) {
+  places = places_of(files)
+  unreadable = @known?.places.intersection(locked) else Set()
   rows = files.flat_map(file => copy file.rows)
   is_excluded = files.any(file => file.is_excluded)
   if rows.any(row => row.has_failed) { @has_failed = true }
@@ -245,20 +262,30 @@ fn Person.notice(edit self, files: [File], now: Moment) {
     newest = rows.max_by(row => row.time) else panic("there's a row")
     dates = files.filter(file => file.rows.has(newest)).map(file => file.date)
     last_heard = dates.min() else panic("a file has it")
-    @known = Known { rows, booth: newest.booth, last_heard, is_excluded }
+    stays_excluded = @known?.is_excluded == true and not unreadable.is_empty()
+    @known = Known {
+      rows,
+      booth: newest.booth,
+      last_heard,
+      is_excluded: is_excluded or stays_excluded,
+      places: places.union(unreadable),
+    }
+
     return
   }
 
   edit known = @known else return
+  if is_excluded { known.is_excluded = true }
+  known.places.add_all(places)
+  if not unreadable.is_empty() { return }
   if goes_beyond(known.rows, rows) {
     since = known.lost_rows_at else now
     known.lost_rows_at = since
-    if is_excluded { known.is_excluded = true }
     if now - since < 1m { return }
   }
 
   if rows.max_by(row => row.time) is some(newest) {
-    known = Known { rows, booth: newest.booth, last_heard: known.last_heard, is_excluded }
+    known = Known { rows, booth: newest.booth, last_heard: known.last_heard, is_excluded, places }
   } else {
     known.is_missing = true
   }
@@ -282,16 +309,19 @@ fn Person.status(self, now: Moment) -> Status? {
 // If the watcher is running, has it make one pass, and checks all that it then shows or saves.
 fn Lab.pass(edit self) {
   edit watcher = @watcher else return
+  locked = @files.filter(file => file.is_locked)
+  for file in locked { file_details.chmod(file.folder(), 0) }
   shown = with Clock = FakeClock { ms: @now.ms(), frozen: true } { watcher.pass() }
   expect watcher.status.load() == watcher.state
   expect watcher.scanner.scan() == Scanner.new("lab").scan()
+  for file in locked { file_details.chmod(file.folder(), 0o755) }
   for file in @files { expect io.read_text(file.path()) == file.text() }
 
   state = copy watcher.state
   var totals = Map.of(small_study().versions, version => (copy version, 0)), busy = Set<Text>()
+  readable = @files.filter(file => not file.is_away and not file.is_locked and file.rows.size > 0)
   for who, edit person in @people {
-    files = @files.filter(file => file.owner == who and not file.is_away and file.rows.size > 0)
-    person.notice(files, @now)
+    person.notice(readable.filter(file => file.owner == who), places_of(locked), @now)
     status = person.status(@now)
     expect state.sessions.get("p{who}")?.status == status
     if status is some(:complete | :running) { totals.increment(person.offer.version) }
@@ -354,6 +384,7 @@ fn busy_day(seed: Int, length: Size) -> List<Step> {
       :touch,
       :move_across,
       :move_away,
+      :lock,
       :delete,
       :replace_with(a),
     ]
