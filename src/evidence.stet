@@ -88,7 +88,7 @@ pub fn Findings.is_unreadable(self, file: Str) -> Bool {
 
 pub fn Findings.of_file(source: Source, contents: [u8]) -> Findings {
   var sessions = Map<Text, Evidence>()
-  problems = trial_file.read(contents, row => {
+  report = trial_file.read(contents, row => {
     edit found = sessions.get_or_insert_by(row.session, () => Evidence {
       newest: Newest { time: row.time, booth: row.booth, written: source.modified },
       files: [source.name],
@@ -98,7 +98,7 @@ pub fn Findings.of_file(source: Source, contents: [u8]) -> Findings {
     found.add_row(row, source.modified)
   })
 
-  Findings { sessions, problems: summarize(source.name, problems) }
+  Findings { sessions, problems: summarize(source.name, report.problems) }
 }
 
 // A booth that makes one mistake usually makes it in every row, so a file gets only one line.

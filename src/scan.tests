@@ -59,3 +59,18 @@ test "a missing folder isn't taken for an empty one" {
   io.remove_tree(each<Path>("lab/data", "lab/excluded"))
   expect scanner.scan() fails io.Error { reason: :missing, .. }
 }
+
+test "a trial file is still one under any other name" {
+  var scanner = new_scanner()
+  contents = each(
+    "\r\n" + ann,
+    "\u{feff}" + ann,
+    ann.replace("attention\n", "attention,\"How sure\nare you?\"\n").replace("1,\n", "1,,5\n"),
+    ann + "a row that's flawed\n",
+  )
+  io.save("lab/data/ann.csv", contents)
+  expect not scanner.scan().sessions["ann"].is_excluded
+
+  io.save("lab/excluded/felt ill", contents)
+  expect scanner.scan().sessions["ann"].is_excluded
+}

@@ -2,9 +2,11 @@
 import csv
 import ./rows { BadHeader, Columns, Row }
 
-// Passes on each whole, valid row, and returns what was wrong with the rest. Fails if the first row
+pub data Report { has_header: Bool, problems: List<Text> }
+
+// Passes on each whole, valid row, and reports what was wrong with the rest. Fails if the first row
 // isn't a trial file's header.
-pub fn read(contents: [u8], handle: fn(Row)) -> List<Text> {
+pub fn read(contents: [u8], handle: fn(Row)) -> Report {
   // An answer's encoding, quotes or length mustn't decide whether its trial counts.
   text = contents.utf8_lossy().replace("\r", "")
   var reader = csv.line_reader_with(csv.Options {
@@ -39,12 +41,9 @@ pub fn read(contents: [u8], handle: fn(Row)) -> List<Text> {
 
   if columns is none and not problems.is_empty() { fail BadHeader { column: "session" } }
   if tail != "" or reader.is_mid_row() { problems.push("the last row isn't finished") }
-  problems
+  Report { has_header: columns is not none, problems }
 }
 
 pub fn starts_with_header(start: [u8]) -> Bool {
-  end = start.find('\n') else return false
-  first_line = start[..=end]
-  not first_line.trim().is_empty()
-    and (read(first_line, _ => {}).is_empty() catch BadHeader { .. } { false })
+  read(start, _ => {}).has_header catch BadHeader { .. } { false }
 }

@@ -11,7 +11,7 @@ fn rows_of(contents: [u8]) -> List<Row> {
 fn trials_of(contents: [u8]) -> List<Int> { rows_of(contents).filter_map(row => row.trial) }
 
 fn problems_of(contents: [u8]) -> List<Text> {
-  read(contents, _ => {})
+  read(contents, _ => {}).problems
 }
 
 test "columns are found by name, in a file that was written on Windows" {
@@ -87,4 +87,9 @@ test "damage never crashes the reader or hangs it" (position: u16, new_bytes: Li
   _ = tasks.isolated(limits: tasks.Limits { cpu: :total(1s) }, () => {
     rows_of(damaged).size catch BadHeader { .. } { 0 }
   })
+}
+
+test "text that has no whole header isn't taken for a trial file" {
+  start = each("", "\n\n", "\"notes\n", "notes\n" + header, header.trim())
+  expect not starts_with_header(start)
 }
