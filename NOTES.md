@@ -32,6 +32,9 @@
   and `fail` may be in any case.
 - A quiet spell is timed from the date of the file that brought the newest row, and not by the booth's
   clock. So an unfinished file that the watcher has never seen is running if its date is recent.
+- The newest row is the one with the latest time, or the one with the highest trial if its file is
+  newer. So in a booth whose clock is behind, a resumed session is noticed at its first further trial.
+  Only a new row changes a session's booth.
 - A row counts only once its line has ended. A repeated header is skipped.
 - A failed check stays on a session's record, even if the trial is repeated or the file is edited. To
   rescore, stop the watcher and delete status/ledger.json, which also drops the waiting assignments

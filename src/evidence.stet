@@ -10,12 +10,15 @@ pub data Source {
   is_excluded: Bool,
 }
 
-// A session's newest row. `time` is by the booth's clock, and `written` by the disk's.
-pub data Newest { time: Moment, booth: Text, written: Moment }
+// The row of a session that ranks highest in some way. `written` is the date of its file.
+pub data Mark<Rank> { rank: Rank, booth: Text, written: Moment }
 
-// Of two copies of a row, the older file's is the one that says when it was written.
-fn Newest.is_replaced_by(self, other: Newest) -> Bool {
-  other.time > @time or (other.time == @time and other.written < @written)
+// Of two copies of a row, the older file's is the one that says when it was written. The booth only
+// breaks a tie, which the order of the files' names would do otherwise.
+fn Mark.is_replaced_by<Rank: Ordered>(self, other: Mark<Rank>) -> Bool {
+  if other.rank != @rank { return other.rank > @rank }
+  if other.written != @written { return other.written < @written }
+  other.booth < @booth
 }
 
 pub data Evidence {
@@ -23,7 +26,8 @@ pub data Evidence {
   tickets: Set<Text> = Set(),
   trials: Set<Int> = Set(),
   failed_checks: Set<Int> = Set(),  // the numbers of those trials
-  newest: Newest,
+  newest: Mark<Moment>,             // the row with the latest time, by its booth's clock
+  furthest: Mark<Int>,              // the row with the highest trial, or 0 if there's none yet
   files: List<Text>,
   is_excluded: Bool,
 }
@@ -36,8 +40,9 @@ fn Evidence.add_row(edit self, row: Row, written: Moment) {
     if row.has_failed_check { @failed_checks.add(trial) }
   }
 
-  if row.time >= @newest.time {
-    @newest = Newest { time: row.time, booth: row.booth, written }
+  if row.time >= @newest.rank { @newest = Mark { rank: row.time, booth: row.booth, written } }
+  if row.trial is some(trial) and trial >= @furthest.rank {
+    @furthest = Mark { rank: trial, booth: row.booth, written }
   }
 }
 
@@ -54,8 +59,8 @@ fn Evidence.merge(edit self, other: Evidence) {
   claim @is_excluded == (old @is_excluded or other.is_excluded)
 
   // A later copy doesn't make the session look recent.
-  claim if other.newest.time <= old @newest.time and other.newest.written >= old @newest.written {
-    @newest == old @newest
+  claim if other.newest.rank <= old @newest.rank and other.newest.written >= old @newest.written {
+    @newest == Mark { ..old @newest, booth: @newest.booth }
   }
 
   @versions.add_all(other.versions)
@@ -63,8 +68,19 @@ fn Evidence.merge(edit self, other: Evidence) {
   @trials.add_all(other.trials)
   @failed_checks.add_all(other.failed_checks)
   if @newest.is_replaced_by(other.newest) { @newest = other.newest }
+  if @furthest.is_replaced_by(other.furthest) { @furthest = other.furthest }
   @files.extend(other.files)
   @is_excluded = @is_excluded or other.is_excluded
+}
+
+// Returns where and when the session was last at work. If a booth's clock is slow or is put back,
+// its rows don't look the newest, but a further trial still shows that they are.
+pub fn Evidence.last_activity(self) -> (Text, Moment) {
+  if @furthest.written > @newest.written {
+    (@furthest.booth, @furthest.written)
+  } else {
+    (@newest.booth, @newest.written)
+  }
 }
 
 pub fn Evidence.first_missing_trial(self) -> Positive {
@@ -90,7 +106,8 @@ pub fn Findings.of_file(source: Source, contents: [u8]) -> Findings {
   var sessions = Map<Text, Evidence>()
   report = trial_file.read(contents, row => {
     edit found = sessions.get_or_insert_by(row.session, () => Evidence {
-      newest: Newest { time: row.time, booth: row.booth, written: source.modified },
+      newest: Mark { rank: row.time, booth: row.booth, written: source.modified },
+      furthest: Mark { rank: 0, booth: row.booth, written: source.modified },
       files: [source.name],
       is_excluded: source.is_excluded,
     })

@@ -60,3 +60,17 @@ test "a file's problems take one line" {
   expect file("data/a.csv", 1, ["x", "y"]).problems
     == ["data/a.csv: line 2: the row has more or fewer cells than the header (and 1 more)"]
 }
+
+test "a further trial shows activity, though its booth's clock is behind" {
+  before: List<Text> = ["ann,b1,t1,A,5000,1,"]
+  after = each(before + ["ann,b1,t1,A,4000,2,"], ["ann,b2,t1,A,4000,2,"])
+  found = merged([file("data/a.csv", 1, before), file("data/b.csv", 900, after)])
+  booth = if after.size == 2 { "b1" } else { "b2" }
+  expect found.sessions["ann"].last_activity() == (booth, Moment.from_seconds(900))
+}
+
+test "the order of the files doesn't decide between two rows of the same time" {
+  (a, b) = (file("data/a", 1, ["ann,b1,t1,A,1,1,"]), file("data/b", 1, ["ann,b2,t1,A,1,2,"]))
+  expect merged([a, b]).sessions["ann"].last_activity()
+    == merged([b, a]).sessions["ann"].last_activity()
+}

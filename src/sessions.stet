@@ -30,14 +30,15 @@ pub fn Record.of(seen: Evidence) -> Record {
   claim every trial in 1..result.first_missing_trial { seen.trials.has(trial) }
   claim result.failed_checks == seen.failed_checks and result.is_excluded == seen.is_excluded
 
+  (booth, last_heard) = seen.last_activity()
   Record {
     versions: seen.versions.keys().sorted(),
-    booth: seen.newest.booth,
+    booth,
     trial_count: seen.trials.size,
     first_missing_trial: seen.first_missing_trial(),
     failed_checks: seen.failed_checks,
-    newest_row: seen.newest.time,
-    last_heard: seen.newest.written,
+    newest_row: seen.newest.rank,
+    last_heard,
     files: seen.files,
     is_excluded: seen.is_excluded,
   }
@@ -126,16 +127,21 @@ pub fn Session.follow(edit self, sighting: Sighting, design: Study, now: Moment)
     @status == :excluded and every name in sighting.unreadable_files { @record.files.has(name) }
   }
 
+  // Only a new row can bring a session back to life, or take it to another booth.
+  claim if not (sighting.record is some(seen) and seen.has_more_than(old @record)) {
+    @record.last_heard <= old @record.last_heard and @record.booth == old @record.booth
+  }
+
   is_all_read = sighting.unreadable_files.is_empty()
   if sighting.record is some(seen) and seen.has_more_than(@record) {
     if @status == :abandoned { @was_resumed = true }
     stays_excluded = @record.is_excluded and not is_all_read
-    @adopt(seen, seen.last_heard)
+    @adopt(seen)
     if stays_excluded { @record.is_excluded = true }
   } else if is_all_read and not @awaits_lost_rows(sighting.record, now) {
-    // Nothing is new, so the files' dates are ignored. A copy or a `touch` revives nobody.
+    // Nothing is new, so the files' dates are ignored. A copy or a `touch` revives or moves nobody.
     match sighting.record {
-      some(seen) => @adopt(seen, @record.last_heard)
+      some(seen) => @adopt(Record { ..seen, booth: @record.booth, last_heard: @record.last_heard })
       none => @record.is_missing = true
     }
   } else if sighting.record is some(seen) {
@@ -168,8 +174,8 @@ fn Session.awaits_lost_rows(edit self, seen: Record?, now: Moment) -> Bool {
   now - since < grace
 }
 
-fn Session.adopt(edit self, seen: Record, last_heard: Moment) {
+fn Session.adopt(edit self, seen: Record) {
   failed_checks = @record.failed_checks.union(seen.failed_checks)
-  @record = Record { ..seen, last_heard, failed_checks }
+  @record = Record { ..seen, failed_checks }
   @doubted_since = none
 }

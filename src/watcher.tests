@@ -15,6 +15,9 @@ with Fs, Disk, FileInfo, FileControl = FakeDisk.new()
 const header = "session,booth,ticket,version,time,trial,attention,score\n"
 const booths: List<Text> = ["b1", "b2"]
 
+// The half second keeps any two rows from having the same time.
+const slowness_of_b2 = 5m + 500ms
+
 data Offer is Json { ticket: Text, version: Text }
 
 type Lab {
@@ -128,8 +131,9 @@ fn Lab.row_for(self, who: Size, trial: Int?, has_failed: Bool, score: Int) -> Ro
   Person { offer, booth, .. } = @people[who]
   attention = if has_failed { "fail" } else { "pass" }
   rest = if trial is some(number) { "{number},{attention},{score}" } else { ",," }
-  line = "p{who},{booth},{offer.ticket},{offer.version},{@now},{rest}\n"
-  Row { booth, time: @now, trial, has_failed, line }
+  time = if booth == "b2" { @now - slowness_of_b2 } else { @now }
+  line = "p{who},{booth},{offer.ticket},{offer.version},{time},{rest}\n"
+  Row { booth, time, trial, has_failed, line }
 }
 
 fn Lab.next_trial(edit self, who: Size, attention: u8, score: Int) -> Row {
@@ -248,6 +252,13 @@ fn goes_beyond(rows: [Row], others: [Row]) -> Bool {
     or trials_in(rows).size > trials_in(others).size
 }
 
+// Returns the date of the oldest file that has a row of the highest rank, and that row's booth.
+fn first_written(files: [File], rank: fn(Row) -> Int) -> (Moment, Text) {
+  all = files.flat_map(file => file.rows.map(row => (-rank(row), file.date, copy row.booth)))
+  (_, date, booth) = all.min() else panic("there's a row")
+  (date, booth)
+}
+
 fn places_of(files: [File]) -> Set<Text> { Set.of(files.map(file => file.folder().display())) }
 
 // `files` are those that can be read, and hold any of this person's rows.
@@ -259,13 +270,13 @@ fn Person.notice(edit self, files: [File], locked: Set<Text>, now: Moment) {
   if rows.any(row => row.has_failed) { @has_failed = true }
 
   if goes_beyond(rows, @known?.rows else []) {
-    newest = rows.max_by(row => row.time) else panic("there's a row")
-    dates = files.filter(file => file.rows.has(newest)).map(file => file.date)
-    last_heard = dates.min() else panic("a file has it")
+    by_time = first_written(files, row => row.time.ms())
+    by_trial = first_written(files, row => row.trial else 0)
+    (last_heard, booth) = if by_trial.0 > by_time.0 { by_trial } else { by_time }
     stays_excluded = @known?.is_excluded == true and not unreadable.is_empty()
     @known = Known {
       rows,
-      booth: newest.booth,
+      booth,
       last_heard,
       is_excluded: is_excluded or stays_excluded,
       places: places.union(unreadable),
@@ -284,10 +295,10 @@ fn Person.notice(edit self, files: [File], locked: Set<Text>, now: Moment) {
     if now - since < 1m { return }
   }
 
-  if rows.max_by(row => row.time) is some(newest) {
-    known = Known { rows, booth: newest.booth, last_heard: known.last_heard, is_excluded, places }
-  } else {
+  if rows.is_empty() {
     known.is_missing = true
+  } else {
+    known = Known { rows, booth: known.booth, last_heard: known.last_heard, is_excluded, places }
   }
 }
 
