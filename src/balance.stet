@@ -1,6 +1,6 @@
 // Draws an assignment for each free booth.
 import codec
-import ./sessions { Session }
+import ./sessions { Record, Session }
 import ./study { Study }
 
 pub data Assignment {
@@ -39,13 +39,30 @@ pub fn total(version: Str, all: Map<Text, Session>, reserved: [Assignment]) -> I
 fn draw_version(design: Study, all: Map<Text, Session>, reserved: [Assignment]) -> Text {
   claim has_fewest(result, design, all, reserved)
 
+  // One random number chooses among all the versions that have the fewest.
+  spec candidates = design.versions.filter(version => has_fewest(version, design, all, reserved))
+  claim any Random.below(count) returned at {
+    count == candidates.size and candidates.get(at) == result
+  }
+
+  claim Random.below.calls.size == 1
+
   totals = design.versions.map(version => total(version, all, reserved))
   fewest = totals.min() else panic("a study has a version")
   tied = design.versions.filter(version => total(version, all, reserved) == fewest)
   tied[Random.below(tied.size)]
 }
 
+spec fn is_working_in(booth: Str, record: Record, design: Study, now: Moment) -> Bool {
+  record.booth == booth
+    and not (record.is_excluded or record.is_missing)
+    and record.first_missing_trial <= design.trials
+    and now - record.last_heard < Duration.from_seconds(design.abandoned_after_seconds)
+}
+
 pub fn is_busy(booth: Str, design: Study, all: Map<Text, Session>, now: Moment) -> Bool {
+  claim result == any _, session in all { is_working_in(booth, session.record, design, now) }
+
   all.any((_, session) => session.record.occupies(booth, design, now))
 }
 
@@ -93,6 +110,7 @@ pub fn fill_booths(
   // Each new one takes account of all those before it, and is its booth's only one.
   claim every at in old reserved.size..reserved.size {
     has_fewest(reserved[at].version, design, all, reserved[..at])
+      and design.booths.has(reserved[at].booth)
       and not is_busy(reserved[at].booth, design, all, now)
       and every earlier in 0..at { reserved[earlier].booth != reserved[at].booth }
   }

@@ -24,19 +24,34 @@ pub fn Ledger.update(edit self, found: Findings, design: Study, now: Moment) {
 
   claim every _, session in @sessions { session.status == session.record.judge(design, now) }
 
-  // An assignment is either an earlier one, or was drawn by the tally as it now stands.
-  claim every at in 0..@reserved.size {
-    (old @reserved).has(@reserved[at])
-      or balance.has_fewest(@reserved[at].version, design, @sessions, @reserved[..at])
+  // A ticket stops being reserved as soon as any row names it, so nobody holds two places.
+  spec kept = (old @reserved).filter(one => is_waiting(one, found, design))
+  claim @reserved.size >= kept.size and identical(@reserved[..kept.size], kept)
+
+  // Any other is new. It was drawn by the tally as it now stands, for a free booth that had none.
+  claim every at in kept.size..@reserved.size {
+    balance.has_fewest(@reserved[at].version, design, @sessions, @reserved[..at])
+      and design.booths.has(@reserved[at].booth)
+      and not balance.is_busy(@reserved[at].booth, design, @sessions, now)
+      and every earlier in 0..at { @reserved[earlier].booth != @reserved[at].booth }
   }
 
   claim every booth in design.booths {
     balance.is_busy(booth, design, @sessions, now) or @reserved.any(one => one.booth == booth)
   }
 
-  // An assignment waits until it's used, for as long as the study has a place for it.
-  claim every one in old @reserved {
-    if is_waiting(one, found, design) { @reserved.has(one) }
+  // Nobody who has finished or left holds up a booth.
+  claim every booth in design.booths {
+    @reserved.any(one => one.booth == booth) or any _, session in @sessions {
+      session.record.booth == booth and session.status is :running | :failed | :invalid
+    }
+  }
+
+  // No booth is told that it's free for the next person while someone is running there.
+  claim every at in kept.size..@reserved.size {
+    every _, session in @sessions {
+      not (session.status == :running and session.record.booth == @reserved[at].booth)
+    }
   }
 
   follow_sessions(edit @sessions, found, design, now)
@@ -78,6 +93,12 @@ fn user_of(ticket: Str, found: Findings) -> Text? {
 }
 
 fn is_waiting(assignment: Assignment, found: Findings, design: Study) -> Bool {
+  // An assignment waits until it's used, for as long as the study has a place for it.
+  claim result
+    == (design.booths.has(assignment.booth)
+      and design.versions.has(assignment.version)
+      and every _, seen in found.sessions { not seen.tickets.has(assignment.ticket) })
+
   not found.sessions.any((_, seen) => seen.tickets.has(assignment.ticket))
     and design.booths.has(assignment.booth)
     and design.versions.has(assignment.version)
