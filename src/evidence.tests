@@ -1,4 +1,4 @@
-fn file(name: Str, modified: Int, lines: [Text]) -> Findings {
+fn file(name: Str, modified: Int, lines: [Text]) -> TrialFile {
   source = Source {
     name,
     modified: Moment.epoch() + 1s * modified,
@@ -6,26 +6,25 @@ fn file(name: Str, modified: Int, lines: [Text]) -> Findings {
   }
 
   header = "session,booth,ticket,version,time,trial,attention\n"
-  Findings.of_file(source, header + lines.map(line => "{line}\n").join(""))
+  contents = header + lines.map(line => "{line}\n").join("")
+  TrialFile { source, digest: Frozen.of(Digest.of(contents).0) }
 }
 
-fn merged(files: [Findings]) -> Findings {
-  var all = Findings {}
-  for one in files { all.merge(one) }
-  all
-}
+fn merged(files: [TrialFile]) -> Findings { Findings.of(files, []) }
 
 test "one file may hold several sessions" {
-  found = file("data/b1.csv", 9, ["ann,b1,t1,A,1,1,", "bob,b1,t2,B,2,1,fail", "ann,b1,t1,A,3,2,"])
+  found = merged([
+    file("data/b1.csv", 9, ["ann,b1,t1,A,1,1,", "bob,b1,t2,B,2,1,fail", "ann,b1,t1,A,3,2,"]),
+  ])
   expect found.sessions.keys() == ["ann", "bob"]
   expect found.sessions["ann"].first_missing_trial() == 3
-  expect found.sessions["ann"].failed_checks.is_empty()
-  expect found.sessions["bob"].failed_checks == Set.of([1])
+  expect found.sessions["ann"].facts.failed_checks.is_empty()
+  expect found.sessions["bob"].facts.failed_checks == Set.of([1])
 }
 
 test "a copy adds no session, trial or failure, and isn't newer than its original" {
   lines: List<Text> = ["ann,b1,t1,A,1,1,fail", "ann,b1,t1,A,2,2,"]
-  var files: List<Findings> = [
+  var files: List<TrialFile> = [
     file("data/ann.csv", 2, lines),
     file("data/copy.csv", 500, lines),
     file("data/early-copy.csv", 1, lines[..1]),
@@ -33,7 +32,9 @@ test "a copy adds no session, trial or failure, and isn't newer than its origina
   files.swap(0, each(0..3))
   found = merged(files)
   ann = found.sessions["ann"]
-  expect found.sessions.size == 1 and ann.trials.size == 2 and ann.failed_checks.size == 1
+  expect found.sessions.size == 1
+    and ann.facts.trials.size == 2
+    and ann.facts.failed_checks.size == 1
   expect ann.newest.written == Moment.from_seconds(2) and ann.files.size == 3
 }
 
@@ -42,11 +43,14 @@ test "a session that's resumed in another booth is joined up, and keeps its fail
     file("data/a.csv", 2, ["ann,b1,t1,A,1,1,", "ann,b1,t1,A,2,2,fail"]),
     file("data/b.csv", 9, ["ann,b2,t1,A,8,2,pass", "ann,b2,t1,A,9,3,"]),
   ]).sessions["ann"]
-  expect ann.first_missing_trial() == 4 and ann.failed_checks.size == 1 and ann.newest.booth == "b2"
+  expect ann.first_missing_trial() == 4
+    and ann.facts.failed_checks.size == 1
+    and ann.newest.row.booth == "b2"
 }
 
 test "a gap is found, whatever order the trials came in" {
-  found = file("data/a.csv", 3, ["ann,b1,t1,A,1,4,", "ann,b1,t1,A,2,1,", "ann,b1,t1,A,3,2,"])
+  found =
+    merged([file("data/a.csv", 3, ["ann,b1,t1,A,1,4,", "ann,b1,t1,A,2,1,", "ann,b1,t1,A,3,2,"])])
   expect found.sessions["ann"].first_missing_trial() == 3
 }
 
@@ -54,11 +58,6 @@ test "one excluded file excludes the session" {
   lines: List<Text> = ["ann,b1,t1,A,1,1,"]
   found = merged([file("excluded/a.csv", 1, lines), file("data/a.csv", 1, lines)])
   expect found.sessions["ann"].is_excluded
-}
-
-test "a file's problems take one line" {
-  expect file("data/a.csv", 1, ["x", "y"]).problems
-    == ["data/a.csv: line 2: the row has more or fewer cells than the header (and 1 more)"]
 }
 
 test "a further trial shows activity, though its booth's clock is behind" {

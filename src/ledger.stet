@@ -86,7 +86,7 @@ fn follow_sessions(edit all: Map<Text, Session>, found: Findings, design: Study,
 
 fn user_of(ticket: Str, found: Findings) -> Text? {
   for id, seen in found.sessions {
-    if seen.tickets.has(ticket) { return id }
+    if seen.facts.tickets.has(ticket) { return id }
   }
 
   none
@@ -97,9 +97,9 @@ fn is_waiting(assignment: Assignment, found: Findings, design: Study) -> Bool {
   claim result
     == (design.booths.has(assignment.booth)
       and design.versions.has(assignment.version)
-      and every _, seen in found.sessions { not seen.tickets.has(assignment.ticket) })
+      and every _, seen in found.sessions { not seen.facts.tickets.has(assignment.ticket) })
 
-  not found.sessions.any((_, seen) => seen.tickets.has(assignment.ticket))
+  not found.sessions.any((_, seen) => seen.facts.tickets.has(assignment.ticket))
     and design.booths.has(assignment.booth)
     and design.versions.has(assignment.version)
 }

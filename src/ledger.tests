@@ -1,4 +1,5 @@
-import ./evidence { Source }
+import ./digest { Digest }
+import ./evidence { Source, TrialFile }
 import ./helpers { at, small_study }
 
 test "a used assignment is closed in its session's name" {
@@ -8,7 +9,8 @@ test "a used assignment is closed in its session's name" {
   source = Source { name: "data/a.csv", modified: at(1s), is_excluded: false }
   contents = "session,booth,ticket,version,time,trial,attention\n"
     + "ann,b1,{used.ticket},{used.version},1,,\n"
-  ledger.update(Findings.of_file(source, contents), small_study(), at(1s))
+  file = TrialFile { source, digest: Frozen.of(Digest.of(contents).0) }
+  ledger.update(Findings.of([file], []), small_study(), at(1s))
   expect ledger.closed == [Closed { assignment: used, used_by: "ann" }]
 }
 

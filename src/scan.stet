@@ -1,7 +1,8 @@
 // Finds and reads the trial files below data/ and excluded/. A file is known by its header and not
 // by its name, since people rename them to anything.
 import io
-import ./evidence { Findings, Source }
+import ./digest { Digest }
+import ./evidence { Findings, Source, TrialFile }
 import ./rows { BadHeader }
 import ./trial_file
 
@@ -13,12 +14,16 @@ table Area | folder_name: Str {
 // Remembers what each file held, so that only those that have changed are read again.
 pub type Scanner { lab: Path, known: Map<Text, Known> = Map() }
 
-type Known { stat: io.Stat, findings: Findings }
+type Known { stat: io.Stat, file: TrialFile, problem: Text? }
+
+// The problems are only for the staff to read. A line number can depend on what someone answered,
+// so they're kept out of what the ledger is told.
+pub data Scan { found: Findings, problems: List<Text> }
 
 pub fn Scanner.new(lab: Path) -> Scanner { Scanner { lab } }
 
-// Fails if data/ or excluded/ can't be listed. Trouble with anything in them is in the findings.
-pub fn Scanner.scan(edit self) -> Findings {
+// Fails if data/ or excluded/ can't be listed. Trouble with anything in them is in the result.
+pub fn Scanner.scan(edit self) -> Scan {
   // A file that's moved during one look may be missed in both places, but the next look finds it.
   // Finding it under both names does no harm.
   var present = Set<Text>(), unreadable = Map<Text, Text>()
@@ -28,14 +33,12 @@ pub fn Scanner.scan(edit self) -> Findings {
 
   @known.retain((name, _) => present.has(name))
 
-  var all = Findings {}
-  for name in present.keys().sorted() { all.merge(@known[name].findings) }
-  for name, reason in unreadable {
-    all.unreadable.push(name)
-    all.problems.push("{name}: can't be read: {reason}")
+  names = present.keys().sorted()
+  Scan {
+    found: Findings.of(names.map(name => copy @known[name].file), unreadable.keys()),
+    problems: names.filter_map(name => copy @known[name].problem)
+      + unreadable.map((name, reason) => "{name}: can't be read: {reason}"),
   }
-
-  all
 }
 
 fn Scanner.look(edit self, area: Area, edit present: Set<Text>, edit unreadable: Map<Text, Text>) {
@@ -57,13 +60,14 @@ fn Scanner.look(edit self, area: Area, edit present: Set<Text>, edit unreadable:
         is_excluded: area is :excluded,
       }
 
-      findings = read_file(entry.path, source) catch e {
+      (digest, problem) = read_file(entry.path, name) catch e {
         if e.reason is :canceled { fail e }
         if e.reason is not :missing { unreadable[name] = "{e.reason}" }
         continue
       }
 
-      @known[name] = Known { stat: entry.stat, findings }
+      file = TrialFile { source, digest: Frozen.of(digest) }
+      @known[name] = Known { stat: entry.stat, file, problem }
     }
 
     present.add(name)
@@ -73,14 +77,23 @@ fn Scanner.look(edit self, area: Area, edit present: Set<Text>, edit unreadable:
 // This leaves out a desktop's trash, and the temporary files of editors and of rsync.
 fn is_hidden(below: Str) -> Bool { below.starts_with(".") or below.contains("/.") }
 
-fn read_file(path: Path, source: Source) -> Findings {
+fn read_file(path: Path, name: Str) -> (Digest, Text?) {
   // Recordings may be kept beside the trial files, and are too large to read whole.
   file = io.open(path)
-  if not source.name.lower_ascii().ends_with(".csv") and not has_header(file) { return Findings {} }
+  if not name.lower_ascii().ends_with(".csv") and not has_header(file) { return (Digest {}, none) }
 
-  Findings.of_file(source, file.read_all()) catch BadHeader { column } {
-    Findings { problems: ["{source.name}: the header needs exactly one column named {column}"] }
+  (all, problems) = Digest.of(file.read_all()) catch BadHeader { column } {
+    return (Digest {}, "{name}: the header needs exactly one column named {column}")
   }
+
+  (all, summarize(name, problems))
+}
+
+// A booth that makes one mistake usually makes it in every row, so a file gets only one line.
+fn summarize(name: Str, problems: [Text]) -> Text? {
+  first = try problems.first()
+  more = if problems.size > 1 { " (and {problems.size - 1} more)" } else { "" }
+  "{name}: {first}{more}"
 }
 
 fn has_header(file: io.File) -> Bool {

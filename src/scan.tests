@@ -14,17 +14,17 @@ fn new_scanner() -> Scanner {
 test "a file is followed as it grows, is excluded under another name, and is deleted" {
   var scanner = new_scanner()
   io.save("lab/data/b1/ann.csv", ann)
-  expect scanner.scan().sessions["ann"].trials.size == 1
+  expect scanner.scan().found.sessions["ann"].facts.trials.size == 1
 
   io.append_lines("lab/data/b1/ann.csv", "ann,b1,t1,A,2,2,\n")
-  expect scanner.scan().sessions["ann"].trials.size == 2
+  expect scanner.scan().found.sessions["ann"].facts.trials.size == 2
 
   io.rename("lab/data/b1/ann.csv", "lab/excluded/fell asleep")
-  moved = copy scanner.scan().sessions["ann"]
+  moved = copy scanner.scan().found.sessions["ann"]
   expect moved.is_excluded and moved.files == ["excluded/fell asleep"]
 
   io.remove("lab/excluded/fell asleep")
-  expect scanner.scan().sessions.is_empty()
+  expect scanner.scan().found.sessions.is_empty()
 }
 
 test "other files are passed over, unless they look like trial files" {
@@ -35,9 +35,9 @@ test "other files are passed over, unless they look like trial files" {
   io.save("lab/data/notes.txt", "Ann was late.\n")
   io.save("lab/data/empty.csv", "")
   io.save("lab/data/typo.CSV", ann.replace("ticket", "tiket"))
-  found = scanner.scan()
+  Scan { found, problems } = scanner.scan()
   expect found.sessions.is_empty()
-  expect found.problems == ["data/typo.CSV: the header needs exactly one column named ticket"]
+  expect problems == ["data/typo.CSV: the header needs exactly one column named ticket"]
 }
 
 test "what can't be read is reported, and the rest is still read" {
@@ -47,11 +47,11 @@ test "what can't be read is reported, and the rest is still read" {
   file_details.make_symlink("ann.csv", "lab/data/link.csv")
   file_details.chmod("lab/data/b1", 0)
   file_details.chmod("lab/data/bob.csv", 0)
-  found = scanner.scan()
+  Scan { found, problems } = scanner.scan()
   expect found.sessions.keys() == ["ann"]
   expect found.unreadable.sorted() == ["data/b1", "data/bob.csv", "data/link.csv"]
   expect found.is_unreadable("data/b1/x.csv") and not found.is_unreadable("data/b10/x.csv")
-  expect found.problems.has("data/link.csv: can't be read: links aren't followed")
+  expect problems.has("data/link.csv: can't be read: links aren't followed")
 }
 
 test "a missing folder isn't taken for an empty one" {
@@ -69,8 +69,15 @@ test "a trial file is still one under any other name" {
     ann + "a row that's flawed\n",
   )
   io.save("lab/data/ann.csv", contents)
-  expect not scanner.scan().sessions["ann"].is_excluded
+  expect not scanner.scan().found.sessions["ann"].is_excluded
 
   io.save("lab/excluded/felt ill", contents)
-  expect scanner.scan().sessions["ann"].is_excluded
+  expect scanner.scan().found.sessions["ann"].is_excluded
+}
+
+test "a file's problems take one line" {
+  var scanner = new_scanner()
+  io.save("lab/data/a.csv", ann + "x\ny\n")
+  expect scanner.scan().problems
+    == ["data/a.csv: line 3: the row has more or fewer cells than the header (and 1 more)"]
 }

@@ -27,17 +27,17 @@ pub data Record {
 }
 
 pub fn Record.of(seen: Evidence) -> Record {
-  claim every trial in 1..result.first_missing_trial { seen.trials.has(trial) }
-  claim result.failed_checks == seen.failed_checks and result.is_excluded == seen.is_excluded
+  claim every trial in 1..result.first_missing_trial { seen.facts.trials.has(trial) }
+  claim result.failed_checks == seen.facts.failed_checks and result.is_excluded == seen.is_excluded
 
   (booth, last_heard) = seen.last_activity()
   Record {
-    versions: seen.versions.keys().sorted(),
+    versions: seen.facts.versions.keys().sorted(),
     booth,
-    trial_count: seen.trials.size,
+    trial_count: seen.facts.trials.size,
     first_missing_trial: seen.first_missing_trial(),
-    failed_checks: seen.failed_checks,
-    newest_row: seen.newest.rank,
+    failed_checks: seen.facts.failed_checks,
+    newest_row: seen.newest.row.rank,
     last_heard,
     files: seen.files,
     is_excluded: seen.is_excluded,
@@ -79,8 +79,8 @@ pub fn Record.judge(self, design: Study, now: Moment) -> Status {
 pub proof fn complete_means_usable(seen: Evidence, design: Study, now: Moment) {
   claim if Record.of(seen).judge(design, now) == :complete {
     not seen.is_excluded
-      and seen.failed_checks.size <= design.allowed_failed_checks
-      and every trial in 1..=design.trials { seen.trials.has(trial) }
+      and seen.facts.failed_checks.size <= design.allowed_failed_checks
+      and every trial in 1..=design.trials { seen.facts.trials.has(trial) }
   }
 }
 

@@ -2,7 +2,7 @@
 import system
 import tasks
 import ./ledger { Ledger }
-import ./scan { Scanner }
+import ./scan { Scan, Scanner }
 import ./status_folder { StatusFolder }
 import ./study { Study }
 import ./tally
@@ -26,7 +26,7 @@ pub fn Watcher.pass(edit self) -> Text {
   // A booth is never offered an assignment that a crash could make the watcher forget.
   claim before StatusFolder.publish(_, shown, _) { StatusFolder.commit(state: shown) returned _ }
 
-  found = @scanner.scan()
+  Scan { found, problems } = @scanner.scan()
   now = Clock.now()
 
   // Draws that couldn't be saved are dropped, since the tally may be different by the next pass.
@@ -34,9 +34,9 @@ pub fn Watcher.pass(edit self) -> Text {
   next.update(found, @design, now)
   @status.commit(next)
   @state = next
-  @problem_count = found.problems.size
+  @problem_count = problems.size
 
-  text = tally.text(@state, found.problems, @design, now)
+  text = tally.text(@state, problems, @design, now)
   @status.publish(@state, text)
   text
 }

@@ -1,0 +1,101 @@
+// What one trial file's rows say about each session. Nothing here knows the file's name or date, so
+// a copy has the same digest as its original.
+import ./rows { Row }
+import ./trial_file
+
+// These are all sets, so a row that turns up again adds nothing.
+pub data Facts {
+  versions: Set<Text> = Set(),
+  tickets: Set<Text> = Set(),
+  trials: Set<Int> = Set(),
+  failed_checks: Set<Int> = Set(),  // the numbers of those trials
+}
+
+pub type Fact = version(Text) | ticket(Text) | trial(Int) | failed_check(Int)
+
+pub spec fn Facts.has(self, fact: Fact) -> Bool {
+  match fact {
+    :version(version) => @versions.has(version)
+    :ticket(ticket) => @tickets.has(ticket)
+    :trial(trial) => @trials.has(trial)
+    :failed_check(trial) => @failed_checks.has(trial)
+  }
+}
+
+spec fn states(row: Row, fact: Fact) -> Bool {
+  match fact {
+    :version(version) => row.version == version
+    :ticket(ticket) => row.ticket == ticket
+    :trial(trial) => row.trial is some(number) and number == trial
+    :failed_check(trial) => row.has_failed_check and row.trial is some(number) and number == trial
+  }
+}
+
+fn Facts.add(edit self, row: Row) {
+  claim every fact: Fact { @has(fact) == ((old self).has(fact) or states(row, fact)) }
+
+  @versions.add(row.version)
+  @tickets.add(row.ticket)
+  if row.trial is some(trial) {
+    @trials.add(trial)
+    if row.has_failed_check { @failed_checks.add(trial) }
+  }
+}
+
+pub fn Facts.add_all(edit self, other: Facts) {
+  claim every fact: Fact { @has(fact) == ((old self).has(fact) or other.has(fact)) }
+
+  @versions.add_all(other.versions)
+  @tickets.add_all(other.tickets)
+  @trials.add_all(other.trials)
+  @failed_checks.add_all(other.failed_checks)
+}
+
+// The row of a session that ranks highest in some way.
+pub data Leader<Rank> { rank: Rank, booth: Text }
+
+pub data Summary {
+  facts: Facts = Facts {},
+  newest: Leader<Moment>,  // the row with the latest time, by its booth's clock
+  furthest: Leader<Int>,   // the row with the highest trial, or 0 if there's none yet
+}
+
+pub data Digest { sessions: Map<Text, Summary> = Map() }
+
+spec fn Digest.has(self, id: Str, fact: Fact) -> Bool {
+  @sessions.get(id) is some(summary) and summary.facts.has(fact)
+}
+
+pub fn Digest.add(edit self, row: Row) {
+  // A row adds what it states to its own session, and nothing else.
+  claim every id: Text {
+    @sessions.has(id) == ((old @sessions).has(id) or id == row.session)
+  }
+
+  claim every id: Text {
+    every fact: Fact {
+      @has(id, fact) == ((old self).has(id, fact) or (id == row.session and states(row, fact)))
+    }
+  }
+
+  edit summary = @sessions.get_or_insert_by(row.session, () => Summary {
+    newest: Leader { rank: row.time, booth: row.booth },
+    furthest: Leader { rank: 0, booth: row.booth },
+  })
+
+  summary.facts.add(row)
+  if row.time >= summary.newest.rank {
+    summary.newest = Leader { rank: row.time, booth: row.booth }
+  }
+
+  if row.trial is some(trial) and trial >= summary.furthest.rank {
+    summary.furthest = Leader { rank: trial, booth: row.booth }
+  }
+}
+
+// Also returns what was wrong with the rows that were left out.
+pub fn Digest.of(contents: [u8]) -> (Digest, List<Text>) {
+  var all = Digest {}
+  report = trial_file.read(contents, row => all.add(row))
+  (all, report.problems)
+}
