@@ -1,5 +1,5 @@
 // What all the trial files together say about each session.
-import ./digest { Digest, Facts, Leader, Summary }
+import ./digest { Digest, Fact, Facts, Leader, Summary }
 import ./study { Positive }
 
 pub data Source {
@@ -41,7 +41,7 @@ fn Evidence.of(summary: Summary, source: Source) -> Evidence {
 
 fn Evidence.merge(edit self, other: Evidence) {
   // A fact is there once if any file has it, and a second file can't hide it.
-  claim every fact: digest.Fact {
+  claim every fact: Fact {
     @facts.has(fact) == ((old @facts).has(fact) or other.facts.has(fact))
   }
 
@@ -88,13 +88,90 @@ pub fn Findings.is_unreadable(self, file: Str) -> Bool {
   @unreadable.any(name => file == name or file.starts_with("{name}/"))
 }
 
+// What a file would show of a session if it were the only one.
+pub spec fn TrialFile.evidence_of(self, id: Str) -> Evidence? {
+  Evidence.of(try @digest.sessions.get(id), @source)
+}
+
+// `whole` has all that `part` does, so joining them would change only its list of files.
+pub spec fn includes(whole: Evidence, part: Evidence) -> Bool {
+  (every fact: Fact {
+    if part.facts.has(fact) { whole.facts.has(fact) }
+  })
+    and (whole.is_excluded or not part.is_excluded)
+    and not whole.newest.is_replaced_by(part.newest)
+    and not whole.furthest.is_replaced_by(part.furthest)
+}
+
+// All that `seen` has is in one of the files.
+pub spec fn comes_from(seen: Evidence, id: Str, files: [TrialFile]) -> Bool {
+  (every fact: Fact {
+    if seen.facts.has(fact) {
+      any file in files { file.evidence_of(id) is some(part) and part.facts.has(fact) }
+    }
+  })
+    and (not seen.is_excluded
+      or any file in files { file.evidence_of(id) is some(part) and part.is_excluded })
+    and (any file in files {
+      file.evidence_of(id) is some(part) and part.newest == seen.newest
+    })
+    and (any file in files {
+      file.evidence_of(id) is some(part) and part.furthest == seen.furthest
+    })
+}
+
 pub fn Findings.of(files: [TrialFile], take unreadable: List<Text>) -> Findings {
+  // Nothing that a file shows is lost, and nothing is made up.
+  claim every file in files {
+    every id: Text {
+      if file.evidence_of(id) is some(part) {
+        result.sessions.get(id) is some(seen) and includes(seen, part)
+      }
+    }
+  }
+
+  claim every id, seen in result.sessions { comes_from(seen, id, files) }
+  claim result.unreadable == old unreadable
+
   var sessions = Map<Text, Evidence>()
-  for file in files { add_file(edit sessions, file) }
+  for at, file in files {
+    invariant every earlier in files[..at] {
+      every id: Text {
+        if earlier.evidence_of(id) is some(part) {
+          sessions.get(id) is some(seen) and includes(seen, part)
+        }
+      }
+    }
+
+    invariant every id, seen in sessions { comes_from(seen, id, files) }
+
+    add_file(edit sessions, file)
+  }
+
   Findings { sessions, unreadable }
 }
 
+spec fn is_join(both: Evidence, a: Evidence, b: Evidence) -> Bool {
+  (every fact: Fact {
+    both.facts.has(fact) == (a.facts.has(fact) or b.facts.has(fact))
+  })
+    and both.is_excluded == (a.is_excluded or b.is_excluded)
+    and both.newest == (if a.newest.is_replaced_by(b.newest) { b.newest } else { a.newest })
+    and both.furthest
+      == (if a.furthest.is_replaced_by(b.furthest) { b.furthest } else { a.furthest })
+}
+
+spec fn is_joined(both: Evidence?, a: Evidence?, b: Evidence?) -> Bool {
+  known = a else return identical(both, b)
+  more = b else return identical(both, a)
+  both is some(all) and is_join(all, known, more)
+}
+
 fn add_file(edit all: Map<Text, Evidence>, file: TrialFile) {
+  claim every id: Text {
+    is_joined(all.get(id), (old all).get(id), file.evidence_of(id))
+  }
+
   for id, summary in file.digest.sessions {
     more = Evidence.of(summary, file.source)
     if edit all.get(id) is some(known) { known.merge(more) } else { all[id] = more }

@@ -1,7 +1,7 @@
 // All that the watcher knows, and how one pass over the trial files changes it.
 import json { Json }
 import ./balance { Assignment }
-import ./evidence { Findings }
+import ./evidence { Evidence, Findings }
 import ./sessions { Record, Session, Sighting }
 import ./study { Study }
 
@@ -16,6 +16,23 @@ pub data Ledger {
 
 pub Ledger is Json { is_saved = true }
 
+// Nobody is complete whose files show an exclusion, or have ever shown too many failed checks. And
+// either the files have every trial, or the earlier record did.
+spec fn is_earned(session: Session, before: Session?, seen: Evidence?, design: Study) -> Bool {
+  if session.status != :complete { return true }
+  failed = session.record.failed_checks
+  had_finished = before is some(known) and known.record.first_missing_trial > design.trials
+  failed.size <= design.allowed_failed_checks
+    and (if before is some(known) { failed.has_all(known.record.failed_checks) } else { true })
+    and if seen is some(shown) {
+      not shown.is_excluded
+        and failed.has_all(shown.facts.failed_checks)
+        and (had_finished or every trial in 1..=design.trials { shown.facts.trials.has(trial) })
+    } else {
+      had_finished
+    }
+}
+
 pub fn Ledger.update(edit self, found: Findings, design: Study, now: Moment) {
   // Every session that was ever found has one entry, and a verdict that's up to date.
   claim every id: Text {
@@ -23,6 +40,10 @@ pub fn Ledger.update(edit self, found: Findings, design: Study, now: Moment) {
   }
 
   claim every _, session in @sessions { session.status == session.record.judge(design, now) }
+
+  claim every id, session in @sessions {
+    is_earned(session, (old @sessions).get(id), found.sessions.get(id), design)
+  }
 
   // A ticket stops being reserved as soon as any row names it, so nobody holds two places.
   spec kept = (old @reserved).filter(one => is_waiting(one, found, design))
@@ -69,19 +90,36 @@ pub fn Ledger.update(edit self, found: Findings, design: Study, now: Moment) {
 fn follow_sessions(edit all: Map<Text, Session>, found: Findings, design: Study, now: Moment) {
   claim every id: Text { all.has(id) == ((old all).has(id) or found.sessions.has(id)) }
   claim every _, session in all { session.status == session.record.judge(design, now) }
-
-  for id, edit session in all {
-    sighting = Sighting {
-      record: found.sessions.get(id).map(seen => Record.of(seen)),
-      unreadable_files: session.record.files.filter(name => found.is_unreadable(name)),
-    }
-
-    session.follow(sighting, design, now)
+  claim every id, session in all {
+    is_earned(session, (old all).get(id), found.sessions.get(id), design)
   }
+
+  for id, edit session in all { session = followed(id, session, found, design, now) }
 
   for id, seen in found.sessions {
-    if not all.has(id) { all[id] = Session.new(Record.of(seen), design, now) }
+    if not all.has(id) { all[id] = first_seen(seen, design, now) }
   }
+}
+
+pub fn followed(id: Str, known: Session, found: Findings, design: Study, now: Moment) -> Session {
+  claim result.status == result.record.judge(design, now)
+  claim is_earned(result, known, found.sessions.get(id), design)
+
+  sighting = Sighting {
+    record: found.sessions.get(id).map(seen => Record.of(seen)),
+    unreadable_files: known.record.files.filter(name => found.is_unreadable(name)),
+  }
+
+  var session = copy known
+  session.follow(sighting, design, now)
+  session
+}
+
+pub fn first_seen(seen: Evidence, design: Study, now: Moment) -> Session {
+  claim result.status == result.record.judge(design, now)
+  claim is_earned(result, none, seen, design)
+
+  Session.new(Record.of(seen), design, now)
 }
 
 fn user_of(ticket: Str, found: Findings) -> Text? {

@@ -28,6 +28,12 @@ pub data Record {
 
 pub fn Record.of(seen: Evidence) -> Record {
   claim every trial in 1..result.first_missing_trial { seen.facts.trials.has(trial) }
+  claim not seen.facts.trials.has(result.first_missing_trial) and not result.is_missing
+  claim every version: Text {
+    result.versions.has(version) == seen.facts.versions.has(version)
+  }
+
+  claim result.versions.size == seen.facts.versions.size
   claim result.failed_checks == seen.facts.failed_checks and result.is_excluded == seen.is_excluded
 
   (booth, last_heard) = seen.last_activity()
