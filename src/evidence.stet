@@ -120,17 +120,19 @@ pub spec fn comes_from(seen: Evidence, id: Str, files: [TrialFile]) -> Bool {
     })
 }
 
-pub fn Findings.of(files: [TrialFile], take unreadable: List<Text>) -> Findings {
-  // Nothing that a file shows is lost, and nothing is made up.
-  claim every file in files {
+// Nothing that a file shows is lost, and nothing is made up.
+pub spec fn Findings.sum_up(self, files: [TrialFile]) -> Bool {
+  (every file in files {
     every id: Text {
       if file.evidence_of(id) is some(part) {
-        result.sessions.get(id) is some(seen) and includes(seen, part)
+        @sessions.get(id) is some(seen) and includes(seen, part)
       }
     }
-  }
+  }) and every id, seen in @sessions { comes_from(seen, id, files) }
+}
 
-  claim every id, seen in result.sessions { comes_from(seen, id, files) }
+pub fn Findings.of(files: [TrialFile], take unreadable: List<Text>) -> Findings {
+  claim result.sum_up(files)
   claim result.unreadable == old unreadable
 
   var sessions = Map<Text, Evidence>()

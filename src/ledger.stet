@@ -45,6 +45,18 @@ pub fn Ledger.update(edit self, found: Findings, design: Study, now: Moment) {
     is_earned(session, (old @sessions).get(id), found.sessions.get(id), design)
   }
 
+  // Each session is followed by itself, whatever order the files came in.
+  claim every id, known in old @sessions {
+    followed(id, known, found, design, now) returns _
+      and identical(@sessions[id], followed(id, known, found, design, now))
+  }
+
+  claim every id, seen in found.sessions {
+    (old @sessions).has(id)
+      or (first_seen(seen, design, now) returns _
+        and identical(@sessions[id], first_seen(seen, design, now)))
+  }
+
   // A ticket stops being reserved as soon as any row names it, so nobody holds two places.
   spec kept = (old @reserved).filter(one => is_waiting(one, found, design))
   claim @reserved.size >= kept.size and identical(@reserved[..kept.size], kept)
@@ -94,6 +106,17 @@ fn follow_sessions(edit all: Map<Text, Session>, found: Findings, design: Study,
     is_earned(session, (old all).get(id), found.sessions.get(id), design)
   }
 
+  claim every id, known in old all {
+    followed(id, known, found, design, now) returns _
+      and identical(all[id], followed(id, known, found, design, now))
+  }
+
+  claim every id, seen in found.sessions {
+    (old all).has(id)
+      or (first_seen(seen, design, now) returns _
+        and identical(all[id], first_seen(seen, design, now)))
+  }
+
   for id, edit session in all { session = followed(id, session, found, design, now) }
 
   for id, seen in found.sessions {
@@ -130,7 +153,7 @@ fn user_of(ticket: Str, found: Findings) -> Text? {
   none
 }
 
-fn is_waiting(assignment: Assignment, found: Findings, design: Study) -> Bool {
+pub fn is_waiting(assignment: Assignment, found: Findings, design: Study) -> Bool {
   // An assignment waits until it's used, for as long as the study has a place for it.
   claim result
     == (design.booths.has(assignment.booth)

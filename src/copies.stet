@@ -1,0 +1,148 @@
+// The proof that copying or renaming files changes no verdict and no total. Nothing here is run.
+import ./balance { Assignment }
+import ./evidence { Evidence, Findings, TrialFile }
+import ./ledger { Ledger }
+import ./sessions { Record, Session }
+import ./study { Study }
+
+part proofs/copies
+
+// Each of `files` has the rows of one of `originals`, on the same side of excluded/, and isn't
+// older. Their names, their order and how many there are of each don't come into it.
+pub spec fn are_copies(files: [TrialFile], originals: [TrialFile]) -> Bool {
+  every file in files {
+    any original in originals {
+      identical(file.digest, original.digest)
+        and file.source.is_excluded == original.source.is_excluded
+        and file.source.modified >= original.source.modified
+    }
+  }
+}
+
+// A record lists its files, so those are all that may differ.
+spec fn same_record(a: Record, b: Record) -> Bool { Record { ..a, files: b.files } == b }
+
+spec fn same_session(a: Session, b: Session) -> Bool {
+  same_record(a.record, b.record) and Session { ..a, record: b.record } == b
+}
+
+spec fn same_sessions(a: Map<Text, Session>, b: Map<Text, Session>) -> Bool {
+  every id: Text {
+    a.has(id) == b.has(id) and (not a.has(id) or same_session(a[id], b[id]))
+  }
+}
+
+spec fn same_total(version: Str, a: Map<Text, Session>, b: Map<Text, Session>) -> Bool {
+  balance.places_taken(version, a, []) == balance.places_taken(version, b, [])
+}
+
+// Copying or renaming files after a pass leaves every verdict and total as it was.
+pub fn copies_change_nothing(
+  edit state: Ledger,
+  files: [TrialFile],
+  others: [TrialFile],
+  design: Study,
+  now: Moment,
+) -> ProofOnly<Bool> {
+  proved require are_copies(files, others), are_copies(others, files)
+  claim result
+
+  (found_a, found_b) = (Findings.of(files, []), Findings.of(others, []))
+  proof findings_agree(files, others, found_a, found_b)
+  spec first = state.sessions
+  state.update(found_a, design, now)
+  spec before = state.sessions
+  state.update(found_b, design, now)
+
+  prove every id: Text {
+    if first.has(id) { same_session(before[id], state.sessions[id]) }
+  } by {
+    second_pass_is_idle(id, first[id], before[id], found_a, found_b, design, now)
+  }
+
+  prove every id: Text {
+    if found_a.sessions.has(id) and not first.has(id) {
+      same_session(before[id], state.sessions[id])
+    }
+  } by {
+    second_sight_is_idle(id, before[id], found_a, found_b, design, now)
+  }
+
+  prove same_sessions(before, state.sessions)
+  prove every version: Text { same_total(version, before, state.sessions) } by {
+    totals_agree(before, state.sessions, version)
+  }
+
+  proof_only(
+    same_sessions(before, state.sessions)
+      and every version: Text { same_total(version, before, state.sessions) }
+  )
+}
+
+// Nor do copies and names matter later. If two labs agree, and their files differ in nothing else,
+// they still agree after a pass, whatever new rows it brings. The same booths are then free, and
+// the same tickets are used.
+pub fn copies_make_no_difference(
+  edit a: Ledger,
+  edit b: Ledger,
+  files: [TrialFile],
+  others: [TrialFile],
+  design: Study,
+  now: Moment,
+) -> ProofOnly<Bool> {
+  proved require are_copies(files, others), are_copies(others, files)
+  proved require same_sessions(a.sessions, b.sessions)
+  claim result
+
+  (found_a, found_b) = (Findings.of(files, []), Findings.of(others, []))
+  proof findings_agree(files, others, found_a, found_b)
+  spec old_a = a.sessions
+  spec old_b = b.sessions
+  a.update(found_a, design, now)
+  b.update(found_b, design, now)
+
+  prove every id: Text {
+    if old_a.has(id) { same_session(a.sessions[id], b.sessions[id]) }
+  } by {
+    sessions_agree(id, old_a[id], old_b[id], found_a, found_b, design, now)
+  }
+
+  prove every id: Text {
+    if found_a.sessions.has(id) and not old_a.has(id) {
+      same_session(a.sessions[id], b.sessions[id])
+    }
+  } by {
+    new_sessions_agree(found_a.sessions[id], found_b.sessions[id], design, now)
+  }
+
+  prove same_sessions(a.sessions, b.sessions)
+  prove every version: Text { same_total(version, a.sessions, b.sessions) } by {
+    totals_agree(a.sessions, b.sessions, version)
+  }
+
+  prove every booth: Text {
+    balance.is_busy(booth, design, a.sessions, now)
+      == balance.is_busy(booth, design, b.sessions, now)
+  } by {
+    busy_booths_agree(a.sessions, b.sessions, booth, design, now)
+    busy_booths_agree(b.sessions, a.sessions, booth, design, now)
+  }
+
+  prove every one: Assignment {
+    ledger.is_waiting(one, found_a, design) == ledger.is_waiting(one, found_b, design)
+  } by {
+    tickets_agree(found_a, found_b, one, design)
+  }
+
+  proof_only(
+    same_sessions(a.sessions, b.sessions)
+      and (every version: Text { same_total(version, a.sessions, b.sessions) })
+      and (every booth: Text {
+        balance.is_busy(booth, design, a.sessions, now)
+          == balance.is_busy(booth, design, b.sessions, now)
+      })
+      and every one: Assignment {
+        ledger.is_waiting(one, found_a, design) == ledger.is_waiting(one, found_b, design)
+      }
+  )
+}

@@ -1,0 +1,228 @@
+// The lemmas behind copies.stet.
+part of copies
+
+spec fn same_evidence(a: Evidence, b: Evidence) -> Bool {
+  a.facts == b.facts
+    and a.newest == b.newest
+    and a.furthest == b.furthest
+    and a.is_excluded == b.is_excluded
+}
+
+spec fn same_findings(a: Findings, b: Findings) -> Bool {
+  every id: Text {
+    a.sessions.has(id) == b.sessions.has(id)
+      and (not a.sessions.has(id) or same_evidence(a.sessions[id], b.sessions[id]))
+  }
+}
+
+// Joining the files
+
+proof fn copies_add_nothing(
+  files: [TrialFile],
+  originals: [TrialFile],
+  a: Findings,
+  b: Findings,
+  id: Text,
+) {
+  require are_copies(files, originals), a.sum_up(files), b.sum_up(originals), a.sessions.has(id)
+  claim b.sessions.has(id) and evidence.includes(b.sessions[id], a.sessions[id])
+}
+
+proof fn includes_both_ways(a: Evidence, b: Evidence) {
+  require evidence.includes(a, b), evidence.includes(b, a)
+  claim same_evidence(a, b)
+
+  prove every version: Text {
+    a.facts.has(:version(version)) == b.facts.has(:version(version))
+  }
+
+  prove every ticket: Text { a.facts.has(:ticket(ticket)) == b.facts.has(:ticket(ticket)) }
+  prove every trial: Int { a.facts.has(:trial(trial)) == b.facts.has(:trial(trial)) }
+  prove every trial: Int {
+    a.facts.has(:failed_check(trial)) == b.facts.has(:failed_check(trial))
+  }
+}
+
+proof fn findings_agree(files: [TrialFile], others: [TrialFile], a: Findings, b: Findings) {
+  require are_copies(files, others), are_copies(others, files), a.sum_up(files), b.sum_up(others)
+  claim same_findings(a, b)
+
+  prove every id: Text {
+    if b.sessions.has(id) { a.sessions.has(id) }
+  } by {
+    copies_add_nothing(others, files, b, a, id)
+  }
+
+  prove every id: Text {
+    if a.sessions.has(id) {
+      b.sessions.has(id) and same_evidence(a.sessions[id], b.sessions[id])
+    }
+  } by {
+    copies_add_nothing(files, others, a, b, id)
+    copies_add_nothing(others, files, b, a, id)
+    includes_both_ways(a.sessions[id], b.sessions[id])
+  }
+}
+
+proof fn tickets_agree(a: Findings, b: Findings, one: Assignment, design: Study) {
+  require same_findings(a, b)
+  claim ledger.is_waiting(one, a, design) == ledger.is_waiting(one, b, design)
+
+  prove every id, seen in a.sessions {
+    b.sessions.has(id) and b.sessions[id].facts.tickets == seen.facts.tickets
+  }
+
+  prove every id, seen in b.sessions {
+    a.sessions.has(id) and a.sessions[id].facts.tickets == seen.facts.tickets
+  }
+}
+
+// Following one session
+
+proof fn sorted_keys_agree(a: Set<Text>, b: Set<Text>) {
+  require a == b
+  claim a.keys().sorted() == b.keys().sorted()
+
+  (xs, ys) = (a.keys().sorted(), b.keys().sorted())
+  permutation_distinct(xs, a.keys(), x => x)
+  permutation_distinct(ys, b.keys(), x => x)
+  permutation_has_same_items(xs, a.keys())
+  permutation_has_same_items(ys, b.keys())
+  prove every x in xs { b.has(x) }
+  prove every x in xs {
+    any y in b.keys() { y == x }
+  }
+
+  prove every x in xs { ys.has(x) }
+  prove every y in ys { a.has(y) }
+  prove every y in ys {
+    any x in a.keys() { y == x }
+  }
+
+  prove every y in ys { xs.has(y) }
+  same_members_sorted(xs, ys, (x, y) => x < y)
+}
+
+proof fn records_agree(a: Evidence, b: Evidence) {
+  require same_evidence(a, b)
+  claim same_record(Record.of(a), Record.of(b))
+
+  (x, y) = (Record.of(a), Record.of(b))
+  sorted_keys_agree(a.facts.versions, b.facts.versions)
+  prove x.versions == y.versions
+  prove x.trial_count == y.trial_count
+  prove x.first_missing_trial == y.first_missing_trial
+  prove x.booth == y.booth and x.last_heard == y.last_heard
+  prove x.failed_checks == y.failed_checks
+}
+
+proof fn new_sessions_agree(a: Evidence, b: Evidence, design: Study, now: Moment) {
+  require same_evidence(a, b)
+  claim same_session(ledger.first_seen(a, design, now), ledger.first_seen(b, design, now))
+
+  records_agree(a, b)
+}
+
+proof fn sessions_agree(
+  id: Text,
+  x: Session,
+  y: Session,
+  a: Findings,
+  b: Findings,
+  design: Study,
+  now: Moment,
+) {
+  require same_session(x, y), same_findings(a, b), a.unreadable.is_empty(), b.unreadable.is_empty()
+  claim same_session(ledger.followed(id, x, a, design, now), ledger.followed(id, y, b, design, now))
+
+  (p, q) = (ledger.followed(id, x, a, design, now), ledger.followed(id, y, b, design, now))
+  prove x.record.files.filter(name => a.is_unreadable(name)).is_empty()
+  prove y.record.files.filter(name => b.is_unreadable(name)).is_empty()
+  if a.sessions.has(id) { records_agree(a.sessions[id], b.sessions[id]) }
+  prove p.was_resumed == q.was_resumed
+  prove p.doubted_since == q.doubted_since
+  prove p.record.trial_count == q.record.trial_count
+  prove p.record.versions == q.record.versions
+  prove p.record.failed_checks == q.record.failed_checks
+  prove same_record(p.record, q.record)
+  prove p.status == q.status
+}
+
+proof fn second_sight_is_idle(
+  id: Text,
+  y: Session,
+  a: Findings,
+  b: Findings,
+  design: Study,
+  now: Moment,
+) {
+  require same_findings(a, b), b.unreadable.is_empty(), a.sessions.has(id)
+  require identical(y, ledger.first_seen(a.sessions[id], design, now))
+  claim same_session(y, ledger.followed(id, y, b, design, now))
+
+  z = ledger.followed(id, y, b, design, now)
+  prove y.record.files.filter(name => b.is_unreadable(name)).is_empty()
+  records_agree(a.sessions[id], b.sessions[id])
+  prove y.record.failed_checks == z.record.failed_checks
+  prove same_record(y.record, z.record)
+}
+
+proof fn second_pass_is_idle(
+  id: Text,
+  x: Session,
+  y: Session,
+  a: Findings,
+  b: Findings,
+  design: Study,
+  now: Moment,
+) {
+  require same_findings(a, b), a.unreadable.is_empty(), b.unreadable.is_empty()
+  require identical(y, ledger.followed(id, x, a, design, now))
+  claim same_session(y, ledger.followed(id, y, b, design, now))
+
+  z = ledger.followed(id, y, b, design, now)
+  prove x.record.files.filter(name => a.is_unreadable(name)).is_empty()
+  prove y.record.files.filter(name => b.is_unreadable(name)).is_empty()
+  if a.sessions.has(id) { records_agree(a.sessions[id], b.sessions[id]) }
+  prove y.was_resumed == z.was_resumed
+  prove y.doubted_since == z.doubted_since
+  prove y.record.failed_checks == z.record.failed_checks
+  prove same_record(y.record, z.record)
+}
+
+// Adding up. The two ledgers may list their sessions in different orders.
+
+proof fn counts_no_more(a: Map<Text, Session>, b: Map<Text, Session>, version: Text) {
+  require same_sessions(a, b)
+  claim a.values().count(one => one.counts_for(version))
+    <= b.values().count(one => one.counts_for(version))
+
+  xs = a.entry_list().filter(entry => entry.value.counts_for(version))
+  ys = b.entry_list().filter(entry => entry.value.counts_for(version))
+  prove every x in xs {
+    any y in ys { y.key == x.key }
+  }
+
+  pigeonhole(xs, entry => entry.key, ys.map(entry => entry.key))
+}
+
+proof fn totals_agree(a: Map<Text, Session>, b: Map<Text, Session>, version: Text) {
+  require same_sessions(a, b)
+  claim same_total(version, a, b)
+
+  counts_no_more(a, b, version)
+  counts_no_more(b, a, version)
+}
+
+proof fn busy_booths_agree(
+  a: Map<Text, Session>,
+  b: Map<Text, Session>,
+  booth: Text,
+  design: Study,
+  now: Moment,
+) {
+  require same_sessions(a, b)
+  claim if balance.is_busy(booth, design, a, now) { balance.is_busy(booth, design, b, now) }
+
+  prove every id, session in a { b.has(id) and same_record(session.record, b[id].record) }
+}
