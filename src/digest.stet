@@ -95,6 +95,11 @@ pub fn Digest.add(edit self, row: Row) {
 
 // Also returns what was wrong with the rows that were left out.
 pub fn Digest.of(contents: [u8]) -> (Digest, List<Text>) {
+  // The digest is given nothing but what Header.read picks out.
+  claim before Digest.add(_, row) {
+    last rows.Header.read returned reading and reading == :row(row)
+  }
+
   var all = Digest {}
   report = trial_file.read(contents, row => all.add(row))
   (all, report.problems)

@@ -22,7 +22,7 @@ pub table Flaw  | message: Str {
 }
 
 // Where each of the seven columns is, and how many a row has in all.
-pub data Columns {
+data Columns {
   session: Size,
   booth: Size,
   ticket: Size,
@@ -54,7 +54,7 @@ spec fn Columns.fit(self, header: [Text]) -> Bool {
     and header.get(@attention) == "attention"
 }
 
-pub fn Columns.of(header: [Text]) -> Columns {
+fn Columns.of(header: [Text]) -> Columns {
   claim if succeeds { result.fit(header) }
 
   Columns {
@@ -69,9 +69,23 @@ pub fn Columns.of(header: [Text]) -> Columns {
   }
 }
 
+// A file's first row.
+pub type Header { pub readonly cells: List<Text>, columns: Columns }
+  claim @columns.fit(@cells.map(column_name))
+
+fn column_name(cell: Text) -> Text { cell.trim().lower_ascii() }
+
+pub fn Header.of(cells: [Text]) -> Header {
+  claim if succeeds { result.cells == cells }
+
+  Header { cells, columns: Columns.of(cells.map(column_name)) }
+}
+
 pub type Reading = row(Row) | flawed(Flaw)
 
-pub fn Columns.read(self, cells: [Text]) -> Reading {
+pub fn Header.read(self, cells: [Text]) -> Reading { @columns.read(cells) }
+
+fn Columns.read(self, cells: [Text]) -> Reading {
   if cells.size != @width { return :flawed(:wrong_width) }
 
   read_cells(
@@ -122,12 +136,14 @@ spec fn is_needed(column: Str) -> Bool {
   column is "session" | "booth" | "ticket" | "version" | "time" | "trial" | "attention"
 }
 
-// Two rows that differ only in the lab's own columns are read alike.
-pub proof fn outcome_is_ignored(header: [Text], columns: Columns, cells: [Text], others: [Text]) {
-  require columns.fit(header), cells.size == header.size, others.size == header.size
-  require every at in 0..header.size {
-    if is_needed(header[at]) { cells[at] == others[at] }
+pub spec fn agree_where_needed(header: [Text], cells: [Text], others: [Text]) -> Bool {
+  cells.size == others.size and every at in 0..min(header.size, cells.size) {
+    if is_needed(column_name(header[at])) { cells[at] == others[at] }
   }
+}
 
-  claim columns.read(cells) == columns.read(others)
+// Two rows that differ only in the lab's own columns are read alike.
+pub proof fn outcome_is_ignored(header: Header, cells: List<Text>, others: List<Text>) {
+  require agree_where_needed(header.cells, cells, others)
+  claim identical(header.read(cells), header.read(others))
 }

@@ -1,6 +1,6 @@
 // Reads a trial file, which a booth may still be writing, or may have left torn in a crash.
 import csv
-import ./rows { BadHeader, Columns, Row }
+import ./rows { BadHeader, Header, Row }
 
 pub data Report { has_header: Bool, problems: List<Text> }
 
@@ -20,28 +20,27 @@ pub fn read(contents: [u8], handle: fn(Row)) -> Report {
     (all, none) => ("", all)
   }
 
-  var header = List<Text>(), columns: Columns? = none, problems = List<Text>()
+  var header: Header? = none, problems = List<Text>()
   for line in whole_lines.split('\n') {
     match reader.add_line(line) {
       :need_input => {}
       :invalid(kind) => problems.push("line {reader.error_line()}: {kind.message()}")
-      :row => if columns is some(known) {
-        // A program that's resumed may write its header again.
-        if reader.row == header { continue }
+      :row => if header is some(known) {
         match known.read(reader.row) {
           :row(row) => handle(row)
+          // A program that's resumed may write its header again.
+          :flawed(_) if reader.row == known.cells => {}
           :flawed(flaw) => problems.push("line {reader.line}: {flaw.message}")
         }
       } else {
-        header = reader.row
-        columns = Columns.of(header.map(name => name.trim().lower_ascii()))
+        header = Header.of(reader.row)
       }
     }
   }
 
-  if columns is none and not problems.is_empty() { fail BadHeader { column: "session" } }
+  if header is none and not problems.is_empty() { fail BadHeader { column: "session" } }
   if tail != "" or reader.is_mid_row() { problems.push("the last row isn't finished") }
-  Report { has_header: columns is not none, problems }
+  Report { has_header: header is not none, problems }
 }
 
 pub fn starts_with_header(start: [u8]) -> Bool {

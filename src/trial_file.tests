@@ -93,3 +93,9 @@ test "text that has no whole header isn't taken for a trial file" {
   start = each("", "\n\n", "\"notes\n", "notes\n" + header, header.trim())
   expect not starts_with_header(start)
 }
+
+test "a row that isn't valid CSV is reported and left out, and the next one is read" {
+  contents = header + "ann,b1,t1,A,1,1,,\"a\"\"b\"c\nann,b1,t1,A,2,2,,\n"
+  expect trials_of(contents) == [2]
+  expect problems_of(contents) is [problem] and problem.starts_with("line 2: ")
+}

@@ -26,6 +26,11 @@ pub fn Watcher.pass(edit self) -> Text {
   // A booth is never offered an assignment that a crash could make the watcher forget.
   claim before StatusFolder.publish(_, shown, _) { StatusFolder.commit(state: shown) returned _ }
 
+  // The ledger is told what the scanner found, and nothing else about the files.
+  claim before Ledger.update(_, told, _, _) {
+    last Scanner.scan returned scanned and identical(scanned.found, told)
+  }
+
   Scan { found, problems } = @scanner.scan()
   now = Clock.now()
 
