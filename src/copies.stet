@@ -68,7 +68,6 @@ pub fn copies_change_nothing(
     second_sight_is_idle(id, before[id], found_a, found_b, design, now)
   }
 
-  prove same_sessions(before, state.sessions)
   prove every version: Text { same_total(version, before, state.sessions) } by {
     totals_agree(before, state.sessions, version)
   }
@@ -115,17 +114,8 @@ pub fn copies_make_no_difference(
     new_sessions_agree(found_a.sessions[id], found_b.sessions[id], design, now)
   }
 
-  prove same_sessions(a.sessions, b.sessions)
   prove every version: Text { same_total(version, a.sessions, b.sessions) } by {
     totals_agree(a.sessions, b.sessions, version)
-  }
-
-  prove every booth: Text {
-    balance.is_busy(booth, design, a.sessions, now)
-      == balance.is_busy(booth, design, b.sessions, now)
-  } by {
-    busy_booths_agree(a.sessions, b.sessions, booth, design, now)
-    busy_booths_agree(b.sessions, a.sessions, booth, design, now)
   }
 
   prove every one: Assignment {

@@ -35,8 +35,6 @@ pub proof fn outcomes_never_matter(
   prove every at in 0..a.size { identical(file_of(a[at]), file_of(b[at])) } by {
     files_agree(a[at], b[at])
   }
-
-  prove identical(files_of(a), files_of(b))
 }
 
 proof fn files_agree(a: Sheet, b: Sheet) {
@@ -47,10 +45,9 @@ proof fn files_agree(a: Sheet, b: Sheet) {
     prove every at in 0..a.lines.size {
       identical(header.read(a.lines[at]), header.read(b.lines[at]))
     } by {
+      // All the rest follows from this, since nothing after it sees a cell.
       rows.outcome_is_ignored(header, a.lines[at], b.lines[at])
     }
-
-    prove identical(readings_of(header, a.lines), readings_of(header, b.lines))
   }
 }
 

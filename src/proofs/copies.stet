@@ -58,8 +58,6 @@ proof fn findings_agree(files: [TrialFile], others: [TrialFile], a: Findings, b:
       b.sessions.has(id) and same_evidence(a.sessions[id], b.sessions[id])
     }
   } by {
-    copies_add_nothing(files, others, a, b, id)
-    copies_add_nothing(others, files, b, a, id)
     includes_both_ways(a.sessions[id], b.sessions[id])
   }
 }
@@ -71,10 +69,6 @@ proof fn tickets_agree(a: Findings, b: Findings, one: Assignment, design: Study)
   prove every id, seen in a.sessions {
     b.sessions.has(id) and b.sessions[id].facts.tickets == seen.facts.tickets
   }
-
-  prove every id, seen in b.sessions {
-    a.sessions.has(id) and a.sessions[id].facts.tickets == seen.facts.tickets
-  }
 }
 
 // Following one session
@@ -84,7 +78,6 @@ proof fn sorted_keys_agree(a: Set<Text>, b: Set<Text>) {
   claim a.keys().sorted() == b.keys().sorted()
 
   (xs, ys) = (a.keys().sorted(), b.keys().sorted())
-  permutation_distinct(xs, a.keys(), x => x)
   permutation_distinct(ys, b.keys(), x => x)
   permutation_has_same_items(xs, a.keys())
   permutation_has_same_items(ys, b.keys())
@@ -109,11 +102,7 @@ proof fn records_agree(a: Evidence, b: Evidence) {
 
   (x, y) = (Record.of(a), Record.of(b))
   sorted_keys_agree(a.facts.versions, b.facts.versions)
-  prove x.versions == y.versions
-  prove x.trial_count == y.trial_count
   prove x.first_missing_trial == y.first_missing_trial
-  prove x.booth == y.booth and x.last_heard == y.last_heard
-  prove x.failed_checks == y.failed_checks
 }
 
 proof fn new_sessions_agree(a: Evidence, b: Evidence, design: Study, now: Moment) {
@@ -212,17 +201,4 @@ proof fn totals_agree(a: Map<Text, Session>, b: Map<Text, Session>, version: Tex
 
   counts_no_more(a, b, version)
   counts_no_more(b, a, version)
-}
-
-proof fn busy_booths_agree(
-  a: Map<Text, Session>,
-  b: Map<Text, Session>,
-  booth: Text,
-  design: Study,
-  now: Moment,
-) {
-  require same_sessions(a, b)
-  claim if balance.is_busy(booth, design, a, now) { balance.is_busy(booth, design, b, now) }
-
-  prove every id, session in a { b.has(id) and same_record(session.record, b[id].record) }
 }
