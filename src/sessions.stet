@@ -133,6 +133,11 @@ pub fn Session.follow(edit self, sighting: Sighting, design: Study, now: Moment)
     @status == :excluded and every name in sighting.unreadable_files { @record.files.has(name) }
   }
 
+  // Every file that was seen is remembered, in case it can't be read next time.
+  claim if sighting.record is some(seen) {
+    every name in seen.files { @record.files.has(name) }
+  }
+
   // Only a new row can bring a session back to life, or take it to another booth.
   claim if not (sighting.record is some(seen) and seen.has_more_than(old @record)) {
     @record.last_heard <= old @record.last_heard and @record.booth == old @record.booth
