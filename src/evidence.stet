@@ -30,6 +30,9 @@ pub data Evidence {
 }
 
 fn Evidence.of(summary: Summary, source: Source) -> Evidence {
+  claim result.facts == summary.facts and result.is_excluded == source.is_excluded
+  claim result.newest.written == source.modified and result.furthest.written == source.modified
+
   Evidence {
     facts: summary.facts,
     newest: Mark { row: summary.newest, written: source.modified },
@@ -85,7 +88,7 @@ pub data Findings {
 }
 
 pub fn Findings.is_unreadable(self, file: Str) -> Bool {
-  @unreadable.any(name => file == name or file.starts_with("{name}/"))
+  @unreadable.any(name => file.starts_with(name) and file.get(name.size) is none | some('/'))
 }
 
 // What a file would show of a session if it were the only one.

@@ -19,14 +19,17 @@ pub Ledger is Json { is_saved = true }
 // Nobody is complete whose files show an exclusion, or have ever shown too many failed checks. And
 // either the files have every trial, or the earlier record did.
 spec fn is_earned(session: Session, before: Session?, seen: Evidence?, design: Study) -> Bool {
-  if session.status != :complete { return true }
+  opaque
+
   failed = session.record.failed_checks
+  if before is some(known) and not failed.has_all(known.record.failed_checks) { return false }
+  if seen is some(shown) and not failed.has_all(shown.facts.failed_checks) { return false }
+  if session.status != :complete { return true }
+
   had_finished = before is some(known) and known.record.first_missing_trial > design.trials
   failed.size <= design.allowed_failed_checks
-    and (if before is some(known) { failed.has_all(known.record.failed_checks) } else { true })
     and if seen is some(shown) {
       not shown.is_excluded
-        and failed.has_all(shown.facts.failed_checks)
         and (had_finished or every trial in 1..=design.trials { shown.facts.trials.has(trial) })
     } else {
       had_finished
@@ -127,6 +130,18 @@ fn follow_sessions(edit all: Map<Text, Session>, found: Findings, design: Study,
 pub fn followed(id: Str, known: Session, found: Findings, design: Study, now: Moment) -> Session {
   claim result.status == result.record.judge(design, now)
   claim is_earned(result, known, found.sessions.get(id), design)
+  claim if known.record.is_excluded
+      and (any name in known.record.files { found.is_unreadable(name) }) {
+    result.status == :excluded
+  }
+
+  spec has_new_rows = found.sessions.get(id) is some(seen)
+    and (seen.newest.row.rank > known.record.newest_row
+      or seen.facts.trials.size > known.record.trial_count)
+  claim if not has_new_rows {
+    result.record.booth == known.record.booth
+      and result.record.last_heard <= known.record.last_heard
+  }
 
   sighting = Sighting {
     record: found.sessions.get(id).map(seen => Record.of(seen)),

@@ -51,6 +51,7 @@ test "what can't be read is reported, and the rest is still read" {
   expect found.sessions.keys() == ["ann"]
   expect found.unreadable.sorted() == ["data/b1", "data/bob.csv", "data/link.csv"]
   expect found.is_unreadable("data/b1/x.csv") and not found.is_unreadable("data/b10/x.csv")
+  expect found.is_unreadable("data/bob.csv") and not found.is_unreadable("data/bob.csv2")
   expect problems.has("data/link.csv: can't be read: links aren't followed")
 }
 
