@@ -11,6 +11,10 @@
 - **Who scores an attention check?** The booth does, as `pass` or `fail`, so that the watcher never
   has to read an answer.
 - **When is the study over?** SPEC.md gives no sample size, so assignments never stop.
+- **What if a booth breaks its own CSV?** An answer with an unquoted comma loses its trial, which bends
+  rule 2. A row that's added straight after half of another can read as a new session, such as `anann`,
+  which bends rule 3 until it's abandoned. The watcher can't tell what was meant, so booths have to
+  quote their answers, and resume in a new file after a crash.
 
 ## Rules that must always hold
 1. Each new assignment goes to a version with the fewest completed, running and reserved sessions,
@@ -27,7 +31,8 @@
   session has failed or is invalid. Excluding the session frees the booth at once.
 - If a session resumes in a booth that already has its next assignment, that assignment stays.
 - A session counts for the version in its rows, even if its ticket is empty, unknown or for another
-  version. While the watcher is stopped, nothing replaces a used ticket, and everyone who shares it counts.
+  version. While the watcher is stopped, nothing replaces a used ticket, and everyone who shares it
+  counts.
 - Session IDs and versions are compared exactly, apart from spaces around them. Column names, `pass`
   and `fail` may be in any case.
 - A quiet spell is timed from the date of the file that brought the newest row, and not by the booth's
@@ -42,6 +47,9 @@
 - When a session's files lose rows and gain none, its old record stands for a minute. It stands for
   as long as one of its files can't be read. Meanwhile a failed check or an exclusion still counts at
   once. New rows replace the record, but don't lift an exclusion while a file can't be read.
+- A file that's renamed while it can't be read is taken to be gone. An excluded session whose files are
+  all gone stays excluded.
+- A file is read again only when its size, its date or its inode changes.
 - Names that begin with a dot are passed over, and links are reported and not followed. A file that
   isn't named .csv is a trial file only if its first 64 KB begin with a valid header.
 - data/ and excluded/ must exist. If one can't be listed, or status/ can't be written, a watcher that's

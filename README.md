@@ -72,24 +72,51 @@ The first that fits applies. Only complete and running sessions count.
 
 ## What's proved
 
+The proofs begin with a file's rows, split into cells, and end with the ledger. Reading the disk, and
+writing the booths' files and the tally from the ledger, is only tested.
+
+**Balance**
 - Each new assignment goes to a version with the fewest complete, running and reserved sessions in
-  the ledger, counting the assignments just before it. It never puts a version more than one ahead
-  of another, unless it was already that far ahead, and then it doesn't widen the gap.
-- Every free booth has an assignment in the ledger, and no booth is given a second one. Telling that
-  a booth is free, and that its ticket was used, is only tested.
-- Two rows whose cells differ only in the lab's own columns are read alike. Splitting a file into
-  cells is only tested, and a row that isn't valid CSV is reported and left out.
-- The ledger has one entry for each session ID. Joining a session's files keeps exactly the trials
-  and failed checks that any of them has, and one excluded file excludes it. Gathering those from a
-  file's rows is only tested.
-- A session's record is judged complete, running or abandoned exactly as in the table, and starting
-  over doesn't remove a failed check from it. Keeping the rest of the record up to date as files
-  grow, shrink and move is only tested.
+  the ledger, counting the assignments just before it. One random number chooses among all those that
+  tie. A draw never puts a version more than one ahead of another, unless it was already that far
+  ahead, and then it doesn't widen the gap.
+- An assignment stays reserved until a row names its ticket, or its booth or version leaves the study,
+  and no longer. That a new ticket isn't one that's been used rests on its 64 random bits.
+- A booth is busy exactly when a session's record puts it there, unfinished, recently heard from, and
+  neither excluded nor missing. Every other booth has an assignment. None is drawn for a busy booth,
+  or for one that has an assignment already.
+
+**Outcomes** (src/outcomes.stet)
+- If two sets of files differ only in the cells of the lab's own columns, then with the same luck a
+  pass gives the same ledger, and so the same verdicts and assignments. The proof has its own short
+  loop over a file's rows, which is tested against the real reader's. A row that isn't valid CSV, or
+  has too many cells, is reported and left out, even if an answer is what broke it.
+
+**Counting once** (src/copies.stet)
+- Copying and renaming files leaves every verdict, and each version's count of sessions, as it was.
+  Later passes also give the same verdicts, free booths and used tickets as they would have without
+  that. This covers whole copies that are no older than their originals and stay on their side of
+  `excluded/`, while no original is deleted and every file can be read. Other copies are only tested.
+- A row adds its version, ticket, trial and failed check to its own session, and to no other. Joining
+  a session's files keeps exactly those that any of them has, and one excluded file excludes it. The
+  ledger has one entry for each session ID that was ever found.
+
+**Verdicts**
+- A session's record is judged complete, running or abandoned exactly as in the table.
+- Nobody is complete whose files show an exclusion, or have ever shown too many failed checks. Nobody
+  becomes complete unless their files show every trial. An exclusion isn't lifted while one of the
+  session's files can't be read.
+- Unless a session's files show a later time or more trials than its record, it stays in the same
+  booth, and isn't heard from. Finding its newest row, and when lost rows are given up, is only tested.
 
 ## What's only tested, or checked at run time
 
-- A model lab seats, copies, renames, resumes and excludes at random, and the ledger has to match
-  the truth after every step. With the same luck, other scores have to give the same ledger.
+- A model lab runs the real watcher on a fake disk. At random, people sit down, tear rows, start over
+  and resume in the other booth, whose clock is slow. Files are copied, renamed, touched, excluded,
+  locked, written over, taken away and deleted, and the watcher is stopped and restarted. After each
+  pass the verdicts, the totals and the booths' files have to match the model's, and the scanner has to
+  agree with one that remembers nothing.
+- Splitting a file into cells, whatever its answers hold, and what those cells mean.
 - Tied versions have equal chances.
 - Assignments outlast kills, power cuts and a full disk, in simulation.
 - The tally's wording, finding the files, and reacting to real booths and signals.
