@@ -78,15 +78,12 @@ proof fn sorted_keys_agree(a: Set<Text>, b: Set<Text>) {
   claim a.keys().sorted() == b.keys().sorted()
 
   (xs, ys) = (a.keys().sorted(), b.keys().sorted())
-  permutation_distinct(ys, b.keys(), x => x)
-  permutation_has_same_items(xs, a.keys())
   permutation_has_same_items(ys, b.keys())
   prove every x in xs { b.has(x) }
   prove every x in xs {
     any y in b.keys() { y == x }
   }
 
-  prove every x in xs { ys.has(x) }
   prove every y in ys { a.has(y) }
   prove every y in ys {
     any x in a.keys() { y == x }
