@@ -104,8 +104,8 @@ writing the booths' files and the tally from the ledger, is only tested.
 **Verdicts**
 - A session's record is judged complete, running or abandoned exactly as in the table.
 - Nobody is complete whose files show an exclusion, or have ever shown too many failed checks. Nobody
-  becomes complete unless their files show every trial. An exclusion isn't lifted while one of the
-  session's files can't be read.
+  is complete unless their files show every trial, or their record already did. An exclusion isn't
+  lifted while one of the session's files can't be read.
 - Unless a session's files show a later time or more trials than its record, it stays in the same
   booth, and isn't heard from. Finding its newest row, and when lost rows are given up, is only tested.
 
