@@ -99,3 +99,9 @@ test "a row that isn't valid CSV is reported and left out, and the next one is r
   expect trials_of(contents) == [2]
   expect problems_of(contents) is [problem] and problem.starts_with("line 2: ")
 }
+
+test "a quote that's never closed doesn't hide the people who come later" {
+  contents = header + "ann,b1,t1,A,1,1,,\"I think\nbob,b1,t2,B,2,,,\nbob,b1,t2,B,3,1,fail,no\n"
+  expect rows_of(contents).map(row => copy row.session) == ["bob", "bob"]
+  expect problems_of(contents) is [problem] and problem.starts_with("line 2: ")
+}
