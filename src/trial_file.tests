@@ -105,3 +105,41 @@ test "a quote that's never closed doesn't hide the people who come later" {
   expect rows_of(contents).map(row => copy row.session) == ["bob", "bob"]
   expect problems_of(contents) is [problem] and problem.starts_with("line 2: ")
 }
+
+type Answer = plain | empty | quoted | with_quotes | with_comma | on_three_lines
+
+table cell_of(answer: Answer) -> Str {
+  :plain          => "yes"
+  :empty          => ""
+  :quoted         => `"yes"`
+  :with_quotes    => `"a ""b"" c"`
+  :with_comma     => `"a, b"`
+  :on_three_lines => "\"a\nb\nc\""
+}
+
+fn lines_of(session: Str, answers: [Answer]) -> Text {
+  var lines = ""
+  for index, answer in answers {
+    lines.add("{session},b1,t-{session},A,{index},{index + 1},pass,{cell_of(answer)}\n")
+  }
+
+  lines
+}
+
+test "wherever a row is cut off, all the rows after its line are read" (
+  torn: Answer,
+  size: u8,
+  later: List<Answer>,
+) {
+  row = lines_of("ann", [torn])
+  rest = lines_of("bob", later)
+  contents = header + row[..Int(size) % row.size] + each("\n", "bob,b1,t-bob,A,0,,,\n") + rest
+  found = rows_of(contents).filter(one => one.session == "bob" and one.trial is not none)
+  expect found == rows_of(header + rest) and found.size == later.size
+}
+
+test "a whole answer is never read as rows" (before: List<Answer>, after: List<Answer>) {
+  answer = "\"\n{lines_of("eve", [:plain, :empty])}\""
+  contents = header + lines_of("ann", before) + "bob,b1,t,A,{each("1", "noon")},1,,{answer}\n"
+  expect rows_of(contents + lines_of("cat", after)).all(row => row.session != "eve")
+}
