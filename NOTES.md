@@ -41,6 +41,8 @@
   newer. So in a booth whose clock is behind, a resumed session is noticed at its first further trial.
   Only a new row changes a session's booth.
 - A row counts only once its line has ended. A repeated header is skipped.
+- A row whose quotes are broken costs only its first line. The lines that it took in are read as rows,
+  even if they were part of an answer that's been cut off.
 - A failed check stays on a session's record, even if the trial is repeated or the file is edited. To
   rescore, stop the watcher and delete status/ledger.json, which also drops the waiting assignments
   and the list of past ones.

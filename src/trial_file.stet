@@ -9,10 +9,6 @@ pub data Report { has_header: Bool, problems: List<Text> }
 pub fn read(contents: [u8], handle: fn(Row)) -> Report {
   // An answer's encoding, quotes or length mustn't decide whether its trial counts.
   text = contents.utf8_lossy().replace("\r", "")
-  var reader = csv.line_reader_with(csv.Options {
-    leniency: csv.Leniency { quotes: :allow_stray },
-    max_row_bytes: text.size,
-  })
 
   // What follows the last line break may be cut short, as trial 12 is when it reads "1".
   (whole_lines, tail) = match text.cut_last('\n') {
@@ -20,29 +16,81 @@ pub fn read(contents: [u8], handle: fn(Row)) -> Report {
     (all, none) => ("", all)
   }
 
-  var header: Header? = none, problems = List<Text>()
-  for line in whole_lines.split('\n') {
-    match reader.add_line(line) {
+  var splitter = Splitter.new(whole_lines), header: Header? = none, problems = List<Text>()
+  var is_unfinished = tail != ""
+  while splitter.next_row() is some(split) {
+    match split {
       :need_input => {}
-      :invalid(kind) => problems.push("line {reader.error_line()}: {kind.message()}")
+      :invalid(:unclosed_quote) if header is none or splitter.is_on_last_line() => {
+        is_unfinished = true
+      }
+      :invalid(kind) => {
+        problems.push("line {splitter.line_number()}: {kind.message()}")
+        if header is not none { splitter.give_up_row() }
+      }
       :row => if header is some(known) {
-        match known.read(reader.row) {
+        match known.read(splitter.reader.row) {
           :row(row) => handle(row)
           // A program that's resumed may write its header again.
-          :flawed(_) if reader.row == known.cells => {}
-          :flawed(flaw) => problems.push("line {reader.line}: {flaw.message}")
+          :flawed(_) if splitter.reader.row == known.cells => {}
+          :flawed(flaw) => {
+            problems.push("line {splitter.line_number()}: {flaw.message}")
+            if flaw is :wrong_width { splitter.give_up_row() }
+          }
         }
       } else {
-        header = Header.of(reader.row)
+        header = Header.of(splitter.reader.row)
       }
     }
   }
 
   if header is none and not problems.is_empty() { fail BadHeader { column: "session" } }
-  if tail != "" or reader.is_mid_row() { problems.push("the last row isn't finished") }
+  if is_unfinished { problems.push("the last row isn't finished") }
   Report { has_header: header is not none, problems }
 }
 
 pub fn starts_with_header(start: [u8]) -> Bool {
   read(start, _ => {}).has_header catch BadHeader { .. } { false }
 }
+
+// Splits lines into rows of cells. A quoted answer may take several lines.
+type Splitter {
+  lines: List<Str>,
+  reader: csv.LineReader,
+  start: Size = 0,  // the first line of the current row
+  end: Size = 0,    // the line after its last
+  // A row that starts before this line has to end on its own line. Otherwise the time to read a
+  // file of broken rows could grow as the square of its size.
+  rereading_until: Size = 0,
+}
+
+fn Splitter.new(text: Str) -> Splitter {
+  reader = csv.line_reader_with(csv.Options {
+    leniency: csv.Leniency { quotes: :allow_stray },
+    max_row_bytes: text.size + 1,
+  })
+
+  Splitter { lines: text.split('\n').list(), reader }
+}
+
+// Leaves a valid row's cells in the reader. Returns none after the last line.
+fn Splitter.next_row(edit self) -> csv.LineResult? {
+  if @end == @lines.size { return none }
+  @start = @end
+  loop {
+    split = @reader.add_line(@lines[@end])
+    @end += 1
+    if not @reader.is_mid_row() { return split }
+    if @end == @lines.size or @start < @rereading_until { return @reader.end() }
+  }
+}
+
+// A quote that's never closed takes the next lines into its cell, and they may be other people's
+// rows. So a broken row costs only its first line, and the others are read again.
+fn Splitter.give_up_row(edit self) {
+  @rereading_until = max(@rereading_until, @end - 1)
+  @end = @start + 1
+}
+
+fn Splitter.line_number(self) -> Int { @start + 1 }
+fn Splitter.is_on_last_line(self) -> Bool { @start == @lines.size - 1 }

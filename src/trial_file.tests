@@ -143,3 +143,9 @@ test "a whole answer is never read as rows" (before: List<Answer>, after: List<A
   contents = header + lines_of("ann", before) + "bob,b1,t,A,{each("1", "noon")},1,,{answer}\n"
   expect rows_of(contents + lines_of("cat", after)).all(row => row.session != "eve")
 }
+
+test "a file in which every row is broken is read in good time" {
+  contents = header + "ann\",b1,t1,A,1,1,,\"yes\n".repeat(20_000)
+  found = tasks.isolated(limits: tasks.Limits { cpu: :total(5s) }, () => rows_of(contents).size)
+  expect found == 0
+}
