@@ -149,3 +149,14 @@ test "a file in which every row is broken is read in good time" {
   found = tasks.isolated(limits: tasks.Limits { cpu: :total(5s) }, () => rows_of(contents).size)
   expect found == 0
 }
+
+test "a booth's program may change its columns partway through a file" {
+  contents = header
+    + "ann,b1,t1,A,1,1,,yes\n"
+    + "booth,session,ticket,version,time,trial,attention,answer\n"
+    + "b1,ann,t1,A,2,2,,no\n"
+    + header.replace("answer", "answer,rt")
+    + "ann,b1,t1,A,3,3,,no,412\n"
+  expect rows_of(contents).map(row => "{row.session} {row.trial else 0}")
+    == ["ann 1", "ann 2", "ann 3"]
+}
