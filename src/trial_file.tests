@@ -1,3 +1,4 @@
+import random
 import tasks
 
 const header = "session,booth,ticket,version,time,trial,attention,answer\n"
@@ -159,4 +160,37 @@ test "a booth's program may change its columns partway through a file" {
     + "ann,b1,t1,A,3,3,,no,412\n"
   expect rows_of(contents).map(row => "{row.session} {row.trial else 0}")
     == ["ann 1", "ann 2", "ann 3"]
+}
+
+// A file of one row, whose columns are in a random order, with up to two of the lab's own.
+fn shuffled_file(seed: Int) -> Text {
+  var rng = random.new(seed)
+  var columns: List<(Text, Text)> = [
+    ("session", "p{seed}"),
+    ("booth", "b1"),
+    ("ticket", "t1"),
+    ("version", "A"),
+    ("time", "7"),
+    ("trial", "1"),
+    ("attention", "fail"),
+    ("answer", "yes"),
+    ("rt", "412"),
+  ]
+  columns.truncate(7 + rng.below(3))
+  rng.shuffle(edit columns)
+  mark = if rng.below(2) == 0 { "\u{feff}" } else { "" }
+  "{mark}{columns.map(one => copy one.0).join(",")}\n{columns.map(one => copy one.1).join(",")}\n"
+}
+
+test "files that are joined end to end have the rows that they had apart" (seeds: List<Int>) {
+  files = seeds.map(shuffled_file)
+  expect rows_of(files.join("")) == files.flat_map(file => rows_of(file))
+  expect rows_of(files.join("")).size == files.size and problems_of(files.join("")).is_empty()
+}
+
+test "a header that's written straight after half a row loses no later rows" (seed: Int, size: u8) {
+  file = shuffled_file(seed)
+  row = file.lines()[1]
+  contents = file + row[..Int(size) % row.size] + file.trim_prefix("\u{feff}")
+  expect rows_of(contents) == rows_of(file) + rows_of(file)
 }
