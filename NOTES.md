@@ -40,7 +40,8 @@
 - The newest row is the one with the latest time, or the one with the highest trial if its file is
   newer. So in a booth whose clock is behind, a resumed session is noticed at its first further trial.
   Only a new row changes a session's booth.
-- A row counts only once its line has ended. A repeated header is skipped.
+- A row counts only once its line has ended. A file may have several headers, and a row is read by
+  the last one above it that has as many cells.
 - A row whose quotes are broken costs only its first line. The lines that it took in are read as rows,
   even if they were part of an answer that's been cut off.
 - A failed check stays on a session's record, even if the trial is repeated or the file is edited. To

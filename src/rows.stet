@@ -69,7 +69,7 @@ fn Columns.of(header: [Text]) -> Columns {
   }
 }
 
-// A file's first row.
+// A row that names the columns.
 pub type Header { pub readonly cells: List<Text>, columns: Columns }
   claim @columns.fit(@cells.map(column_name))
 

@@ -1,6 +1,6 @@
 // Reads a trial file, which a booth may still be writing, or may have left torn in a crash.
 import csv
-import ./rows { BadHeader, Header, Row }
+import ./rows { BadHeader, Header, Reading, Row }
 
 pub data Report { has_header: Bool, problems: List<Text> }
 
@@ -16,41 +16,49 @@ pub fn read(contents: [u8], handle: fn(Row)) -> Report {
     (all, none) => ("", all)
   }
 
-  var splitter = Splitter.new(whole_lines), header: Header? = none, problems = List<Text>()
+  var splitter = Splitter.new(whole_lines), headers = Headers {}, problems = List<Text>()
   var is_unfinished = tail != ""
   while splitter.next_row() is some(split) {
     match split {
       :need_input => {}
-      :invalid(:unclosed_quote) if header is none or splitter.is_on_last_line() => {
+      :invalid(:unclosed_quote) if headers.is_empty() or splitter.is_on_last_line() => {
         is_unfinished = true
       }
       :invalid(kind) => {
         problems.push("line {splitter.line_number()}: {kind.message()}")
-        if header is not none { splitter.give_up_row() }
+        if not headers.is_empty() { splitter.give_up_row() }
       }
-      :row => if header is some(known) {
-        match known.read(splitter.reader.row) {
-          :row(row) => handle(row)
-          // A program that's resumed may write its header again.
-          :flawed(_) if splitter.reader.row == known.cells => {}
-          :flawed(flaw) => {
-            problems.push("line {splitter.line_number()}: {flaw.message}")
-            if flaw is :wrong_width { splitter.give_up_row() }
-          }
+      :row if headers.is_empty() => headers.add(splitter.reader.row)
+      :row => match headers.read(splitter.reader.row) {
+        :row(row) => handle(row)
+        // A program that's resumed may write a header again, and it may be a different one.
+        :flawed(flaw) => headers.add(splitter.reader.row) catch BadHeader { .. } {
+          problems.push("line {splitter.line_number()}: {flaw.message}")
+          if flaw is :wrong_width { splitter.give_up_row() }
         }
-      } else {
-        header = Header.of(splitter.reader.row)
       }
     }
   }
 
-  if header is none and not problems.is_empty() { fail BadHeader { column: "session" } }
+  if headers.is_empty() and not problems.is_empty() { fail BadHeader { column: "session" } }
   if is_unfinished { problems.push("the last row isn't finished") }
-  Report { has_header: header is not none, problems }
+  Report { has_header: not headers.is_empty(), problems }
 }
 
 pub fn starts_with_header(start: [u8]) -> Bool {
   read(start, _ => {}).has_header catch BadHeader { .. } { false }
+}
+
+// A row is read by the latest header that has as many cells. The very latest wouldn't do, since one
+// that's written straight after half a row seems to have more columns than its rows do.
+type Headers { by_width: Map<Int, Header> = Map() }
+
+fn Headers.is_empty(self) -> Bool { @by_width.is_empty() }
+fn Headers.add(edit self, cells: [Text]) { @by_width[cells.size] = Header.of(cells) }
+
+fn Headers.read(self, cells: [Text]) -> Reading {
+  header = @by_width.get(cells.size) else return :flawed(:wrong_width)
+  header.read(cells)
 }
 
 // Splits lines into rows of cells. A quoted answer may take several lines.
@@ -78,7 +86,8 @@ fn Splitter.next_row(edit self) -> csv.LineResult? {
   if @end == @lines.size { return none }
   @start = @end
   loop {
-    split = @reader.add_line(@lines[@end])
+    // A header in the middle of a file may have a byte order mark too.
+    split = @reader.add_line(@lines[@end].trim_prefix("\u{feff}"))
     @end += 1
     if not @reader.is_mid_row() { return split }
     if @end == @lines.size or @start < @rereading_until { return @reader.end() }
