@@ -5,3 +5,32 @@ test "someone who resumes straight after half a row counts once" {
   (all, problems) = Digest.of("{header}ann,b1,t1,A,1,,,\n{half}ann,b1,t1,A,2,,,\n")
   expect all.sessions.keys() == ["ann"] and problems.size == 1
 }
+
+// A starting row and then this many trials.
+fn rows_of(id: Str, ticket: Str, trials: Size) -> Text {
+  var lines = "{id},b1,{ticket},A,0,,,\n"
+  for trial in 1..=trials { lines.add("{id},b1,{ticket},A,{trial},{trial},,yes\n") }
+  lines
+}
+
+type Id = Int where 1 <= it <= 120
+
+test "wherever a crash cuts a file, going on in it invents nobody" (first: Id, size: u8) {
+  before = rows_of("{first}", "t1", 2)
+  (next, ticket) = each(("{first}", "t1"), ("{first + 1}", "t2"))
+  contents = header + before[..Int(size) % before.size] + rows_of(next, ticket, 2)
+  all = Digest.of(contents).0
+  expect all.sessions.keys().all(id => id == "{first}" or id == next)
+  expect all.sessions[next].facts.trials == Set.of([1, 2])
+}
+
+test "nobody is lost because one ID ends with another" (ids: Set<Id>) {
+  rows = each(
+    ids.keys().map(id => rows_of("{id}", "t{id}", id % 2)),
+    ids.keys().map(id => rows_of("{id}", "", id % 2)),
+    ids.keys().map(id => rows_of("{id}", "shared", 1)),
+    ids.keys().map(id => "{id},b1,shared,A,1,1,,yes\n"),
+  )
+  (all, problems) = Digest.of(header + rows.join(""))
+  expect all.sessions.size == ids.size and problems.is_empty()
+}
