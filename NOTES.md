@@ -12,9 +12,8 @@
   has to read an answer.
 - **When is the study over?** SPEC.md gives no sample size, so assignments never stop.
 - **What if a booth breaks its own CSV?** An answer with an unquoted comma loses its trial, which bends
-  rule 2. A row that's added straight after half of another can read as a new session, such as `anann`,
-  which bends rule 3 until it's abandoned. The watcher can't tell what was meant, so booths have to
-  quote their answers, and resume in a new file after a crash.
+  rule 2. The watcher can't tell what was meant, so booths have to quote their answers, and resume in
+  a new file after a crash.
 
 ## Rules that must always hold
 1. Each new assignment goes to a version with the fewest completed, running and reserved sessions,
@@ -44,6 +43,9 @@
   the last one above it that has as many cells.
 - A row whose quotes are broken costs only its first line. The lines that it took in are read as rows,
   even if they were part of an answer that's been cut off.
+- A row that's added straight after half of another is reported and left out. If the cut was in the ID,
+  so that `ann` reads as `anann`, that's known by their shared ticket, once the file shows `ann` too.
+  An `anann` that was seen before then counts for one more minute.
 - A failed check stays on a session's record, even if the trial is repeated or the file is edited. To
   rescore, stop the watcher and delete status/ledger.json, which also drops the waiting assignments
   and the list of past ones.

@@ -97,9 +97,10 @@ writing the booths' files and the tally from the ledger, is only tested.
   Later passes also give the same verdicts, free booths and used tickets as they would have without
   that. This covers whole copies that are no older than their originals and stay on their side of
   `excluded/`, while no original is deleted and every file can be read. Other copies are only tested.
-- A row adds its version, ticket, trial and failed check to its own session, and to no other. Joining
-  a session's files keeps exactly those that any of them has, and one excluded file excludes it. The
-  ledger has one entry for each session ID that was ever found.
+- A row adds its version, ticket, trial and failed check to its own session, and to no other. A
+  session with two or more rows in a file is never taken for a torn row and dropped. Joining a session's
+  files keeps exactly the facts that any of them has, and one excluded file excludes it. The ledger has
+  one entry for each session ID that was ever found.
 
 **Verdicts**
 - A session's record is judged complete, running or abandoned exactly as in the table.

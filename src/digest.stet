@@ -56,6 +56,7 @@ pub data Leader<Rank> { rank: Rank, booth: Text }
 
 pub data Summary {
   facts: Facts = Facts {},
+  row_count: Int = 0,
   newest: Leader<Moment>,  // the row with the latest time, by its booth's clock
   furthest: Leader<Int>,   // the row with the highest trial, or 0 if there's none yet
 }
@@ -78,12 +79,16 @@ pub fn Digest.add(edit self, row: Row) {
     }
   }
 
+  claim @sessions[row.session].row_count == ((old @sessions).get(row.session)?.row_count else 0) + 1
+  claim every id, summary in old @sessions { @sessions[id].row_count >= summary.row_count }
+
   edit summary = @sessions.get_or_insert_by(row.session, () => Summary {
     newest: Leader { rank: row.time, booth: row.booth },
     furthest: Leader { rank: 0, booth: row.booth },
   })
 
   summary.facts.add(row)
+  summary.row_count += 1
   if row.time >= summary.newest.rank {
     summary.newest = Leader { rank: row.time, booth: row.booth }
   }
@@ -91,6 +96,32 @@ pub fn Digest.add(edit self, row: Row) {
   if row.trial is some(trial) and trial >= summary.furthest.rank {
     summary.furthest = Leader { rank: trial, booth: row.booth }
   }
+}
+
+// If a crash cuts a row within its ID and the booth goes on in the same file, the next row runs on
+// from it, and `ann` reads as `anann`. This leaves out such rows, and returns the IDs they made up.
+pub fn Digest.drop_run_on_rows(edit self) -> List<Text> {
+  // It changes no session, and can only drop one that has a single row.
+  claim every id, summary in @sessions { identical((old @sessions).get(id), some(summary)) }
+  claim every id, summary in old @sessions { @sessions.has(id) or summary.row_count == 1 }
+
+  // Looking up each size of ending is quicker than comparing every two sessions.
+  sizes = Set.of(@sessions.map((id, _) => id.size))
+  made_up = Set.of(@sessions.keys().filter(id => {
+    sizes.any(size => size < id.size and @is_row_of(id, id.last_bytes(size)))
+  }))
+
+  @sessions.retain((id, _) => not made_up.has(id))
+  made_up.keys()
+}
+
+// Two people can share a ticket too, so two IDs with one trial each are taken to be two people.
+fn Digest.is_row_of(self, id: Str, other_id: Str) -> Bool {
+  lone = @sessions[id]
+  other = @sessions.get(other_id) else return false
+  lone.row_count == 1
+    and lone.facts.tickets.any(ticket => ticket != "" and other.facts.tickets.has(ticket))
+    and (other.row_count > 1 or lone.facts.trials.is_empty())
 }
 
 // Also returns what was wrong with the rows that were left out.
@@ -102,5 +133,6 @@ pub fn Digest.of(contents: [u8]) -> (Digest, List<Text>) {
 
   var all = Digest {}
   report = trial_file.read(contents, row => all.add(row))
-  (all, report.problems)
+  run_on = all.drop_run_on_rows().map(id => "the row of {id} runs on from half of another")
+  (all, report.problems + run_on)
 }

@@ -73,6 +73,7 @@ fn digest_of(readings: [Reading]) -> Digest {
     if reading is :row(row) { all.add(row) }
   }
 
+  _ = all.drop_run_on_rows()
   all
 }
 
