@@ -194,3 +194,10 @@ test "a header that's written straight after half a row loses no later rows" (se
   contents = file + row[..Int(size) % row.size] + file.trim_prefix("\u{feff}")
   expect rows_of(contents) == rows_of(file) + rows_of(file)
 }
+
+test "IDs that aren't UTF-8 are still told apart" {
+  // These are the surnames Zhang and Li, as Windows writes them in China.
+  (zhang, li): ([u8; 2], [u8; 2]) = ([0xd5, 0xc5], [0xc0, 0xee])
+  found = rows_of(concat([header, zhang, ",b1,t1,A,1,1,,\n", li, ",b1,t2,A,2,2,,\n"]))
+  expect found[0].session != found[1].session
+}
