@@ -1,5 +1,6 @@
 // Reads a trial file, which a booth may still be writing, or may have left torn in a crash.
 import csv
+import system
 import ./rows { BadHeader, Header, Reading, Row }
 
 pub data Report { has_header: Bool, problems: List<Text> }
@@ -7,8 +8,9 @@ pub data Report { has_header: Bool, problems: List<Text> }
 // Passes on each whole, valid row, and reports what was wrong with the rest. Fails if the first row
 // isn't a trial file's header.
 pub fn read(contents: [u8], handle: fn(Row)) -> Report {
-  // An answer's encoding, quotes or length mustn't decide whether its trial counts.
-  text = contents.utf8_lossy().replace("\r", "")
+  // An answer's encoding, quotes or length mustn't decide whether its trial counts. This decoding
+  // takes any bytes, and keeps different IDs different.
+  text = system.decode_file_name(contents).replace("\r", "")
 
   // What follows the last line break may be cut short, as trial 12 is when it reads "1".
   (whole_lines, tail) = match text.cut_last('\n') {
