@@ -32,3 +32,34 @@ test "someone who quit yesterday isn't running because their booth's file has gr
   ledger.update(Findings.of([file_of("data/b1.csv", lines, at(24h))], []), small_study(), at(24h))
   expect ledger.sessions["ann"].status == :abandoned and ledger.assignment_of("b1") is not none
 }
+
+data Turn { person: u8, pause_in_minutes: u8 }
+type Layout = by_person | by_booth | all_in_one
+
+test "a session is timed from its own last row, however files are shared" (turns: List<Turn>) {
+  layout = each(Layout.all)
+  error_of_b1 = each(0h, -5h, 5h)
+  var now = at(100h), last_rows = Map<Text, Moment>(), contents = Map<Text, (Text, Moment)>()
+  for index, turn in turns {
+    now += 1m * Int(turn.pause_in_minutes)
+    (id, booth) = ("p{turn.person % 6}", "b{turn.person % 2 + 1}")
+    name = match layout {
+      :by_person => copy id
+      :by_booth => copy booth
+      :all_in_one => "all"
+    }
+
+    time = if booth == "b1" { now + error_of_b1 } else { now }
+    contents[name] = ("{contents.get(name)?.0 else ""}{id},{booth},,A,{time},{index + 1},\n", now)
+    last_rows[id] = now
+  }
+
+  var ledger = Ledger {}
+  files = contents.map((name, held) => file_of(name, held.0, held.1))
+  ledger.update(Findings.of(files, []), small_study(), now)
+  for id, written in last_rows {
+    // One booth's rows can't date another's, since their clocks may differ.
+    heard = ledger.sessions[id].record.last_heard
+    expect if layout is :all_in_one { heard >= written } else { heard == written }
+  }
+}
