@@ -35,7 +35,8 @@
 - Session IDs and versions are compared exactly, apart from spaces around them. Column names, `pass`
   and `fail` may be in any case.
 - A quiet spell is timed from the date of the file that brought the newest row, and not by the booth's
-  clock. So an unfinished file that the watcher has never seen is running if its date is recent.
+  clock. So an unfinished file that the watcher has never seen is running if its date is recent. If
+  other sessions' rows from the same booth follow in that file, the time that they took is added.
 - The newest row is the one with the latest time, or the one with the highest trial if its file is
   newer. So in a booth whose clock is behind, a resumed session is noticed at its first further trial.
   Only a new row changes a session's booth.

@@ -59,9 +59,22 @@ pub data Summary {
   row_count: Int = 0,
   newest: Leader<Moment>,  // the row with the latest time, by its booth's clock
   furthest: Leader<Int>,   // the row with the highest trial, or 0 if there's none yet
+  last: Leader<Moment>,    // the row that's last in the file, whatever its time
 }
 
-pub data Digest { sessions: Map<Text, Summary> = Map() }
+pub data Digest {
+  sessions: Map<Text, Summary> = Map(),
+  last_times: Map<Text, Moment> = Map(),  // the time of each booth's last row
+}
+
+// How long the file went on growing after a session's last row. Only the same booth's rows can show
+// that, since another's clock may differ.
+pub fn Digest.time_after(self, summary: Summary) -> Duration {
+  claim result >= 0s
+
+  Leader { rank: time, booth } = summary.last
+  if @last_times.get(booth) is some(end) and end > time { end - time } else { 0s }
+}
 
 spec fn Digest.has(self, id: Str, fact: Fact) -> Bool {
   @sessions.get(id) is some(summary) and summary.facts.has(fact)
@@ -82,17 +95,18 @@ pub fn Digest.add(edit self, row: Row) {
   claim @sessions[row.session].row_count == ((old @sessions).get(row.session)?.row_count else 0) + 1
   claim every id, summary in old @sessions { @sessions[id].row_count >= summary.row_count }
 
+  @last_times[row.booth] = row.time
+  timed = Leader { rank: row.time, booth: row.booth }
   edit summary = @sessions.get_or_insert_by(row.session, () => Summary {
-    newest: Leader { rank: row.time, booth: row.booth },
+    newest: timed,
     furthest: Leader { rank: 0, booth: row.booth },
+    last: timed,
   })
 
   summary.facts.add(row)
   summary.row_count += 1
-  if row.time >= summary.newest.rank {
-    summary.newest = Leader { rank: row.time, booth: row.booth }
-  }
-
+  if row.time >= summary.newest.rank { summary.newest = timed }
+  summary.last = timed
   if row.trial is some(trial) and trial >= summary.furthest.rank {
     summary.furthest = Leader { rank: trial, booth: row.booth }
   }

@@ -10,7 +10,7 @@ pub data Source {
 
 pub data TrialFile { source: Source, digest: Frozen<Digest> }
 
-// A leading row, with the date of its file.
+// A leading row, and when its session last wrote to that file.
 pub data Mark<Rank> { row: Leader<Rank>, written: Moment }
 
 // Of two copies of a row, the older file's is the one that says when it was written. The booth only
@@ -29,16 +29,19 @@ pub data Evidence {
   is_excluded: Bool,
 }
 
-fn Evidence.of(summary: Summary, source: Source) -> Evidence {
-  claim result.facts == summary.facts and result.is_excluded == source.is_excluded
-  claim result.newest.written == source.modified and result.furthest.written == source.modified
+fn Evidence.of(summary: Summary, file: TrialFile) -> Evidence {
+  spec date = file.source.modified - file.digest.time_after(summary)
+  claim result.facts == summary.facts and result.is_excluded == file.source.is_excluded
+  claim result.newest.written == date and result.furthest.written == date
 
+  // A booth may keep all its sessions in one file, whose date is then only the latest one's.
+  written = file.source.modified - file.digest.time_after(summary)
   Evidence {
     facts: summary.facts,
-    newest: Mark { row: summary.newest, written: source.modified },
-    furthest: Mark { row: summary.furthest, written: source.modified },
-    files: [source.name],
-    is_excluded: source.is_excluded,
+    newest: Mark { row: summary.newest, written },
+    furthest: Mark { row: summary.furthest, written },
+    files: [file.source.name],
+    is_excluded: file.source.is_excluded,
   }
 }
 
@@ -93,7 +96,7 @@ pub fn Findings.is_unreadable(self, file: Str) -> Bool {
 
 // What a file would show of a session if it were the only one.
 pub spec fn TrialFile.evidence_of(self, id: Str) -> Evidence? {
-  Evidence.of(try @digest.sessions.get(id), @source)
+  Evidence.of(try @digest.sessions.get(id), self)
 }
 
 // `whole` has all that `part` does, so joining them would change only its list of files.
@@ -178,7 +181,7 @@ fn add_file(edit all: Map<Text, Evidence>, file: TrialFile) {
   }
 
   for id, summary in file.digest.sessions {
-    more = Evidence.of(summary, file.source)
+    more = Evidence.of(summary, file)
     if edit all.get(id) is some(known) { known.merge(more) } else { all[id] = more }
   }
 }
