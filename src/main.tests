@@ -222,3 +222,17 @@ test "booths that work at the same time end up with equal numbers" {
     expect tally.lines()[1..3].all(line => line.ends_with(" 4"))
   })
 }
+
+test "a note at the top of an excluded file doesn't lift the exclusion" {
+  in_lab(() => {
+    _ = once()
+    contents = trials_for("ann", "b1", 3)
+    write_file("lab/data/backup.csv", contents)
+    write_file("lab/excluded/ann", contents)
+    expect once().contains("excluded, not counted")
+
+    write_file("lab/excluded/ann", "She fell asleep.\n" + contents)
+    tally = once()
+    expect tally.contains("excluded, not counted") and tally.contains("excluded/ann: can't be read")
+  })
+}
