@@ -40,7 +40,8 @@ type File {
   is_open: Bool = true,       // Its owner's next row goes here.
   is_excluded: Bool = false,
   is_away: Bool = false,
-  is_locked: Bool = false,  // The watcher may not open its folder.
+  is_locked: Bool = false,   // The watcher may not open its folder.
+  is_spoiled: Bool = false,  // Someone has written a note above its header.
 }
 
 type Person {
@@ -82,6 +83,7 @@ type Change =
   | move_across  // into the exclusion folder, or back
   | move_away    // out of the lab, or back
   | lock         // or unlock
+  | spoil        // or mend
   | delete
   | replace_with(other: u8)
 
@@ -113,7 +115,8 @@ fn File.folder(self) -> Path {
 fn File.path(self) -> Path { "{@folder()}/{@name}" }
 
 fn File.text(self) -> Text {
-  whole = header + @rows.map(row => copy row.line).join("")
+  note = if @is_spoiled { "A note\n" } else { "" }
+  whole = note + header + @rows.map(row => copy row.line).join("")
   if @torn is some((row, size)) { whole + row.line[..size] } else { whole }
 }
 
@@ -224,6 +227,10 @@ fn Lab.change_file(edit self, index: Size, change: Change) {
     :move_across => @move_file(index, File { ..file, is_excluded: not file.is_excluded })
     :move_away => @move_file(index, File { ..file, is_away: not file.is_away })
     :lock => @files[index].is_locked = not file.is_locked
+    :spoil => {
+      @files[index].is_spoiled = not file.is_spoiled
+      @files[index].write(@now)
+    }
     :delete => io.remove_tree(@files.remove(index).folder())
     :replace_with(other) => {
       File { owner, rows, torn, .. } = @files[Int(other) % @files.size]
@@ -258,6 +265,8 @@ fn first_written(files: [File], rank: fn(Row) -> Int) -> (Moment, Text) {
   (_, date, booth) = all.min() else panic("there's a row")
   (date, booth)
 }
+
+fn File.shows_rows(self) -> Bool { not @is_locked and not @is_spoiled and @rows.size > 0 }
 
 fn places_of(files: [File]) -> Set<Text> { Set.of(files.map(file => file.folder().display())) }
 
@@ -330,9 +339,12 @@ fn Lab.pass(edit self) {
 
   state = copy watcher.state
   var totals = Map.of(small_study().versions, version => (copy version, 0)), busy = Set<Text>()
-  readable = @files.filter(file => not file.is_away and not file.is_locked and file.rows.size > 0)
+  readable = @files.filter(file => not file.is_away and file.shows_rows())
+
+  // Nobody can tell whom such a file was meant to exclude.
+  unknown = places_of(locked + @files.filter(file => file.is_excluded and not file.shows_rows()))
   for who, edit person in @people {
-    person.notice(readable.filter(file => file.owner == who), places_of(locked), @now)
+    person.notice(readable.filter(file => file.owner == who), unknown, @now)
     status = person.status(@now)
     expect state.sessions.get("p{who}")?.status == status
     if status is some(:complete | :running) { totals.increment(person.offer.version) }
@@ -396,6 +408,7 @@ fn busy_day(seed: Int, length: Size) -> List<Step> {
       :move_across,
       :move_away,
       :lock,
+      :spoil,
       :delete,
       :replace_with(a),
     ]
