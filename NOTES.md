@@ -53,6 +53,7 @@
 - When a session's files lose rows and gain none, its old record stands for a minute. It stands for
   as long as one of its files can't be read. Meanwhile a failed check or an exclusion still counts at
   once. New rows replace the record, but don't lift an exclusion while a file can't be read.
+- A file in excluded/ that has no valid rows is reported as one that can't be read.
 - A file that's renamed while it can't be read is taken to be gone. An excluded session whose files are
   all gone stays excluded.
 - A file is read again only when its size, its date or its inode changes.

@@ -71,6 +71,11 @@ fn Scanner.look(edit self, area: Area, edit present: Set<Text>, edit unreadable:
     }
 
     present.add(name)
+
+    // It was put there to exclude someone, and may have done so before it was edited.
+    if area is :excluded and @known[name].file.digest.sessions.is_empty() {
+      unreadable[name] = "it has no valid trial rows"
+    }
   }
 }
 
