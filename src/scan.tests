@@ -82,3 +82,15 @@ test "a file's problems take one line" {
   expect scanner.scan().problems
     == ["data/a.csv: line 3: the row has more or fewer cells than the header (and 1 more)"]
 }
+
+fn bytes_read() -> Int {
+  Disk.read_at_yielding.calls.sum(call => if call.result is :ok(size) { size } else { 0 })
+}
+
+test "a recording that's named .csv isn't read whole" {
+  var scanner = new_scanner()
+  io.save("lab/data/gaze.csv", "t,x,y\n" + "1,2,3\n".repeat(100_000))
+  expect scanner.scan().problems
+    == ["data/gaze.csv: the header needs exactly one column named session"]
+  expect 0 < bytes_read() <= 1 << 16
+}
