@@ -94,3 +94,10 @@ test "a recording that's named .csv isn't read whole" {
     == ["data/gaze.csv: the header needs exactly one column named session"]
   expect 0 < bytes_read() <= 1 << 16
 }
+
+test "only the start of a file is read if its first line isn't a trial file's" (line: List<u8>) {
+  var scanner = new_scanner()
+  path: Path = "lab/{each("data", "excluded")}/{each("a.csv", "a.CSV", "a.edf", "a")}"
+  io.save(path, concat([line.replace("\"", ""), "\n", "1,2,3\n".repeat(20_000)]))
+  expect scanner.scan().found.sessions.is_empty() and 0 < bytes_read() <= 1 << 16
+}
