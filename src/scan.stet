@@ -83,15 +83,27 @@ fn Scanner.look(edit self, area: Area, edit present: Set<Text>, edit unreadable:
 fn is_hidden(below: Str) -> Bool { below.starts_with(".") or below.contains("/.") }
 
 fn read_file(path: Path, name: Str) -> (Digest, Text?) {
-  // Recordings may be kept beside the trial files, and are too large to read whole.
-  file = io.open(path)
-  if not name.lower_ascii().ends_with(".csv") and not has_header(file) { return (Digest {}, none) }
-
-  (all, problems) = Digest.of(file.read_all()) catch BadHeader { column } {
+  is_csv = name.lower_ascii().ends_with(".csv")
+  (all, problems) = digest_of(io.open(path), is_csv) catch BadHeader { column } {
+    if not is_csv { return (Digest {}, none) }
     return (Digest {}, "{name}: the header needs exactly one column named {column}")
   }
 
   (all, summarize(name, problems))
+}
+
+const start_size = 1 << 16
+
+// Recordings may be kept beside the trial files, even as CSV, and are too large to read whole.
+fn digest_of(file: io.File, is_csv: Bool) -> (Digest, List<Text>) {
+  if not is_csv or file.size() > start_size {
+    var start = List.filled(start_size, u8(0))
+    size = file.read_at(0, edit start)
+    has_header = trial_file.starts_with_header(start[..size])
+    if not has_header and not is_csv { return (Digest {}, []) }
+  }
+
+  Digest.of(file.read_all())
 }
 
 // A booth that makes one mistake usually makes it in every row, so a file gets only one line.
@@ -99,10 +111,4 @@ fn summarize(name: Str, problems: [Text]) -> Text? {
   first = try problems.first()
   more = if problems.size > 1 { " (and {problems.size - 1} more)" } else { "" }
   "{name}: {first}{more}"
-}
-
-fn has_header(file: io.File) -> Bool {
-  var start = List.filled(1 << 16, u8(0))
-  size = file.read_at(0, edit start)
-  trial_file.starts_with_header(start[..size])
 }

@@ -47,8 +47,9 @@ pub fn read(contents: [u8], handle: fn(Row)) -> Report {
   Report { has_header: not headers.is_empty(), problems }
 }
 
+// Returns false if there's no whole row yet. Fails if the first isn't a trial file's header.
 pub fn starts_with_header(start: [u8]) -> Bool {
-  read(start, _ => {}).has_header catch BadHeader { .. } { false }
+  read(start, _ => {}).has_header
 }
 
 // A row is read by the latest header that has as many cells. The very latest wouldn't do, since one

@@ -91,8 +91,9 @@ test "damage never crashes the reader or hangs it" (position: u16, new_bytes: Li
 }
 
 test "text that has no whole header isn't taken for a trial file" {
-  start = each("", "\n\n", "\"notes\n", "notes\n" + header, header.trim())
+  start = each("", "\n\n", "\"notes\n", header.trim())
   expect not starts_with_header(start)
+  expect starts_with_header("notes\n" + header) fails BadHeader { column: "session" }
 }
 
 test "a row that isn't valid CSV is reported and left out, and the next one is read" {

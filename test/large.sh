@@ -1,11 +1,12 @@
 #!/bin/sh
 # Runs the built program, $PROGRAM, on a study far larger than most: 2,000 sessions of 500 trials,
-# every tenth of them copied, beside a recording of 8 GB.
+# every tenth of them copied, beside two recordings of 8 GB.
 set -eu
 
 mkdir -p lab/data lab/excluded
 echo '{"versions": ["A", "B"], "booths": ["b1"], "trials": 500}' > lab/study.json
-truncate -s 8G lab/data/video.mp4
+echo t,x,y > lab/data/gaze.csv
+truncate -s 8G lab/data/video.mp4 lab/data/gaze.csv
 awk 'BEGIN {
   for (person = 1; person <= 2000; person++) {
     file = "lab/data/p" person ".csv"
