@@ -236,3 +236,12 @@ test "a note at the top of an excluded file doesn't lift the exclusion" {
     expect tally.contains("excluded, not counted") and tally.contains("excluded/ann: can't be read")
   })
 }
+
+test "a second watcher is turned away after the lock file has been deleted" {
+  in_lab(() => {
+    _ = start_watching()
+    remove_file("lab/status/lock")
+    wait(5s)
+    expect run_command("lab --once").stderr == "next-condition: another watcher is using this lab\n"
+  })
+}
