@@ -245,3 +245,28 @@ test "a second watcher is turned away after the lock file has been deleted" {
     expect run_command("lab --once").stderr == "next-condition: another watcher is using this lab\n"
   })
 }
+
+test "however status/ is cleared and whenever another watcher starts, only one goes on" {
+  in_lab(() => {
+    first = start_watching()
+    remove_file("lab/status/lock")
+    for name in ["ledger.json", "next/b1.json", "next/b2.json"].first_items(each(0..=3)) {
+      remove_file("lab/status/{name}")
+    }
+
+    if each(false, true) { write_file("lab/status/lock", "") }
+    wait(each(0s, 1s, 5s))
+    second = start_command("lab")
+    wait(5s)
+    offers = (offer_at("b1") else panic("no offer"), offer_at("b2") else panic("no offer"))
+    for _ in 0..10 {
+      wait(700ms)
+      expect offer_at("b1") == offers.0 and offer_at("b2") == offers.1
+    }
+
+    first.signal(:term)
+    second.signal(:term)
+    exit_codes = [first.wait_for_exit(1s), second.wait_for_exit(1s)]
+    expect exit_codes.has(1) and exit_codes.has(143)
+  })
+}
