@@ -62,4 +62,5 @@
 - data/ and excluded/ must exist. If one can't be listed, or status/ can't be written, a watcher that's
   starting exits. One that's running logs it, makes no new assignments, and keeps trying.
 - Changes that Linux doesn't report, as on a network share, are noticed in about two seconds.
-- Only one watcher may use a lab at a time, and a damaged ledger stops it from starting.
+- Only one watcher may use a lab at a time, and a damaged ledger stops it from starting. If status/
+  is deleted and another starts before the first has noticed, the first exits.

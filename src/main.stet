@@ -5,6 +5,7 @@ import json
 import sockets
 import system
 import tasks
+import ./lab_lock { LabLock }
 import ./status_folder { DamagedLedger, StatusFolder }
 import ./study
 import ./watcher { Watcher }
@@ -29,17 +30,12 @@ fn run(lab: Path, is_once: Bool) -> u8 {
     }
   }
 
-  // The system releases the lock however this process ends.
-  status = StatusFolder.create(lab)
-  _lock = io.lock(status.lock_file(), 0s) catch io.Error { reason: :busy, .. } {
-    return report(1, "another watcher is using this lab")
-  }
-
-  var keeper = Watcher.new(lab, design, status) catch DamagedLedger { reason } {
+  var lock = LabLock.acquire(lab)
+  var keeper = Watcher.new(lab, design, StatusFolder.create(lab)) catch DamagedLedger { reason } {
     return report(1, "status/ledger.json is damaged: {reason}")
   }
 
-  if is_once { io.write_stdout(keeper.pass()) } else { keeper.run(lab) }
+  if is_once { io.write_stdout(keeper.pass()) } else { keeper.run(lab, edit lock) }
   0
 }
 

@@ -22,7 +22,6 @@ pub fn StatusFolder.create(lab: Path) -> StatusFolder {
   StatusFolder { top }
 }
 
-pub fn StatusFolder.lock_file(self) -> Path { "{@top}/lock" }
 fn StatusFolder.ledger_file(self) -> Path { "{@top}/ledger.json" }
 fn StatusFolder.next(self) -> Path { "{@top}/next" }
 

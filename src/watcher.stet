@@ -1,6 +1,8 @@
 // Keeps status/ up to date with the trial files.
+import io
 import system
 import tasks
+import ./lab_lock { LabLock }
 import ./ledger { Ledger }
 import ./scan { Scan, Scanner }
 import ./status_folder { StatusFolder }
@@ -46,9 +48,10 @@ pub fn Watcher.pass(edit self) -> Text {
   text
 }
 
-// Makes passes until the task is canceled. Only the first may fail, since that usually means a
-// mistake in setting up. Later trouble, such as a full disk, is logged and waited out.
-pub fn Watcher.run(edit self, lab: Path) {
+// Makes passes until the task is canceled, or another watcher has the lab. Only the first pass may
+// fail, since that usually means a mistake in setting up. Later trouble, such as a full disk, is
+// logged and waited out.
+pub fn Watcher.run(edit self, lab: Path, edit lock: LabLock) {
   // The watch begins before the first pass, so that no change falls between them.
   var wakeups = Wakeups.start(lab), trouble: Text? = none
   @pass_and_log()
@@ -56,7 +59,10 @@ pub fn Watcher.run(edit self, lab: Path) {
   loop {
     wakeups.wait()
     if tasks.is_canceled() { return }
-    @pass_and_log() catch e {
+    {
+      lock.renew()
+      @pass_and_log()
+    } catch io.Error(e) {
       if tasks.is_canceled() { return }
       if trouble != "{e}" {
         Log.line("can't update the assignments, but still trying: {e}")
