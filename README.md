@@ -104,6 +104,9 @@ writing the booths' files and the tally from the ledger, is only tested.
 
 **Verdicts**
 - A session's record is judged complete, running or abandoned exactly as in the table.
+- When a session's files bring a later time or more trials, every file can be read, and nothing is
+  against it, it's complete if they have every trial, and otherwise running if those rows
+  are recent. It counts for the version that they name. Dating a row is only tested.
 - Nobody is complete whose files show an exclusion, or have ever shown too many failed checks. Nobody
   is complete unless their files show every trial, or their record already did. An exclusion isn't
   lifted while one of the session's files can't be read.

@@ -36,6 +36,45 @@ spec fn is_earned(session: Session, before: Session?, seen: Evidence?, design: S
     }
 }
 
+// Nobody is left out of the count, either. When a session's files bring new rows and nothing is
+// against it, it counts for its version if it has every trial or those rows are recent.
+spec fn is_credited(
+  session: Session,
+  before: Session?,
+  shown: Evidence,
+  design: Study,
+  now: Moment,
+) -> Bool {
+  opaque
+
+  facts = shown.facts
+  has_new_rows = before is not some(known)
+    or shown.newest.row.rank > known.record.newest_row
+    or facts.trials.size > known.record.trial_count
+  failed = if before is some(known) {
+    known.record.failed_checks.union(facts.failed_checks)
+  } else {
+    facts.failed_checks
+  }
+
+  is_sound = not shown.is_excluded
+    and facts.versions.size == 1
+    and (every name in facts.versions { design.versions.has(name) })
+    and failed.size <= design.allowed_failed_checks
+  if not (has_new_rows and is_sound) { return true }
+
+  quiet_for = now - max(shown.newest.written, shown.furthest.written)
+  version = session.record.versions.first() else return false
+  facts.versions.has(version)
+    and if every trial in 1..=design.trials { facts.trials.has(trial) } {
+      session.status == :complete
+    } else if quiet_for < Duration.from_seconds(design.abandoned_after_seconds) {
+      session.status == :running
+    } else {
+      session.status == :abandoned
+    }
+}
+
 pub fn Ledger.update(edit self, found: Findings, design: Study, now: Moment) {
   // Every session that was ever found has one entry, and a verdict that's up to date.
   claim every id: Text {
@@ -46,6 +85,12 @@ pub fn Ledger.update(edit self, found: Findings, design: Study, now: Moment) {
 
   claim every id, session in @sessions {
     is_earned(session, (old @sessions).get(id), found.sessions.get(id), design)
+  }
+
+  claim every id, seen in found.sessions {
+    if found.unreadable.is_empty() {
+      is_credited(@sessions[id], (old @sessions).get(id), seen, design, now)
+    }
   }
 
   // Each session is followed by itself, whatever order the files came in.
@@ -109,6 +154,10 @@ fn follow_sessions(edit all: Map<Text, Session>, found: Findings, design: Study,
     is_earned(session, (old all).get(id), found.sessions.get(id), design)
   }
 
+  claim every id, seen in found.sessions {
+    if found.unreadable.is_empty() { is_credited(all[id], (old all).get(id), seen, design, now) }
+  }
+
   claim every id, known in old all {
     followed(id, known, found, design, now) returns _
       and identical(all[id], followed(id, known, found, design, now))
@@ -130,6 +179,10 @@ fn follow_sessions(edit all: Map<Text, Session>, found: Findings, design: Study,
 pub fn followed(id: Str, known: Session, found: Findings, design: Study, now: Moment) -> Session {
   claim result.status == result.record.judge(design, now)
   claim is_earned(result, known, found.sessions.get(id), design)
+  claim if found.sessions.get(id) is some(seen) and found.unreadable.is_empty() {
+    is_credited(result, known, seen, design, now)
+  }
+
   claim if known.record.is_excluded
       and (any name in known.record.files { found.is_unreadable(name) }) {
     result.status == :excluded
@@ -156,6 +209,7 @@ pub fn followed(id: Str, known: Session, found: Findings, design: Study, now: Mo
 pub fn first_seen(seen: Evidence, design: Study, now: Moment) -> Session {
   claim result.status == result.record.judge(design, now)
   claim is_earned(result, none, seen, design)
+  claim is_credited(result, none, seen, design, now)
 
   Session.new(Record.of(seen), design, now)
 }
