@@ -91,6 +91,11 @@ pub data Findings {
 }
 
 pub fn Findings.is_unreadable(self, file: Str) -> Bool {
+  // A file can't be read if it's listed, or a folder above it is.
+  claim result == any name in @unreadable {
+    file == name or (file.starts_with(name) and file.size > name.size and file[name.size] == '/')
+  }
+
   @unreadable.any(name => file.starts_with(name) and file.get(name.size) is none | some('/'))
 }
 
