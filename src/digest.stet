@@ -147,6 +147,10 @@ pub fn Digest.of(contents: [u8]) -> (Digest, List<Text>) {
 
   var all = Digest {}
   report = trial_file.read(contents, row => all.add(row))
-  run_on = all.drop_run_on_rows().map(id => "the row of {id} runs on from half of another")
+  run_on = all.drop_run_on_rows().map(id => {
+    // A power cut can put any number of zeros before the ID.
+    "the row of {id.last_bytes(60)} runs on from half of another"
+  })
+
   (all, report.problems + run_on)
 }
