@@ -11,9 +11,21 @@
 - **Who scores an attention check?** The booth does, as `pass` or `fail`, so that the watcher never
   has to read an answer.
 - **When is the study over?** SPEC.md gives no sample size, so assignments never stop.
-- **What if a booth breaks its own CSV?** An answer with an unquoted comma loses its trial, which bends
-  rule 2. The watcher can't tell what was meant, so booths have to quote their answers, and resume in
-  a new file after a crash.
+- **Should a trial count if an answer broke its row?** It doesn't. An unquoted comma or an unclosed
+  quote loses that trial, so the session isn't complete until someone mends the line that the tally
+  names. That bends rule 2. The alternative is to guess where the cells are, and to count a trial whose
+  answers the lab may not be able to read.
+- **Should a session be held back while one of its rows can't be read?** It isn't. A `fail` in such a
+  row, or in one with no trial number, is only reported, and the session is complete if its other rows
+  have every trial. That bends rule 4. Holding it back would also drop everyone who resumes after a
+  torn row.
+- **May the booths' clocks differ?** They're taken to be roughly in step. If someone resumes in a booth
+  whose clock is still behind their last row, they stay abandoned, and that booth free, until they pass
+  their furthest trial. If files are dated more than `abandoned_after_seconds` in the past, as a file
+  server might, nobody is running. The alternative is to remember every row, and when it was first seen.
+- **What lifts an exclusion?** Any way of taking the file out of excluded/ does, if the session has
+  another in data/. That includes deleting it, or zipping it, which the tally reports. The alternative is
+  to lift it only when that same file comes back.
 
 ## Rules that must always hold
 1. Each new assignment goes to a version with the fewest completed, running and reserved sessions,

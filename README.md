@@ -53,8 +53,12 @@ columns, in any order. All others are the lab's own, and are ignored.
 | `trial` | The trial's number, from 1. Leave it empty in the starting row, or to show life in a break |
 | `attention` | `pass` or `fail` if the trial is an attention check, and otherwise empty |
 
+Quote any answer that may hold a comma, a quote or a line break, and keep the booths' clocks in step.
 A resumed session keeps its ID, ticket and version. If a crash may have left half a row, resume in a
-new file. demo/booth.sh is a small example.
+new file, or the next row is lost too. demo/booth.sh is a small example.
+
+A file may hold many sessions, and moving it to `excluded/` excludes them all. To exclude just one, put
+a file there that has the header and any of that session's rows.
 
 ## Verdicts
 
@@ -73,7 +77,8 @@ The first that fits applies. Only complete and running sessions count.
 ## What's proved
 
 The proofs begin with a file's rows, split into cells, and end with the ledger. Reading the disk, and
-writing the booths' files and the tally from the ledger, is only tested.
+writing the booths' files and the tally from the ledger, is only tested. A row that's reported and left
+out shows nothing, so neither its ticket nor its failed check is covered.
 
 **Balance**
 - Each new assignment goes to a version with the fewest complete, running and reserved sessions in
@@ -89,8 +94,8 @@ writing the booths' files and the tally from the ledger, is only tested.
 **Outcomes** (src/outcomes.stet)
 - If two sets of files differ only in the cells of the lab's own columns, then with the same luck a
   pass gives the same ledger, and so the same verdicts and assignments. The proof has its own short
-  loop over a file's rows, which is tested against the real reader's. A row that isn't valid CSV, or
-  has too many cells, is reported and left out, even if an answer is what broke it.
+  loop over a file with one header, which is tested against the real reader's. A row that isn't valid
+  CSV, or has too many cells, is reported and left out, even if an answer is what broke it.
 
 **Counting once** (src/copies.stet)
 - Copying and renaming files leaves every verdict, and each version's count of sessions, as it was.
@@ -117,10 +122,13 @@ writing the booths' files and the tally from the ledger, is only tested.
 
 - A model lab runs the real watcher on a fake disk. At random, people sit down, tear rows, start over
   and resume in the other booth, whose clock is slow. Files are copied, renamed, touched, excluded,
-  locked, written over, taken away and deleted, and the watcher is stopped and restarted. After each
-  pass the verdicts, the totals and the booths' files have to match the model's, and the scanner has to
-  agree with one that remembers nothing.
+  locked, spoiled, written over, taken away and deleted, and the watcher is stopped and restarted. After
+  each pass the verdicts, the totals and the booths' files have to match the model's, and the scanner
+  has to agree with one that remembers nothing.
 - Splitting a file into cells, whatever its answers hold, and what those cells mean.
+- A row that's cut off anywhere costs no later line, and invents no session if the ID is its first cell.
+  Files that are joined end to end keep their rows.
+- Only one watcher goes on, even if `status/` is cleared.
 - Tied versions have equal chances.
 - Assignments outlast kills, power cuts and a full disk, in simulation.
 - The tally's wording, finding the files, and reacting to real booths and signals.
