@@ -154,10 +154,6 @@ fn follow_sessions(edit all: Map<Text, Session>, found: Findings, design: Study,
     is_earned(session, (old all).get(id), found.sessions.get(id), design)
   }
 
-  claim every id, seen in found.sessions {
-    if found.unreadable.is_empty() { is_credited(all[id], (old all).get(id), seen, design, now) }
-  }
-
   claim every id, known in old all {
     followed(id, known, found, design, now) returns _
       and identical(all[id], followed(id, known, found, design, now))
