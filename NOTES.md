@@ -55,7 +55,8 @@
 - A row counts only once its line has ended. A file may have several headers, and a row is read by
   the last one above it that has as many cells.
 - A row whose quotes are broken costs only its first line. The lines that it took in are read as rows,
-  even if they were part of an answer that's been cut off.
+  even if they were part of an answer that's been cut off. But if a later quote happens to close it
+  into a valid row, those lines are its answer.
 - A row that's added straight after half of another is reported and left out. If the cut was in the ID,
   so that `ann` reads as `anann`, that's known by their shared ticket, once the file shows `ann` too.
   An `anann` that was seen before then counts for one more minute.
