@@ -1,31 +1,7 @@
 # Notes
 
 ## Open questions about the spec
-- **What is a session?** SPEC.md gives no file format. A session is all the rows that have the same
-  `session` cell, in whatever files they are. Two people who are given one ID become one session.
-- **Should a waiting assignment be drawn again when the tally changes?** It isn't, since a booth may
-  have read it already. So a booth that nobody uses keeps one place reserved, until it's taken out
-  of the study.
-- **Does a session still count once its files are deleted?** It doesn't, since the lab can't analyze
-  data that it no longer has.
-- **Who scores an attention check?** The booth does, as `pass` or `fail`, so that the watcher never
-  has to read an answer.
 - **When is the study over?** SPEC.md gives no sample size, so assignments never stop.
-- **Should a trial count if an answer broke its row?** It doesn't. An unquoted comma or an unclosed
-  quote loses that trial, so the session isn't complete until someone mends the line that the tally
-  names. That bends rule 2. The alternative is to guess where the cells are, and to count a trial whose
-  answers the lab may not be able to read.
-- **Should a session be held back while one of its rows can't be read?** It isn't. A `fail` in such a
-  row, or in one with no trial number, is only reported, and the session is complete if its other rows
-  have every trial. That bends rule 4. Holding it back would also drop everyone who resumes after a
-  torn row.
-- **May the booths' clocks differ?** They're taken to be roughly in step. If someone resumes in a booth
-  whose clock is still behind their last row, they stay abandoned, and that booth free, until they pass
-  their furthest trial. If files are dated more than `abandoned_after_seconds` in the past, as a file
-  server might, nobody is running. The alternative is to remember every row, and when it was first seen.
-- **What lifts an exclusion?** Any way of taking the file out of excluded/ does, if the session has
-  another in data/. That includes deleting it, or zipping it, which the tally reports. The alternative is
-  to lift it only when that same file comes back.
 
 ## Rules that must always hold
 1. Each new assignment goes to a version with the fewest completed, running and reserved sessions,
@@ -66,6 +42,8 @@
 - When a session's files lose rows and gain none, its old record stands for a minute. It stands for
   as long as one of its files can't be read. Meanwhile a failed check or an exclusion still counts at
   once. New rows replace the record, but don't lift an exclusion while a file can't be read.
+- Any way of taking a file out of excluded/ lifts the exclusion, if the session has another in data/.
+  That includes deleting it or zipping it.
 - A file in excluded/ that has no valid rows is reported as one that can't be read.
 - A file that's renamed while it can't be read is taken to be gone. An excluded session whose files are
   all gone stays excluded.

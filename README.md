@@ -42,7 +42,8 @@ default) and `abandoned_after_seconds` (600). Make that longer than any break in
 
 It reads its assignment when a participant sits down, and waits if there's none yet. Then it adds a
 row to a CSV file as the session starts and after each trial, and flushes it. The header needs these
-columns, in any order. All others are the lab's own, and are ignored.
+columns. Put `session` first (see Limits), and the rest in any order. All others are the lab's own,
+and are ignored.
 
 | Column | What it holds |
 |-|-|
@@ -53,7 +54,7 @@ columns, in any order. All others are the lab's own, and are ignored.
 | `trial` | The trial's number, from 1. Leave it empty in the starting row, or to show life in a break |
 | `attention` | `pass` or `fail` if the trial is an attention check, and otherwise empty |
 
-Quote any answer that may hold a comma, a quote or a line break, and keep the booths' clocks in step.
+A session is all the rows that have the same `session` cell, in whatever files they are.
 A resumed session keeps its ID, ticket and version. If a crash may have left half a row, resume in a
 new file, or the next row is lost too. demo/booth.sh is a small example.
 
@@ -73,6 +74,24 @@ The first that fits applies. Only complete and running sessions count.
 | complete | It has every trial from 1 to `trials` |
 | running | It had a new row within `abandoned_after_seconds` |
 | abandoned | It didn't |
+
+## Limits
+
+- **A waiting assignment is never drawn again,** since its booth may have read it. So a booth that
+  nobody uses keeps one place reserved, until it's taken out of the study.
+- **A session whose files are all deleted stops counting,** after a minute.
+- **Booths score the attention checks.** The watcher sees `pass` or `fail`, and never an answer.
+- **A row that can't be read is reported and left out,** even if an answer is what broke it. It gives
+  no trial and no failed check, and doesn't hold its session back. So quote any answer that may hold a
+  comma, a quote or a line break, and mend the lines that the tally names.
+- **The booths' clocks must be in step,** with each other and with the one that dates the files.
+  Someone who resumes in a booth whose clock is behind can stay abandoned, and that booth free, until
+  they pass their furthest trial. If files are dated too far in the past, nobody is running.
+- **Put `session` first.** If a crash cuts a row within its first cell, and the booth goes on in the
+  same file, the next row runs on from it and may look valid. With `trial` first, a row that's cut
+  after `2` turns the next starting row into trial 2, so a session can be complete that never recorded
+  it. The file can't settle that. With `session` first, the cut spoils only the ID, and the ticket
+  gives that away.
 
 ## What's proved
 
