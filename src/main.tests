@@ -270,3 +270,71 @@ test "however status/ is cleared and whenever another watcher starts, only one g
     expect exit_codes.has(1) and exit_codes.has(143)
   })
 }
+
+// The rest begin in a lab with one booth and two trials, both of which Ann has done.
+
+const short_header = "session,booth,ticket,version,time,trial,attention\n"
+const anns_file = short_header + "ann,b1,t1,A,100,,\nann,b1,t1,A,101,1,\nann,b1,t1,A,102,2,\n"
+
+fn in_anns_lab(allowed_failed_checks: Int, scene: fn()) {
+  in_lab(() => {
+    design = `"versions": ["A", "B"], "booths": ["b1"], "trials": 2`
+    write_file("lab/study.json", "\{{design}, \"allowed_failed_checks\": {allowed_failed_checks}}")
+    write_file("lab/data/a.csv", anns_file)
+    scene()
+  })
+}
+
+fn complete_in_a(tally: Str) -> Int? { (try tally.lines()[1].words().get(1)).to_int() }
+
+test "a failed check outside the trials counts, and stays on the record" {
+  in_anns_lab(0, () => {
+    for contents in [anns_file + "ann,b1,t1,A,103,,fail\n", anns_file, anns_file] {
+      write_file("lab/data/a.csv", contents)
+      tally = once()
+      expect tally.contains("failed, not counted: failed 1 attention check (1970-01-01T00:01:43Z),")
+      expect complete_in_a(tally) == 0 and not tally.contains("Problems")
+      wait(2m)
+    }
+  })
+}
+
+test "failed checks outside the trials are one if they have the same time" {
+  in_anns_lab(1, () => {
+    contents = anns_file + "ann,b1,t1,A,103,,fail\n"
+    write_file("lab/data/a.csv", contents)
+    write_file("lab/data/b.csv", contents)
+    write_file("lab/data/c.csv", short_header + "ann,b1,t1,A,1970-01-01T00:01:43Z,,fail\n")
+    expect once().contains("ann (A, b1): complete, counted")
+
+    write_file("lab/data/a.csv", contents + "ann,b1,t1,A,104,,fail\n")
+    expect once().contains("ann (A, b1): failed, not counted: failed 2 attention checks")
+  })
+}
+
+test "a failed check outside the trials is added to one in a trial, even at the same time" {
+  in_anns_lab(1, () => {
+    write_file("lab/data/a.csv", anns_file + "ann,b1,t1,A,103,2,fail\nann,b1,t1,A,103,,fail\n")
+    expect once().contains("failed 2 attention checks (trial 2, 1970-01-01T00:01:43Z)")
+  })
+}
+
+test "a check outside the trials shows life and uses its ticket, but adds no trial" {
+  in_anns_lab(0, () => {
+    _ = once()
+    Offer { ticket, version } = offer_at("b1") else panic("no offer")
+    write_file("lab/data/b.csv", short_header + "bob,b1,{ticket},{version},200,,pass\n")
+    tally = once()
+    expect tally.contains("bob (B, b1): running, counted: 0 of 2 trials")
+    expect offer_at("b1") is none and not tally.contains("Problems")
+  })
+}
+
+test "a failed check in trial 0 is reported and left out" {
+  in_anns_lab(0, () => {
+    write_file("lab/data/a.csv", anns_file + "ann,b1,t1,A,103,0,fail\n")
+    tally = once()
+    expect tally.contains("data/a.csv: line 5: trial must be empty or a whole number from 1")
+    expect tally.contains("ann (A, b1): complete, counted")
+  })
+}
