@@ -34,6 +34,9 @@ spec fn states(row: Row, fact: Fact) -> Bool {
 fn Facts.add(edit self, row: Row) {
   claim every fact: Fact { @has(fact) == ((old self).has(fact) or states(row, fact)) }
 
+  // No failed check goes unrecorded, whatever else its row has or lacks.
+  claim if row.has_failed_check { not @failed_checks.is_empty() }
+
   @versions.add(row.version)
   @tickets.add(row.ticket)
   if row.trial is some(trial) {

@@ -108,6 +108,11 @@ fn read_cells(
   trial_cell: Str,
   attention: Str,
 ) -> Reading {
+  // A check is never the reason why a row is left out, and a row that says `fail` has failed one.
+  spec says_fail = attention.equals_no_case_ascii("fail")
+  claim if says_fail or attention.equals_no_case_ascii("pass") { result != :flawed(:bad_attention) }
+  claim if result is :row(row) { row.has_failed_check == says_fail }
+
   if session == "" or booth == "" or version == "" { return :flawed(:unnamed) }
   written = parse_time(time_cell) else return :flawed(:bad_time)
 

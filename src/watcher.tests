@@ -49,7 +49,7 @@ type Person {
   booth: Text,
   last_trial: Size = 0,
   known: Known? = none,
-  has_failed: Bool = false,  // A failed check was there to be seen at some pass.
+  failed_checks: Set<Text> = Set(),  // all that were there to be seen at some pass
 }
 
 // What the watcher should believe about a person.
@@ -66,6 +66,7 @@ type Known {
 type Step =
   | seat(booth: u8)
   | answer(person: u8, attention: u8, score: Int)
+  | check(person: u8, attention: u8)  // an attention check that isn't a trial
   // Their next answer ends the row, unless they resume.
   | tear(person: u8, attention: u8, size: u8)
   | resume(person: u8, booth: u8, starts_over: Bool)
@@ -130,18 +131,17 @@ fn File.write(edit self, date: Moment) {
   file_details.set_times(@path(), FileTime.of(date), FileTime.of(date))
 }
 
-fn Lab.row_for(self, who: Size, trial: Int?, has_failed: Bool, score: Int) -> Row {
+fn Lab.row_for(self, who: Size, trial: Int?, attention: Str, score: Int) -> Row {
   Person { offer, booth, .. } = @people[who]
-  attention = if has_failed { "fail" } else { "pass" }
-  rest = if trial is some(number) { "{number},{attention},{score}" } else { ",," }
+  rest = "{trial.map(number => "{number}") else ""},{attention},{score}"
   time = if booth == "b2" { @now - slowness_of_b2 } else { @now }
   line = "p{who},{booth},{offer.ticket},{offer.version},{time},{rest}\n"
-  Row { booth, time, trial, has_failed, line }
+  Row { booth, time, trial, has_failed: attention == "fail", line }
 }
 
 fn Lab.next_trial(edit self, who: Size, attention: u8, score: Int) -> Row {
   @people[who].last_trial += 1
-  @row_for(who, @people[who].last_trial, attention % 8 == 7, score)
+  @row_for(who, @people[who].last_trial, if attention % 8 == 7 { "fail" } else { "pass" }, score)
 }
 
 // Returns the index of the file that a person is writing, which may have to be a new one.
@@ -154,7 +154,7 @@ fn Lab.open_file(edit self, who: Size) -> Size {
 
 fn Lab.start_session(edit self, who: Size) {
   index = @open_file(who)
-  row = @row_for(who, none, false, 0)
+  row = @row_for(who, none, "", 0)
   (@files[index].rows, @files[index].torn) = ([row], none)
   @files[index].write(@now)
 }
@@ -179,6 +179,14 @@ fn Lab.play(edit self, step: Step) {
       who = @person_for(person)
       index = @open_file(who)
       row = @files[index].torn.take()?.0 else @next_trial(who, attention, score)
+      @files[index].rows.push(row)
+      @files[index].write(@now)
+    }
+    :check(person, attention) => {
+      who = @person_for(person)
+      index = @open_file(who)
+      if @files[index].torn is not none { return }
+      row = @row_for(who, none, if attention % 3 == 1 { "fail" } else { "pass" }, 0)
       @files[index].rows.push(row)
       @files[index].write(@now)
     }
@@ -254,6 +262,8 @@ fn Lab.move_file(edit self, index: Size, take moved: File) {
 
 fn trials_in(rows: [Row]) -> Set<Int> { Set.of(rows.filter_map(row => row.trial)) }
 
+fn check_name(row: Row) -> Text { row.trial.map(trial => "trial {trial}") else "{row.time}" }
+
 fn goes_beyond(rows: [Row], others: [Row]) -> Bool {
   rows.any(row => others.all(other => row.time > other.time))
     or trials_in(rows).size > trials_in(others).size
@@ -276,7 +286,7 @@ fn Person.notice(edit self, files: [File], locked: Set<Text>, now: Moment) {
   unreadable = @known?.places.intersection(locked) else Set()
   rows = files.flat_map(file => copy file.rows)
   is_excluded = files.any(file => file.is_excluded)
-  if rows.any(row => row.has_failed) { @has_failed = true }
+  @failed_checks.extend(rows.filter(row => row.has_failed).map(check_name))
 
   if goes_beyond(rows, @known?.rows else []) {
     by_time = first_written(files, row => row.time.ms())
@@ -321,7 +331,7 @@ fn Person.status(self, now: Moment) -> Status? {
   known = try @known
   if known.is_excluded { return :excluded }
   if known.is_missing { return :missing }
-  if @has_failed { return :failed }
+  if not @failed_checks.is_empty() { return :failed }
   if known.has_finished() { return :complete }
   if known.is_working(now) { :running } else { :abandoned }
 }
@@ -347,6 +357,8 @@ fn Lab.pass(edit self) {
     person.notice(readable.filter(file => file.owner == who), unknown, @now)
     status = person.status(@now)
     expect state.sessions.get("p{who}")?.status == status
+    expect (state.sessions.get("p{who}")?.record.failed_checks.size else 0)
+      == person.failed_checks.size
     if status is some(:complete | :running) { totals.increment(person.offer.version) }
     if person.known is some(known) and known.is_working(@now) { busy.add(known.booth) }
   }
@@ -412,7 +424,7 @@ fn busy_day(seed: Int, length: Size) -> List<Step> {
       :delete,
       :replace_with(a),
     ]
-    steps.push(match rng.below(24) {
+    steps.push(match rng.below(26) {
       0 => :seat(a)
       1..=5 => :answer(person, a % 32, 0)
       6 => :tear(person, a, b)
@@ -422,6 +434,7 @@ fn busy_day(seed: Int, length: Size) -> List<Step> {
       11..=13 => :start_watcher
       14..=15 => :wait_seconds(a)
       16..=17 => :wait_minutes(a)
+      18..=19 => :check(person, a)
       else => :change_file(b, rng.choice(changes) else panic("there are changes"))
     })
   }
