@@ -8,10 +8,12 @@
    and chance alone breaks a tie.
 2. What a participant answered, or how they scored, never influences an assignment.
 3. A session counts once, however often its file is copied, renamed or resumed.
-4. Nobody counts as complete who skipped a trial, failed the attention checks or was excluded.
+4. Nobody counts as complete who skipped a trial or is excluded, or whose valid rows show more failed
+   checks than the study allows, numbered or not.
 5. A free booth has one assignment, which stays the same until it's used, even through a crash.
    Only taking its booth or its version out of the study withdraws it.
 6. The watcher never changes a trial file.
+7. Copying or renaming a file within data/ never adds a failed check.
 
 ## Other rules
 - A booth is in use while an unfinished session's newest row names it and isn't too old, even if that
@@ -39,6 +41,9 @@
 - A failed check stays on a session's record, even if the trial is repeated or the file is edited. To
   rescore, stop the watcher and delete status/ledger.json, which also drops the waiting assignments
   and the list of past ones.
+- The times of checks that have no trial are compared to the microsecond, and shown to the second. Finer
+  digits are rounded in seconds since 1970, and dropped in the other form. A check whose time is edited
+  counts again.
 - When a session's files lose rows and gain none, its old record stands for a minute. It stands for
   as long as one of its files can't be read. Meanwhile a failed check or an exclusion still counts at
   once. New rows replace the record, but don't lift an exclusion while a file can't be read.

@@ -51,12 +51,15 @@ and are ignored.
 | `booth` | The booth's name |
 | `ticket`, `version` | Those of the assignment |
 | `time` | When the row was written, in seconds since 1970 or like `2027-01-09T14:30:00Z` |
-| `trial` | The trial's number, from 1. Leave it empty in the starting row, or to show life in a break |
-| `attention` | `pass` or `fail` if the trial is an attention check, and otherwise empty |
+| `trial` | The trial's number, from 1. Leave it empty in the starting row, to show life in a break, or for a check that isn't a trial |
+| `attention` | `pass` or `fail` if the row is an attention check, and otherwise empty |
 
 A session is all the rows that have the same `session` cell, in whatever files they are.
 A resumed session keeps its ID, ticket and version. If a crash may have left half a row, resume in a
 new file, or the next row is lost too. demo/booth.sh is a small example.
+
+A check in the instructions or a questionnaire has no trial number, and is known by its time. Each one
+that's failed is added to those in the trials, and a session's rows with the same time are one check.
 
 A file may hold many sessions, and moving it to `excluded/` excludes them all. To exclude just one, put
 a file there that has the header and any of that session's rows.

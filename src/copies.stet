@@ -1,5 +1,6 @@
 // The proof that copying or renaming files changes no verdict and no total. Nothing here is run.
 import ./balance { Assignment }
+import ./digest { Check }
 import ./evidence { Evidence, Findings, TrialFile }
 import ./ledger { Ledger }
 import ./sessions { Record, Session }

@@ -3,22 +3,26 @@
 import ./rows { Row }
 import ./trial_file
 
+// An attention check is known by its trial, or by its row's time if it has none. Neither depends on
+// the file that the row is in.
+pub type Check = in_trial(Int) | unnumbered(Moment)
+
 // These are all sets, so a row that turns up again adds nothing.
 pub data Facts {
   versions: Set<Text> = Set(),
   tickets: Set<Text> = Set(),
   trials: Set<Int> = Set(),
-  failed_checks: Set<Int> = Set(),  // the numbers of those trials
+  failed_checks: Set<Check> = Set(),
 }
 
-pub type Fact = version(Text) | ticket(Text) | trial(Int) | failed_check(Int)
+pub type Fact = version(Text) | ticket(Text) | trial(Int) | failed_check(Check)
 
 pub spec fn Facts.has(self, fact: Fact) -> Bool {
   match fact {
     :version(version) => @versions.has(version)
     :ticket(ticket) => @tickets.has(ticket)
     :trial(trial) => @trials.has(trial)
-    :failed_check(trial) => @failed_checks.has(trial)
+    :failed_check(check) => @failed_checks.has(check)
   }
 }
 
@@ -27,7 +31,9 @@ spec fn states(row: Row, fact: Fact) -> Bool {
     :version(version) => row.version == version
     :ticket(ticket) => row.ticket == ticket
     :trial(trial) => row.trial is some(number) and number == trial
-    :failed_check(trial) => row.has_failed_check and row.trial is some(number) and number == trial
+    :failed_check(:in_trial(trial)) => row.has_failed_check and row.trial == trial
+    :failed_check(:unnumbered(time)) =>
+      row.has_failed_check and row.trial is none and row.time == time
   }
 }
 
@@ -39,9 +45,11 @@ fn Facts.add(edit self, row: Row) {
 
   @versions.add(row.version)
   @tickets.add(row.ticket)
-  if row.trial is some(trial) {
-    @trials.add(trial)
-    if row.has_failed_check { @failed_checks.add(trial) }
+  if row.trial is some(trial) { @trials.add(trial) }
+  if row.has_failed_check {
+    @failed_checks.add(
+      if row.trial is some(trial) { :in_trial(trial) } else { :unnumbered(row.time) }
+    )
   }
 }
 

@@ -19,7 +19,7 @@ test "one file may hold several sessions" {
   expect found.sessions.keys() == ["ann", "bob"]
   expect found.sessions["ann"].first_missing_trial() == 3
   expect found.sessions["ann"].facts.failed_checks.is_empty()
-  expect found.sessions["bob"].facts.failed_checks == Set.of([1])
+  expect found.sessions["bob"].facts.failed_checks == Set.of([:in_trial(1)])
 }
 
 test "a copy adds no session, trial or failure, and isn't newer than its original" {

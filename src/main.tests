@@ -338,3 +338,26 @@ test "a failed check in trial 0 is reported and left out" {
     expect tally.contains("ann (A, b1): complete, counted")
   })
 }
+
+test "a failed check is still one check after a restart, however finely it's timed" {
+  in_anns_lab(1, () => {
+    time = each("1800000000.123456789", "2027-01-15T08:00:00.000001Z", "0000-01-01T00:00:00Z")
+    write_file("lab/data/a.csv", anns_file + "ann,b1,t1,A,{time},,fail\n")
+    for _ in 0..2 { expect once().contains("ann (A, b1): complete, counted") }
+  })
+}
+
+// The program wrote this when a failed check was only a trial's number.
+const first_version_ledger = `{"sessions":{"ann":{"record":{"versions":["A"],"booth":"b1","trial_count":2,"first_missing_trial":3,"failed_checks":[2],"newest_row":"1970-01-01T00:01:42.000Z","last_heard":"2027-01-09T11:46:30.413934Z","files":["data/a.csv"],"is_excluded":false,"is_missing":false},"status":"complete","was_resumed":false}},"reserved":[{"ticket":"b1-ea72019fd5aaa291","booth":"b1","version":"B","drawn":"2027-01-09T11:46:30.422787Z","totals":{"A":1,"B":0}}],"closed":[]}`
+
+test "an older ledger keeps its waiting assignments and its failed checks" {
+  in_anns_lab(1, () => {
+    write_file("lab/status/ledger.json", first_version_ledger)
+    write_file("lab/data/a.csv", anns_file + each("", "ann,b1,t1,A,102,2,fail\n"))
+    expect once().contains("ann (A, b1): complete, counted")
+    expect offer_at("b1") == Offer { ticket: "b1-ea72019fd5aaa291", version: "B" }
+
+    write_file("lab/data/a.csv", anns_file + "ann,b1,t1,A,103,,fail\n")
+    expect once().contains("failed 2 attention checks (trial 2, 1970-01-01T00:01:43Z)")
+  })
+}

@@ -9,7 +9,7 @@ pub data Row {
   ticket: Text,  // This is empty if the session was started without an assignment.
   version: Text,
   time: Moment,
-  trial: Positive?,  // A row with no trial only says that the participant is there.
+  trial: Positive?,  // This is none in a starting row, a sign of life or a check between trials.
   has_failed_check: Bool,
 }
 
@@ -18,7 +18,7 @@ pub table Flaw  | message: Str {
   unnamed       | "session, booth and version can't be empty"
   bad_time      | "time must be seconds since 1970, or like 2027-01-09T14:30:00Z"
   bad_trial     | "trial must be empty or a whole number from 1"
-  bad_attention | "attention must be empty, or else pass or fail in a row that has a trial"
+  bad_attention | "attention must be empty, pass or fail"
 }
 
 // Where each of the seven columns is, and how many a row has in all.
@@ -121,7 +121,7 @@ fn read_cells(
 
   has_failed_check = attention.equals_no_case_ascii("fail")
   is_check = has_failed_check or attention.equals_no_case_ascii("pass")
-  if attention != "" and (not is_check or trial is none) { return :flawed(:bad_attention) }
+  if attention != "" and not is_check { return :flawed(:bad_attention) }
 
   :row(Row { session, booth, ticket, version, time: written, trial, has_failed_check })
 }

@@ -1,4 +1,6 @@
 // Judges each session, and follows it as its files change.
+import json { Json }
+import ./digest { Check }
 import ./evidence { Evidence }
 import ./study { Positive, Study }
 
@@ -18,13 +20,48 @@ pub data Record {
   booth: Text,
   trial_count: Size,
   first_missing_trial: Positive,
-  failed_checks: Set<Int>,
+  failed_checks: Set<Check>,
   newest_row: Moment,  // by the booth's clock, so it's only compared with the session's other rows
   last_heard: Moment,
   files: List<Text>,
   is_excluded: Bool,
   is_missing: Bool = false,
 }
+
+pub Record is Json {
+  version = 2
+
+  fn upgrade(take old: RecordV1) -> Record {
+    Record {
+      versions: old.versions,
+      booth: old.booth,
+      trial_count: old.trial_count,
+      first_missing_trial: old.first_missing_trial,
+      failed_checks: Set.of(old.failed_checks.map(trial => Check.in_trial(trial))),
+      newest_row: old.newest_row,
+      last_heard: old.last_heard,
+      files: old.files,
+      is_excluded: old.is_excluded,
+      is_missing: old.is_missing,
+    }
+  }
+}
+
+// A record in an older ledger, whose failed checks are trial numbers.
+data RecordV1 {
+  versions: List<Text>,
+  booth: Text,
+  trial_count: Size,
+  first_missing_trial: Positive,
+  failed_checks: Set<Int>,
+  newest_row: Moment,
+  last_heard: Moment,
+  files: List<Text>,
+  is_excluded: Bool,
+  is_missing: Bool = false,
+}
+
+pub RecordV1 is Json
 
 pub fn Record.of(seen: Evidence) -> Record {
   claim every trial in 1..result.first_missing_trial { seen.facts.trials.has(trial) }
@@ -119,10 +156,10 @@ pub fn Session.follow(edit self, sighting: Sighting, design: Study, now: Moment)
   claim @status == @record.judge(design, now)
 
   // A failed check is recorded at once, and starting over in a new file doesn't undo it.
-  claim every trial: Int {
-    @record.failed_checks.has(trial)
-      == ((old @record.failed_checks).has(trial)
-        or (sighting.record is some(seen) and seen.failed_checks.has(trial)))
+  claim every check: Check {
+    @record.failed_checks.has(check)
+      == ((old @record.failed_checks).has(check)
+        or (sighting.record is some(seen) and seen.failed_checks.has(check)))
   }
 
   // An exclusion takes effect at once.

@@ -38,7 +38,7 @@ test "a session goes on running when its booth's clock is put back" {
 }
 
 test "someone who fails a check stops counting, but stays in the booth" {
-  record = Record { ..record_after(1, 0s), failed_checks: Set.of([1]) }
+  record = Record { ..record_after(1, 0s), failed_checks: Set.of([:in_trial(1)]) }
   expect record.judge(small_study(), at(0s)) == :failed
   expect record.occupies("b1", small_study(), at(0s))
   expect not record.occupies("b2", small_study(), at(0s))
@@ -46,7 +46,7 @@ test "someone who fails a check stops counting, but stays in the booth" {
 }
 
 test "writing over the file doesn't undo a failed check" {
-  var session = started(Record { ..record_after(1, 0s), failed_checks: Set.of([1]) })
+  var session = started(Record { ..record_after(1, 0s), failed_checks: Set.of([:in_trial(1)]) })
   expect session.see(record_after(3, 5m), 5m) == :failed
 }
 
@@ -95,6 +95,7 @@ test "new rows don't lift an exclusion whose file can't be read" {
 
 test "a failed check counts at once, even while other rows are lost" {
   var session = started(record_after(3, 0s))
-  expect session.see(Record { ..record_after(1, 0s), failed_checks: Set.of([1]) }, 1s) == :failed
+  expect session.see(Record { ..record_after(1, 0s), failed_checks: Set.of([:in_trial(1)]) }, 1s)
+    == :failed
   expect session.see(record_after(3, 0s), 2s) == :failed
 }

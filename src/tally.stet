@@ -2,6 +2,7 @@
 import printf
 import unicode
 import ./balance { Assignment }
+import ./digest { Check }
 import ./ledger { Ledger }
 import ./sessions { Session }
 import ./study { Study }
@@ -83,13 +84,25 @@ fn reason(session: Session, design: Study) -> Text {
     }
     :failed => {
       checks = record.failed_checks.size.with_noun("attention check")
-      trials = record.failed_checks.keys().sorted().map(trial => "trial {trial}").join(", ")
-      "failed {checks} ({trials}), and the study allows {design.allowed_failed_checks}"
+      which = describe_checks(record.failed_checks)
+      "failed {checks} ({which}), and the study allows {design.allowed_failed_checks}"
     }
     :excluded => "a file of it was put in excluded/"
     :invalid => "it didn't run exactly one of the study's versions"
     :missing => "its rows are no longer in any file"
   }
+}
+
+fn describe_checks(checks: Set<Check>) -> Text {
+  var trials = List<Int>(), times = List<Moment>()
+  for check in checks {
+    match check {
+      :in_trial(trial) => trials.push(trial)
+      :unnumbered(time) => times.push(time)
+    }
+  }
+
+  (trials.sorted().map(trial => "trial {trial}") + times.sorted().map(clock_time)).join(", ")
 }
 
 fn describe_assignments(state: Ledger) -> List<Text> {

@@ -23,7 +23,7 @@ test "the tally explains every kind of session and assignment" {
     ("ann", Record { ..done, files: ["data/a.csv", "data/b.csv"] }),
     ("bob", record_after(1, 1h)),
     ("cat", Record { ..record_after(2, 0s), first_missing_trial: 2, booth: "b9" }),
-    ("dan", Record { ..done, failed_checks: Set.of([3, 1]) }),
+    ("dan", Record { ..done, failed_checks: Set.of([:in_trial(3), :in_trial(1)]) }),
     ("eve", Record { ..done, is_excluded: true, files: ["excluded/a\nb"] }),
     ("fay", Record { ..done, versions: ["A", "B"] }),
     ("gus", Record { ..done, is_missing: true }),

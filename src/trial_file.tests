@@ -60,7 +60,7 @@ test "a bad row is reported and left out, and the next one is read" {
     ("ann,b1,t1,A,1,0,,", rows.Flaw.bad_trial),
     ("ann,b1,t1,A,1,99999999999999999999,,", rows.Flaw.bad_trial),
     ("ann,b1,t1,A,1,1,0,", rows.Flaw.bad_attention),
-    ("ann,b1,t1,A,1,,fail,", rows.Flaw.bad_attention),
+    ("ann,b1,t1,A,1,,failed,", rows.Flaw.bad_attention),
   )
   contents = "{header}{row}\nann,b1,t1,A,1,3,,\n"
   expect trials_of(contents) == [3] and problems_of(contents) == ["line 2: {flaw.message}"]
