@@ -361,3 +361,36 @@ test "an older ledger keeps its waiting assignments and its failed checks" {
     expect once().contains("failed 2 attention checks (trial 2, 1970-01-01T00:01:43Z)")
   })
 }
+
+test "two people with one ID are reported, until one of them is given another" {
+  in_anns_lab(0, () => {
+    second = short_header + "ann,b1,t2,A,900,,\nann,b1,t2,A,901,1,\nann,b1,t2,A,902,2,\n"
+    write_file("lab/data/b.csv", second)
+    shared = once()
+    expect shared.contains("ann (A, b1): complete, counted") and complete_in_a(shared) == 1
+    expect shared.contains(
+      "\nProblems\n  session ann has 2 tickets (t1, t2), so two people may share this ID\n\n"
+    )
+
+    write_file("lab/data/b.csv", second.replace("ann", "amy"))
+    mended = once()
+    expect not mended.contains("Problems") and complete_in_a(mended) == 2
+  })
+}
+
+test "an empty ticket isn't a second one, and an excluded session's tickets aren't reported" {
+  in_anns_lab(0, () => {
+    write_file("lab/data/b.csv", short_header + "ann,b1,,A,900,,\n")
+    expect not once().contains("Problems")
+
+    contents = short_header + "ann,b1,,A,900,,\nann,b1,t0,B,901,,\n"
+    write_file("lab/data/b.csv", contents)
+    shared = once()
+    expect shared.contains("invalid, not counted") and shared.contains("2 tickets (t0, t1)")
+
+    remove_file("lab/data/b.csv")
+    write_file("lab/excluded/b.csv", contents)
+    excluded = once()
+    expect excluded.contains("excluded, not counted") and not excluded.contains("Problems")
+  })
+}
