@@ -23,13 +23,14 @@ data Offer is Json { ticket: Text, version: Text }
 type Lab {
   watcher: Watcher?,
   offers: Map<Text, Offer> = Map(),  // what each booth was offered after the last pass
+  used_tickets: Set<Text> = Set(),
   files: List<File> = [],
   people: List<Person> = [],
   names_used: Size = 0,
   now: Moment = at(1000h),
 }
 
-type Row { booth: Text, time: Moment, trial: Int?, has_failed: Bool, line: Text }
+type Row { offer: Offer, booth: Text, time: Moment, trial: Int?, has_failed: Bool, line: Text }
 
 type File {
   owner: Size,
@@ -70,7 +71,8 @@ type Step =
   // Their next answer ends the row, unless they resume.
   | tear(person: u8, attention: u8, size: u8)
   | resume(person: u8, booth: u8, starts_over: Bool)
-  | write_over(person: u8)  // Their program starts again, and empties its file.
+  | reuse_id(person: u8, booth: u8)  // Someone new is given their ID, and may have no ticket.
+  | write_over(person: u8)           // Their program starts again, and empties its file.
   | change_file(file: u8, Change)
   | stop_watcher
   | start_watcher  // This restarts one that's running.
@@ -136,7 +138,7 @@ fn Lab.row_for(self, who: Size, trial: Int?, attention: Str, score: Int) -> Row 
   rest = "{trial.map(number => "{number}") else ""},{attention},{score}"
   time = if booth == "b2" { @now - slowness_of_b2 } else { @now }
   line = "p{who},{booth},{offer.ticket},{offer.version},{time},{rest}\n"
-  Row { booth, time, trial, has_failed: attention == "fail", line }
+  Row { offer, booth, time, trial, has_failed: attention == "fail", line }
 }
 
 fn Lab.next_trial(edit self, who: Size, attention: u8, score: Int) -> Row {
@@ -157,6 +159,16 @@ fn Lab.start_session(edit self, who: Size) {
   row = @row_for(who, none, "", 0)
   (@files[index].rows, @files[index].torn) = ([row], none)
   @files[index].write(@now)
+}
+
+fn Lab.resume(edit self, who: Size, booth: Str, starts_over: Bool) {
+  for edit file in @files {
+    if file.owner == who { file.is_open = false }
+  }
+
+  @people[who].booth = booth
+  if starts_over { @people[who].last_trial = 0 }
+  @start_session(who)
 }
 
 fn Lab.play(edit self, step: Step) {
@@ -199,14 +211,12 @@ fn Lab.play(edit self, step: Step) {
       @files[index].write(@now)
     }
     :resume(person, booth, starts_over) => {
-      who = @person_for(person)
-      for edit file in @files {
-        if file.owner == who { file.is_open = false }
-      }
-
-      @people[who].booth = booths[Int(booth) % booths.size]
-      if starts_over { @people[who].last_trial = 0 }
-      @start_session(who)
+      @resume(@person_for(person), booths[Int(booth) % booths.size], starts_over)
+    }
+    :reuse_id(person, choice) => {
+      (who, booth) = (@person_for(person), booths[Int(choice) % booths.size])
+      @people[who].offer = offer_at(booth) else Offer { ..@people[who].offer, ticket: "" }
+      @resume(who, booth, starts_over: true)
     }
     :write_over(person) => {
       who = @person_for(person)
@@ -261,6 +271,11 @@ fn Lab.move_file(edit self, index: Size, take moved: File) {
 // What the watcher should make of them
 
 fn trials_in(rows: [Row]) -> Set<Int> { Set.of(rows.filter_map(row => row.trial)) }
+
+fn tickets_in(files: [File]) -> List<Text> {
+  all = files.flat_map(file => file.rows.map(row => copy row.offer.ticket))
+  Set.of(all.filter(ticket => ticket != "")).keys().sorted()
+}
 
 fn check_name(row: Row) -> Text { row.trial.map(trial => "trial {trial}") else "{row.time}" }
 
@@ -321,6 +336,7 @@ fn Person.notice(edit self, files: [File], locked: Set<Text>, now: Moment) {
   }
 }
 
+fn Known.version(self) -> Text { @rows[0].offer.version }
 fn Known.has_finished(self) -> Bool { trials_in(@rows).has_all(Set.of([1, 2, 3])) }
 
 fn Known.is_working(self, now: Moment) -> Bool {
@@ -331,6 +347,7 @@ fn Person.status(self, now: Moment) -> Status? {
   known = try @known
   if known.is_excluded { return :excluded }
   if known.is_missing { return :missing }
+  if known.rows.any(row => row.offer.version != known.version()) { return :invalid }
   if not @failed_checks.is_empty() { return :failed }
   if known.has_finished() { return :complete }
   if known.is_working(now) { :running } else { :abandoned }
@@ -353,16 +370,28 @@ fn Lab.pass(edit self) {
 
   // Nobody can tell whom such a file was meant to exclude.
   unknown = places_of(locked + @files.filter(file => file.is_excluded and not file.shows_rows()))
+  var warnings = List<Text>()
   for who, edit person in @people {
-    person.notice(readable.filter(file => file.owner == who), unknown, @now)
+    files = readable.filter(file => file.owner == who)
+    person.notice(files, unknown, @now)
     status = person.status(@now)
     expect state.sessions.get("p{who}")?.status == status
     expect (state.sessions.get("p{who}")?.record.failed_checks.size else 0)
       == person.failed_checks.size
-    if status is some(:complete | :running) { totals.increment(person.offer.version) }
-    if person.known is some(known) and known.is_working(@now) { busy.add(known.booth) }
+    known = person.known else continue
+    if status is some(:complete | :running) { totals.increment(known.version()) }
+    if known.is_working(@now) { busy.add(known.booth) }
+
+    tickets = tickets_in(files)
+    @used_tickets.extend(tickets)
+    if tickets.size > 1 and status != :excluded {
+      has = "has {tickets.size} tickets ({tickets.join(", ")})"
+      warnings.push("  session p{who} {has}, so two people may share this ID")
+    }
   }
 
+  warned = shown.lines().filter(line => line.starts_with("  session ")).map(line => copy line)
+  expect warned == warnings.sorted()
   @check_offers(edit totals, busy)
   expect state.sessions.size == @people.count(person => person.known is not none)
   expect state.reserved.size == @offers.size
@@ -376,8 +405,7 @@ fn offer_at(booth: Str) -> Offer? {
 
 // Adds the reserved places to the totals.
 fn Lab.check_offers(edit self, edit totals: Map<Text, Int>, busy: Set<Text>) {
-  used = @people.filter(person => person.known is not none).map(person => copy person.offer.ticket)
-  @offers.retain((_, offer) => not used.has(offer.ticket))
+  @offers.retain((_, offer) => not @used_tickets.has(offer.ticket))
   for _, offer in @offers { totals.increment(offer.version) }
 
   for booth in booths {
@@ -387,7 +415,8 @@ fn Lab.check_offers(edit self, edit totals: Map<Text, Int>, busy: Set<Text>) {
     }
 
     offer = offer_at(booth) else panic("{booth} is free, and has no offer")
-    expect totals[offer.version] == min(totals["A"], totals["B"]) and not used.has(offer.ticket)
+    expect totals[offer.version] == min(totals["A"], totals["B"])
+      and not @used_tickets.has(offer.ticket)
     totals.increment(offer.version)
     @offers[booth] = offer
   }
@@ -424,7 +453,7 @@ fn busy_day(seed: Int, length: Size) -> List<Step> {
       :delete,
       :replace_with(a),
     ]
-    steps.push(match rng.below(26) {
+    steps.push(match rng.below(27) {
       0 => :seat(a)
       1..=5 => :answer(person, a % 32, 0)
       6 => :tear(person, a, b)
@@ -435,6 +464,7 @@ fn busy_day(seed: Int, length: Size) -> List<Step> {
       14..=15 => :wait_seconds(a)
       16..=17 => :wait_minutes(a)
       18..=19 => :check(person, a)
+      20 => :reuse_id(person, a)
       else => :change_file(b, rng.choice(changes) else panic("there are changes"))
     })
   }
