@@ -13,7 +13,7 @@
 5. A free booth has one assignment, which stays the same until it's used, even through a crash.
    Only taking its booth or its version out of the study withdraws it.
 6. The watcher never changes a trial file.
-7. Copying or renaming a file within data/ never adds a failed check.
+7. Copying or renaming a file within data/ never adds a failed check or a warning about tickets.
 
 ## Other rules
 - A booth is in use while an unfinished session's newest row names it and isn't too old, even if that

@@ -32,7 +32,7 @@ study, and 1 for any other failure.
 | `data/` | Trial files, under any names and in any subfolders |
 | `excluded/` | Move any of a session's files here to exclude it, and back to undo that |
 | `status/next/BOOTH.json` | The booth's next assignment, as in `{"ticket":"b1-640c4f640231f36d","version":"B"}` |
-| `status/tally.txt` | The totals, the reason for every verdict and assignment, and any problems with files |
+| `status/tally.txt` | The totals, the reason for every verdict and assignment, and any problems with files or IDs |
 | `status/ledger.json` | The watcher's memory |
 
 study.json needs `versions`, `booths` and `trials`. It may also have `allowed_failed_checks` (0 by
@@ -60,6 +60,13 @@ new file, or the next row is lost too. demo/booth.sh is a small example.
 
 A check in the instructions or a questionnaire has no trial number, and is known by its time. Each one
 that's failed is added to those in the trials, and a session's rows with the same time are one check.
+
+Two people who are given one ID are judged and counted as one session. If its files show two or more
+tickets, and it isn't excluded, the tally's Problems has a line like this until they no longer do:
+
+    session ann has 2 tickets (t1, t2), so two people may share this ID
+
+An empty ticket isn't one.
 
 A file may hold many sessions, and moving it to `excluded/` excludes them all. To exclude just one, put
 a file there that has the header and any of that session's rows.

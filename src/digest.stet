@@ -29,7 +29,7 @@ pub spec fn Facts.has(self, fact: Fact) -> Bool {
 spec fn states(row: Row, fact: Fact) -> Bool {
   match fact {
     :version(version) => row.version == version
-    :ticket(ticket) => row.ticket == ticket
+    :ticket(ticket) => row.ticket == ticket and ticket != ""
     :trial(trial) => row.trial is some(number) and number == trial
     :failed_check(:in_trial(trial)) => row.has_failed_check and row.trial == trial
     :failed_check(:unnumbered(time)) =>
@@ -44,7 +44,7 @@ fn Facts.add(edit self, row: Row) {
   claim if row.has_failed_check { not @failed_checks.is_empty() }
 
   @versions.add(row.version)
-  @tickets.add(row.ticket)
+  if row.ticket != "" { @tickets.add(row.ticket) }
   if row.trial is some(trial) { @trials.add(trial) }
   if row.has_failed_check {
     @failed_checks.add(
@@ -145,7 +145,7 @@ fn Digest.is_row_of(self, id: Str, other_id: Str) -> Bool {
   lone = @sessions[id]
   other = @sessions.get(other_id) else return false
   lone.row_count == 1
-    and lone.facts.tickets.any(ticket => ticket != "" and other.facts.tickets.has(ticket))
+    and lone.facts.tickets.has_any(other.facts.tickets)
     and (other.row_count > 1 or lone.facts.trials.is_empty())
 }
 

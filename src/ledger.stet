@@ -233,3 +233,16 @@ pub fn is_waiting(assignment: Assignment, found: Findings, design: Study) -> Boo
 pub fn Ledger.assignment_of(self, booth: Str) -> read Assignment? {
   @reserved.first_where(assignment => assignment.booth == booth)
 }
+
+// Two people who are given one ID become one session, and only their tickets show it. Those come
+// from the files and not the record, which outlasts them.
+pub fn Ledger.may_be_shared(self, id: Str, found: Findings) -> Bool {
+  spec has_two_tickets = found.sessions.get(id) is some(seen) and any first in seen.facts.tickets {
+    any second in seen.facts.tickets { first != second }
+  }
+
+  claim result == (has_two_tickets and @sessions.get(id)?.status != :excluded)
+
+  seen = found.sessions.get(id) else return false
+  seen.facts.tickets.size > 1 and @sessions.get(id)?.status != :excluded
+}

@@ -3,6 +3,7 @@ import printf
 import unicode
 import ./balance { Assignment }
 import ./digest { Check }
+import ./evidence { Findings }
 import ./ledger { Ledger }
 import ./sessions { Session }
 import ./study { Study }
@@ -26,6 +27,14 @@ pub fn news(before: Ledger, after: Ledger, design: Study) -> List<Text> {
   }
 
   lines + after.reserved.filter(one => not before.reserved.has(one)).map(describe_assignment)
+}
+
+pub fn shared_id_warnings(state: Ledger, found: Findings) -> List<Text> {
+  found.sessions.keys().filter(id => state.may_be_shared(id, found)).sorted().map(id => {
+    tickets = found.sessions[id].facts.tickets.keys().sorted()
+    listed = "{tickets.size} tickets ({tickets.join(", ")})"
+    "session {id} has {listed}, so two people may share this ID"
+  })
 }
 
 fn section(title: Str, lines: [Text]) -> Text {

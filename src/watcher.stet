@@ -33,7 +33,7 @@ pub fn Watcher.pass(edit self) -> Text {
     last Scanner.scan returned scanned and identical(scanned.found, told)
   }
 
-  Scan { found, problems } = @scanner.scan()
+  Scan { found, problems: file_problems } = @scanner.scan()
   now = Clock.now()
 
   // Draws that couldn't be saved are dropped, since the tally may be different by the next pass.
@@ -41,8 +41,9 @@ pub fn Watcher.pass(edit self) -> Text {
   next.update(found, @design, now)
   @status.commit(next)
   @state = next
-  @problem_count = problems.size
 
+  problems = file_problems + tally.shared_id_warnings(@state, found)
+  @problem_count = problems.size
   text = tally.text(@state, problems, @design, now)
   @status.publish(@state, text)
   text
