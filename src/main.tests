@@ -394,3 +394,30 @@ test "an empty ticket isn't a second one, and an excluded session's tickets aren
     expect excluded.contains("excluded, not counted") and not excluded.contains("Problems")
   })
 }
+
+test "a lifted exclusion stays in the tally, except while the session is excluded again" {
+  in_anns_lab(0, () => {
+    write_file("lab/data/backup.csv", anns_file)
+    remove_file("lab/data/a.csv")
+    write_file("lab/excluded/a.csv", anns_file)
+    expect once().contains("ann (A, b1): excluded, not counted")
+
+    // The simulated clock starts at 2027-03-01T09:00:00Z.
+    wait(1h)
+    remove_file("lab/excluded/a.csv")
+    lifted = "complete, counted: did every trial; was excluded until 2027-03-01T10:00:00Z"
+    expect once().contains(lifted)
+    wait(1h)
+    expect once().contains(lifted)
+
+    remove_file("lab/data/backup.csv")
+    write_file("lab/excluded/backup.csv", anns_file)
+    again = once()
+    expect again.contains("ann (A, b1): excluded, not counted") and not again.contains("until")
+
+    wait(1h)
+    remove_file("lab/excluded/backup.csv")
+    write_file("lab/data/a.csv", anns_file)
+    expect once().contains("did every trial; was excluded until 2027-03-01T12:00:00Z [")
+  })
+}
