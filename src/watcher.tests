@@ -7,6 +7,7 @@ import io
 import json { Json }
 import random
 import system { FakeDisk, FileTime }
+import time
 import ./helpers { at, small_study }
 import ./sessions { Status }
 
@@ -51,6 +52,7 @@ type Person {
   last_trial: Size = 0,
   known: Known? = none,
   failed_checks: Set<Text> = Set(),  // all that were there to be seen at some pass
+  exclusion_ended: Moment? = none,
 }
 
 // What the watcher should believe about a person.
@@ -373,8 +375,12 @@ fn Lab.pass(edit self) {
   var warnings = List<Text>()
   for who, edit person in @people {
     files = readable.filter(file => file.owner == who)
+    was_excluded = person.status(@now) == :excluded
     person.notice(files, unknown, @now)
     status = person.status(@now)
+    if was_excluded and status != :excluded { person.exclusion_ended = @now }
+    expect excluded_until(shown, "p{who}")
+      == if status == :excluded { none } else { person.exclusion_ended }
     expect state.sessions.get("p{who}")?.status == status
     expect (state.sessions.get("p{who}")?.record.failed_checks.size else 0)
       == person.failed_checks.size
@@ -396,6 +402,12 @@ fn Lab.pass(edit self) {
   expect state.sessions.size == @people.count(person => person.known is not none)
   expect state.reserved.size == @offers.size
   for line in shown.lines()[1..3] { expect line.ends_with(" {totals[line[..1]]}") }
+}
+
+fn excluded_until(shown: Str, id: Str) -> Moment? {
+  line = try shown.lines().first_where(line => line.starts_with("  {id} ("))
+  rest = try line.cut_text("was excluded until ").1
+  time.parse(rest.first_bytes(20)) else panic("a time follows")
 }
 
 fn offer_at(booth: Str) -> Offer? {
