@@ -39,16 +39,16 @@
   so that `ann` reads as `anann`, that's known by their shared ticket, once the file shows `ann` too.
   An `anann` that was seen before then counts for one more minute.
 - A failed check stays on a session's record, even if the trial is repeated or the file is edited. To
-  rescore, stop the watcher and delete status/ledger.json, which also drops the waiting assignments
-  and the list of past ones.
+  rescore, stop the watcher and delete status/ledger.json, which also drops the waiting assignments,
+  the list of past ones and the times of lifted exclusions.
 - The times of checks that have no trial are compared to the microsecond, and shown to the second. Finer
   digits are rounded in seconds since 1970, and dropped in the other form. A check whose time is edited
   counts again.
 - When a session's files lose rows and gain none, its old record stands for a minute. It stands for
   as long as one of its files can't be read. Meanwhile a failed check or an exclusion still counts at
   once. New rows replace the record, but don't lift an exclusion while a file can't be read.
-- Any way of taking a file out of excluded/ lifts the exclusion, if the session has another in data/.
-  That includes deleting it or zipping it.
+- If a file that leaves excluded/ takes rows with it that data/ doesn't have, the exclusion is lifted a
+  minute later, when they're given up. One that comes and goes between two passes leaves no trace.
 - A file in excluded/ that has no valid rows is reported as one that can't be read.
 - A file that's renamed while it can't be read is taken to be gone. An excluded session whose files are
   all gone stays excluded.

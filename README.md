@@ -71,6 +71,10 @@ An empty ticket isn't one.
 A file may hold many sessions, and moving it to `excluded/` excludes them all. To exclude just one, put
 a file there that has the header and any of that session's rows.
 
+Taking the file out of `excluded/` in any way, even by deleting or zipping it, lifts the exclusion if
+the session has rows in `data/`. From then on, unless it's excluded again, its line in the tally says
+`was excluded until` and the time of the pass that last lifted it.
+
 ## Verdicts
 
 The first that fits applies. Only complete and running sessions count.

@@ -93,6 +93,13 @@ pub fn Ledger.update(edit self, found: Findings, design: Study, now: Moment) {
     }
   }
 
+  // No exclusion ends without a trace, and no trace is made up or lost.
+  claim every id, session in @sessions {
+    before = (old @sessions).get(id)
+    is_lifted = before?.record.is_excluded == true and session.status != :excluded
+    session.exclusion_lifted == if is_lifted { some(now) } else { before?.exclusion_lifted }
+  }
+
   // Each session is followed by itself, whatever order the files came in.
   claim every id, known in old @sessions {
     followed(id, known, found, design, now) returns _

@@ -130,8 +130,9 @@ pub proof fn complete_means_usable(seen: Evidence, design: Study, now: Moment) {
 pub data Session {
   record: Record,
   status: Status,
-  was_resumed: Bool = false,      // It went on after it had been judged abandoned.
-  doubted_since: Moment? = none,  // when its files began to show less than its record does
+  was_resumed: Bool = false,         // It went on after it had been judged abandoned.
+  doubted_since: Moment? = none,     // when its files began to show less than its record does
+  exclusion_lifted: Moment? = none,  // the time of the pass that last lifted one
 }
 
 // How long rows have to stay away before they're taken to be lost. A file that's being rewritten,
@@ -180,12 +181,12 @@ pub fn Session.follow(edit self, sighting: Sighting, design: Study, now: Moment)
     @record.last_heard <= old @record.last_heard and @record.booth == old @record.booth
   }
 
+  was_excluded = @record.is_excluded
   is_all_read = sighting.unreadable_files.is_empty()
   if sighting.record is some(seen) and seen.has_more_than(@record) {
     if @status == :abandoned { @was_resumed = true }
-    stays_excluded = @record.is_excluded and not is_all_read
     @adopt(seen)
-    if stays_excluded { @record.is_excluded = true }
+    if was_excluded and not is_all_read { @record.is_excluded = true }
   } else if is_all_read and not @awaits_lost_rows(sighting.record, now) {
     // Nothing is new, so the files' dates are ignored. A copy or a `touch` revives or moves nobody.
     match sighting.record {
@@ -200,6 +201,7 @@ pub fn Session.follow(edit self, sighting: Sighting, design: Study, now: Moment)
   }
 
   @record.add_files(sighting.unreadable_files)
+  if was_excluded and not @record.is_excluded { @exclusion_lifted = now }
 
   // A date in the future mustn't keep a session running until then.
   @record.last_heard = min(@record.last_heard, now)

@@ -73,6 +73,10 @@ fn describe_session(id: Str, session: Session, design: Study) -> Text {
   record = session.record
   var notes: List<Text> = [reason(session, design)]
   if session.was_resumed { notes.push("resumed after it had been abandoned") }
+  if session.exclusion_lifted is some(lifted) and session.status != :excluded {
+    notes.push("was excluded until {clock_time(lifted)}")
+  }
+
   if record.files.size > 1 { notes.push("one session in {record.files.size} files") }
   if not design.booths.has(record.booth) { notes.push("its booth isn't in the study") }
 
