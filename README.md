@@ -131,37 +131,45 @@ out shows nothing, so neither its ticket nor its failed check is covered.
   CSV, or has too many cells, is reported and left out, even if an answer is what broke it.
 
 **Counting once** (src/copies.stet)
-- Copying and renaming files leaves every verdict, and each version's count of sessions, as it was.
-  Later passes also give the same verdicts, free booths and used tickets as they would have without
-  that. This covers whole copies that are no older than their originals and stay on their side of
-  `excluded/`, while no original is deleted and every file can be read. Other copies are only tested.
-- A row adds its version, ticket, trial and failed check to its own session, and to no other. A
-  session with two or more rows in a file is never taken for a torn row and dropped. Joining a session's
-  files keeps exactly the facts that any of them has, and one excluded file excludes it. The ledger has
-  one entry for each session ID that was ever found.
+- Copying and renaming files leaves every verdict, each version's count of sessions, each session's
+  failed checks and the IDs that are warned of as they were. Later passes also give the same of those,
+  and the same free booths and used tickets, as they would have without that. This covers whole copies
+  that are no older than their originals and stay on their side of `excluded/`, while no original is
+  deleted and every file can be read. Other copies are only tested.
+- A row adds its version, ticket, trial and failed check to its own session, and to no other. The check
+  is known by its trial, or by the row's time if it has none. A session with two or more rows in a file
+  is never taken for a torn row and dropped. Joining a session's files keeps exactly the facts that any
+  of them has, and one excluded file excludes it. The ledger has one entry for each session ID that was
+  ever found.
+- An ID is taken to be shared exactly when its files show two different tickets that aren't empty, and
+  it isn't excluded. The line in the tally is only tested.
 
 **Verdicts**
 - A session's record is judged complete, running or abandoned exactly as in the table.
 - When a session's files bring a later time or more trials, every file can be read, and nothing is
   against it, it's complete if they have every trial, and otherwise running if those rows
   are recent. It counts for the version that they name. Dating a row is only tested.
-- Nobody is complete whose files show an exclusion, or have ever shown too many failed checks. Nobody
-  is complete unless their files show every trial, or their record already did. An exclusion isn't
-  lifted while one of the session's files can't be read.
+- Nobody is complete whose files show an exclusion, or have ever shown too many failed checks, numbered
+  or not. A valid row has failed a check exactly when it says `fail`. Which rows are valid is only tested.
+  Nobody is complete unless their files show every trial, or their record already did.
+- An exclusion isn't lifted while one of the session's files can't be read. A pass that lifts one puts
+  its time in the ledger, and nothing else changes that time.
 - Unless a session's files show a later time or more trials than its record, it stays in the same
   booth, and isn't heard from. Finding its newest row, and when lost rows are given up, is only tested.
 
 ## What's only tested, or checked at run time
 
-- A model lab runs the real watcher on a fake disk. At random, people sit down, tear rows, start over
-  and resume in the other booth, whose clock is slow. Files are copied, renamed, touched, excluded,
-  locked, spoiled, written over, taken away and deleted, and the watcher is stopped and restarted. After
-  each pass the verdicts, the totals and the booths' files have to match the model's, and the scanner
-  has to agree with one that remembers nothing.
+- A model lab runs the real watcher on a fake disk. At random, people sit down, share an ID, take
+  checks between trials, tear rows, start over and resume in the other booth, whose clock is slow. Files
+  are copied, renamed, touched, excluded, locked, spoiled, written over, taken away and deleted, and the
+  watcher is stopped and restarted. After each pass the verdicts, the numbers of failed checks, the
+  warnings about IDs, the times of lifted exclusions, the totals and the booths' files have to match the
+  model's, and the scanner has to agree with one that remembers nothing.
 - Splitting a file into cells, whatever its answers hold, and what those cells mean.
 - A row that's cut off anywhere costs no later line, and invents no session if the ID is its first cell.
   Files that are joined end to end keep their rows.
 - Only one watcher goes on, even if `status/` is cleared.
+- A ledger from before checks could lack a trial keeps its assignments and its failed checks.
 - Tied versions have equal chances.
 - Assignments outlast kills, power cuts and a full disk, in simulation.
 - The tally's wording, finding the files, and reacting to real booths and signals.

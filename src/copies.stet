@@ -1,4 +1,4 @@
-// The proof that copying or renaming files changes no verdict and no total. Nothing here is run.
+// The proof that copies and new names change no verdict, total or warning. Nothing here is run.
 import ./balance { Assignment }
 import ./digest { Check }
 import ./evidence { Evidence, Findings, TrialFile }
@@ -37,7 +37,8 @@ spec fn same_total(version: Str, a: Map<Text, Session>, b: Map<Text, Session>) -
   balance.places_taken(version, a, []) == balance.places_taken(version, b, [])
 }
 
-// Copying or renaming files after a pass leaves every verdict and total as it was.
+// Copying or renaming files after a pass leaves every verdict and total as it was. It adds no
+// failed check, since the records are the same, and no warning about tickets.
 pub fn copies_change_nothing(
   edit state: Ledger,
   files: [TrialFile],
@@ -53,6 +54,7 @@ pub fn copies_change_nothing(
   spec first = state.sessions
   state.update(found_a, design, now)
   spec before = state.sessions
+  spec earlier = state
   state.update(found_b, design, now)
 
   prove every id: Text {
@@ -75,13 +77,16 @@ pub fn copies_change_nothing(
 
   proof_only(
     same_sessions(before, state.sessions)
-      and every version: Text { same_total(version, before, state.sessions) }
+      and (every version: Text { same_total(version, before, state.sessions) })
+      and every id: Text {
+        earlier.may_be_shared(id, found_a) == state.may_be_shared(id, found_b)
+      }
   )
 }
 
 // Nor do copies and names matter later. If two labs agree, and their files differ in nothing else,
-// they still agree after a pass, whatever new rows it brings. The same booths are then free, and
-// the same tickets are used.
+// they still agree after a pass, whatever new rows it brings. The same booths are then free, the
+// same tickets are used, and the same IDs are warned of.
 pub fn copies_make_no_difference(
   edit a: Ledger,
   edit b: Ledger,
@@ -128,6 +133,7 @@ pub fn copies_make_no_difference(
   proof_only(
     same_sessions(a.sessions, b.sessions)
       and (every version: Text { same_total(version, a.sessions, b.sessions) })
+      and (every id: Text { a.may_be_shared(id, found_a) == b.may_be_shared(id, found_b) })
       and (every booth: Text {
         balance.is_busy(booth, design, a.sessions, now)
           == balance.is_busy(booth, design, b.sessions, now)
