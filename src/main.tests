@@ -421,3 +421,13 @@ test "a lifted exclusion stays in the tally, except while the session is exclude
     expect once().contains("did every trial; was excluded until 2027-03-01T12:00:00Z [")
   })
 }
+
+test "a failed check in a shared questionnaire file isn't taken for a torn row" {
+  in_anns_lab(0, () => {
+    // They share a ticket, as people do while the watcher is stopped.
+    write_file("lab/data/b.csv", anns_file.replace("ann", "joann"))
+    write_file("lab/data/c.csv", short_header + "ann,b1,t1,A,103,,pass\njoann,b1,t1,A,200,,fail\n")
+    tally = once()
+    expect tally.contains("joann (A, b1): failed, not counted") and not tally.contains("Problems")
+  })
+}
