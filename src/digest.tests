@@ -34,3 +34,19 @@ test "nobody is lost because one ID ends with another" (ids: Set<Id>) {
   (all, problems) = Digest.of(header + rows.join(""))
   expect all.sessions.size == ids.size and problems.is_empty()
 }
+
+// Some of these IDs end with others, and all share a ticket.
+fn failed_checks_of(people: [u8], is_numbered: Bool) -> Map<Text, Int> {
+  var contents = copy header
+  for index, person in people {
+    trial = if is_numbered { "{index + 1}" } else { "" }
+    contents.add("{"1".repeat(Int(person) % 3 + 1)},b1,shared,A,{index},{trial},fail,\n")
+  }
+
+  sessions = Digest.of(contents).0.sessions
+  Map.of_pairs(sessions.map((id, summary) => (copy id, summary.facts.failed_checks.size)))
+}
+
+test "a file shows the same failed checks whether or not they're numbered" (people: List<u8>) {
+  expect failed_checks_of(people, is_numbered: false) == failed_checks_of(people, is_numbered: true)
+}
