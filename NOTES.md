@@ -37,7 +37,8 @@
   into a valid row, those lines are its answer.
 - A row that's added straight after half of another is reported and left out. If the cut was in the ID,
   so that `ann` reads as `anann`, that's known by their shared ticket, once the file shows `ann` too.
-  An `anann` that was seen before then counts for one more minute.
+  An `anann` that was seen before then counts for one more minute. If its row has a trial or a failed
+  check, it's taken for a person until the file has two rows of `ann`.
 - A failed check stays on a session's record, even if the trial is repeated or the file is edited. To
   rescore, stop the watcher and delete status/ledger.json, which also drops the waiting assignments,
   the list of past ones and the times of lifted exclusions.

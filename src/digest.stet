@@ -140,13 +140,15 @@ pub fn Digest.drop_run_on_rows(edit self) -> List<Text> {
   made_up.keys()
 }
 
-// Two people can share a ticket too, so two IDs with one trial each are taken to be two people.
+// Two people can share a ticket too, so two IDs with one row each are taken to be two people if the
+// longer one's has a trial or a failed check.
 fn Digest.is_row_of(self, id: Str, other_id: Str) -> Bool {
   lone = @sessions[id]
   other = @sessions.get(other_id) else return false
   lone.row_count == 1
     and lone.facts.tickets.has_any(other.facts.tickets)
-    and (other.row_count > 1 or lone.facts.trials.is_empty())
+    and (other.row_count > 1
+      or (lone.facts.trials.is_empty() and lone.facts.failed_checks.is_empty()))
 }
 
 // Also returns what was wrong with the rows that were left out.
