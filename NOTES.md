@@ -6,7 +6,8 @@
 ## Rules that must always hold
 1. Each new assignment goes to a version with the fewest completed, running and reserved sessions,
    and chance alone breaks a tie.
-2. What a participant answered, or how they scored, never influences an assignment.
+2. What a participant answered, or how they scored, never influences an assignment, unless an answer
+   breaks its row (see Limits in README.md).
 3. A session counts once, however often its file is copied, renamed or resumed.
 4. Nobody counts as complete who skipped a trial or is excluded, or whose valid rows show more failed
    checks than the study allows, numbered or not.
@@ -48,8 +49,8 @@
 - When a session's files lose rows and gain none, its old record stands for a minute. It stands for
   as long as one of its files can't be read. Meanwhile a failed check or an exclusion still counts at
   once. New rows replace the record, but don't lift an exclusion while a file can't be read.
-- If a file that leaves excluded/ takes rows with it that data/ doesn't have, the exclusion is lifted a
-  minute later, when they're given up. One that comes and goes between two passes leaves no trace.
+- If a file that leaves excluded/ takes away a trial or the session's newest row, the exclusion is lifted
+  a minute later, when those are given up. One that comes and goes between two passes leaves no trace.
 - A file in excluded/ that has no valid rows is reported as one that can't be read.
 - A file that's renamed while it can't be read is taken to be gone. An excluded session whose files are
   all gone stays excluded.

@@ -104,8 +104,8 @@ The first that fits applies. Only complete and running sessions count.
 - **Put `session` first.** If a crash cuts a row within its first cell, and the booth goes on in the
   same file, the next row runs on from it and may look valid. With `trial` first, a row that's cut
   after `2` turns the next starting row into trial 2, so a session can be complete that never recorded
-  it. The file can't settle that. With `session` first, the cut spoils only the ID, and the ticket
-  gives that away.
+  it. The file can't settle that. With `session` first, the cut spoils only the ID, so the row adds
+  nothing to that session, and its ticket usually gives it away.
 
 ## What's proved
 
