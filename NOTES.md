@@ -1,7 +1,7 @@
 # Notes
 
 ## Open questions about the spec
-- **When is the study over?** SPEC.md gives no sample size, so assignments never stop.
+None.
 
 ## Rules that must always hold
 1. Each new assignment goes to a version with the fewest completed, running and reserved sessions,
@@ -11,10 +11,15 @@
 3. A session counts once, however often its file is copied, renamed or resumed.
 4. Nobody counts as complete who skipped a trial or is excluded, or whose valid rows show more failed
    checks than the study allows, numbered or not.
-5. A free booth has one assignment, which stays the same until it's used, even through a crash.
+5. A booth has at most one assignment, which stays the same until it's used, even through a crash.
    Only taking its booth or its version out of the study withdraws it.
 6. The watcher never changes a trial file.
 7. Copying or renaming a file within data/ never adds a failed check or a warning about tickets.
+8. No new assignment takes a version's total above the plan, and no free booth goes without one while
+   a version is below it, or if there's no plan.
+9. Each version's sample is its earliest-started complete sessions, as many as the plan allows.
+10. Neither the measured outcome, nor copying or renaming a file within data/, changes who is in the
+    sample. Rule 2's exception holds here too.
 
 ## Other rules
 - A booth is in use while an unfinished session's newest row names it and isn't too old, even if that
@@ -42,7 +47,14 @@
   check, it's taken for a person until the file has two rows of `ann`.
 - A failed check stays on a session's record, even if the trial is repeated or the file is edited. To
   rescore, stop the watcher and delete status/ledger.json, which also drops the waiting assignments,
-  the list of past ones and the times of lifted exclusions.
+  the list of past ones, the times of lifted exclusions and any start whose row is gone.
+- A session's start is by its booth's clock, and can only move earlier. Rows in excluded/ count, and
+  correcting a time that was too early changes nothing until you rescore.
+- Sessions from an older ledger whose files haven't been seen since have no start. They rank last, by ID.
+- In status/sessions.csv, `trials` counts different trial numbers, even those past the study's last. An
+  ID has the bytes that it has in the trial files, even if they aren't UTF-8 or look like a formula.
+- `"planned_per_version": null` is a bad study. To have no plan, leave the field out.
+- A watcher with a plan also logs the state that it finds as it starts.
 - The times of checks that have no trial are compared to the microsecond, and shown to the second. Finer
   digits are rounded in seconds since 1970, and dropped in the other form. A check whose time is edited
   counts again.
