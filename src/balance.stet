@@ -1,4 +1,4 @@
-// Draws an assignment for each free booth.
+// Draws an assignment for each free booth, while the plan has a place left.
 import codec
 import ./sessions { Record, Session }
 import ./study { Study }
@@ -29,11 +29,33 @@ pub spec fn has_fewest(
   }
 }
 
+pub spec fn is_within_plan(
+  version: Str,
+  design: Study,
+  all: Map<Text, Session>,
+  reserved: [Assignment],
+) -> Bool {
+  design.planned_per_version is not some(plan) or places_taken(version, all, reserved) <= plan
+}
+
+// There's a plan, and no version is below it.
+pub spec fn is_all_taken(design: Study, all: Map<Text, Session>, reserved: [Assignment]) -> Bool {
+  design.planned_per_version is some(plan)
+    and every version in design.versions { places_taken(version, all, reserved) >= plan }
+}
+
 pub fn total(version: Str, all: Map<Text, Session>, reserved: [Assignment]) -> Int {
   claim result == places_taken(version, all, reserved)
 
   all.values().count(session => session.counts_for(version))
     + reserved.count(assignment => assignment.version == version)
+}
+
+fn has_place_left(design: Study, all: Map<Text, Session>, reserved: [Assignment]) -> Bool {
+  claim result == not is_all_taken(design, all, reserved)
+
+  plan = design.planned_per_version else return true
+  design.versions.any(version => total(version, all, reserved) < plan)
 }
 
 fn draw_version(design: Study, all: Map<Text, Session>, reserved: [Assignment]) -> Text {
@@ -110,17 +132,20 @@ pub fn fill_booths(
   // Each new one takes account of all those before it, and is its booth's only one.
   claim every at in old reserved.size..reserved.size {
     has_fewest(reserved[at].version, design, all, reserved[..at])
+      and is_within_plan(reserved[at].version, design, all, reserved[..at + 1])
       and design.booths.has(reserved[at].booth)
       and not is_busy(reserved[at].booth, design, all, now)
       and every earlier in 0..at { reserved[earlier].booth != reserved[at].booth }
   }
 
-  claim every booth in design.booths {
+  claim is_all_taken(design, all, reserved) or every booth in design.booths {
     is_busy(booth, design, all, now) or reserved.any(assignment => assignment.booth == booth)
   }
 
   for booth in design.booths {
     if reserved.any(assignment => assignment.booth == booth) { continue }
-    if not is_busy(booth, design, all, now) { reserve(booth, design, all, edit reserved, now) }
+    if is_busy(booth, design, all, now) { continue }
+    if not has_place_left(design, all, reserved) { return }
+    reserve(booth, design, all, edit reserved, now)
   }
 }

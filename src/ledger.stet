@@ -119,17 +119,19 @@ pub fn Ledger.update(edit self, found: Findings, design: Study, now: Moment) {
   // Any other is new. It was drawn by the tally as it now stands, for a free booth that had none.
   claim every at in kept.size..@reserved.size {
     balance.has_fewest(@reserved[at].version, design, @sessions, @reserved[..at])
+      and balance.is_within_plan(@reserved[at].version, design, @sessions, @reserved[..at + 1])
       and design.booths.has(@reserved[at].booth)
       and not balance.is_busy(@reserved[at].booth, design, @sessions, now)
       and every earlier in 0..at { @reserved[earlier].booth != @reserved[at].booth }
   }
 
-  claim every booth in design.booths {
+  // Only the plan can leave a free booth without one.
+  claim balance.is_all_taken(design, @sessions, @reserved) or every booth in design.booths {
     balance.is_busy(booth, design, @sessions, now) or @reserved.any(one => one.booth == booth)
   }
 
   // Nobody who has finished or left holds up a booth.
-  claim every booth in design.booths {
+  claim balance.is_all_taken(design, @sessions, @reserved) or every booth in design.booths {
     @reserved.any(one => one.booth == booth) or any _, session in @sessions {
       session.record.booth == booth and session.status is :running | :failed | :invalid
     }
@@ -226,7 +228,7 @@ fn user_of(ticket: Str, found: Findings) -> Text? {
 }
 
 pub fn is_waiting(assignment: Assignment, found: Findings, design: Study) -> Bool {
-  // An assignment waits until it's used, for as long as the study has a place for it.
+  // An assignment waits until it's used, for as long as the study has its booth and its version.
   claim result
     == (design.booths.has(assignment.booth)
       and design.versions.has(assignment.version)

@@ -431,3 +431,116 @@ test "a failed check in a shared questionnaire file isn't taken for a torn row" 
     expect tally.contains("joann (A, b1): failed, not counted") and not tally.contains("Problems")
   })
 }
+
+// The rest begin in an empty lab with three booths, two trials and a plan of one for each version.
+
+fn set_study(plan: Str?, booths: Str = `["b1", "b2", "b3"]`) {
+  planned = plan.map(size => ", \"planned_per_version\": {size}") else ""
+  design = "\"versions\": [\"A\", \"B\"], \"booths\": {booths}, \"trials\": 2{planned}"
+  write_file("lab/study.json", "\{{design}}")
+}
+
+fn in_planned_lab(scene: fn()) {
+  in_lab(() => {
+    set_study(plan: "1")
+    scene()
+  })
+}
+
+// The file of someone in b1, with a starting row and then a trial each second.
+fn file_after(trials: Size, id: Str, version: Str, start: F64, ticket: Str = "") -> Text {
+  var contents = copy short_header
+  for trial in 0..=trials {
+    number = if trial == 0 { "" } else { "{trial}" }
+    contents.add("{id},b1,{ticket},{version},{start + F64(trial)},{number},\n")
+  }
+
+  contents
+}
+
+fn finish(id: Str, version: Str, start: F64, ticket: Str = "") {
+  write_file("lab/data/{id}.csv", file_after(2, id, version, start, ticket))
+}
+
+fn move_file(name: Str, from: Str, to: Str) {
+  write_file("lab/{to}/{name}", read_file("lab/{from}/{name}") else panic("no such file"))
+  remove_file("lab/{from}/{name}")
+}
+
+fn offers() -> List<Offer?> { ["b1", "b2", "b3"].map(offer_at) }
+
+// The version that's waiting in each booth, or a dash.
+fn offered() -> Text { offers().map(offer => offer?.version else "-").join("") }
+
+test "the booths that are listed first get the places" {
+  in_planned_lab(() => {
+    tally = once()
+    expect offered() is "AB-" | "BA-" and tally.contains("\n  b3: free, no place left\n")
+
+    before = offers()
+    set_study(plan: "1", booths: `["b2", "b3"]`)
+    _ = once()
+    expect offer_at("b1") is none and offer_at("b2") == before[1]
+    expect offer_at("b3")?.version == before[0]?.version
+  })
+}
+
+test "the place of someone who fails is offered at once, in another booth" {
+  in_planned_lab(() => {
+    finish("ann", "A", 100.0)
+    write_file("lab/data/bob.csv", file_after(0, "bob", "B", 200.0))
+    full = once()
+    expect offered() == "---" and full.contains("\n  b1: in use by bob\n")
+
+    write_file("lab/data/bob.csv", file_after(0, "bob", "B", 200.0) + "bob,b1,,B,201,1,fail\n")
+    _ = once()
+    expect offered() == "-B-"
+  })
+}
+
+test "an exclusion opens a place, whose assignment stays when that's undone" {
+  in_planned_lab(() => {
+    finish("ann", "A", 100.0)
+    finish("bob", "B", 200.0)
+    _ = once()
+    expect offered() == "---"
+
+    move_file("ann.csv", from: "data", to: "excluded")
+    _ = once()
+    expect offered() == "A--"
+
+    before = offers()
+    move_file("ann.csv", from: "excluded", to: "data")
+    _ = once()
+    expect offers() == before
+  })
+}
+
+test "the plan can be raised, lowered and dropped, and waiting assignments stay" {
+  in_planned_lab(() => {
+    finish("ann", "A", 100.0)
+    finish("bob", "B", 200.0)
+    _ = once()
+
+    set_study(plan: "2")
+    _ = once()
+    expect offered() is "AB-" | "BA-"
+
+    before = offers()
+    set_study(plan: "1")
+    _ = once()
+    expect offers() == before
+
+    set_study(plan: none)
+    _ = once()
+    expect offers()[..2] == before[..2] and offer_at("b3") is not none
+  })
+}
+
+test "a plan that isn't a whole number from 1 is refused" {
+  in_planned_lab(() => {
+    set_study(plan: each("0", "1.5", "-1", "null", "true", `"2"`, "[1]"))
+    result = run_command("lab --once")
+    expect result.exit_code == 2 and result.stderr.contains("planned_per_version")
+  })
+}

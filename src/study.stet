@@ -1,13 +1,16 @@
 // The design of the experiment, as the lab wrote it in study.json.
 import json { Json }
 
-pub data Study is Json {
+pub data Study {
   versions: Names,
   booths: Names,
   trials: Positive,
   allowed_failed_checks: Size = 0,
   abandoned_after_seconds: Positive = 600,
+  planned_per_version: Positive? = none,  // With no plan, assignments never stop.
 }
+
+pub Study is Json { null_is_none = false }
 
 pub type Positive = Int where it >= 1
 

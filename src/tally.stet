@@ -61,8 +61,11 @@ fn describe_booth(booth: Str, state: Ledger, design: Study, now: Moment) -> Text
   occupants =
     state.sessions.keys().filter(id => { state.sessions[id].record.occupies(booth, design, now) })
   use = if occupants.is_empty() { "free" } else { "in use by {occupants.join(" and ")}" }
-  next = state.assignment_of(booth) else return "{booth}: {use}"
-  "{booth}: {use}, next is {next.version}"
+  match state.assignment_of(booth) {
+    some(next) => "{booth}: {use}, next is {next.version}"
+    none if occupants.is_empty() => "{booth}: {use}, no place left"
+    none => "{booth}: {use}"
+  }
 }
 
 fn describe_with_files(id: Str, session: Session, design: Study) -> Text {

@@ -10,6 +10,7 @@ import system { FakeDisk, FileTime }
 import time
 import ./helpers { at, small_study }
 import ./sessions { Status }
+import ./study { Positive }
 
 with Fs, Disk, FileInfo, FileControl = FakeDisk.new()
 
@@ -23,6 +24,7 @@ data Offer is Json { ticket: Text, version: Text }
 
 type Lab {
   watcher: Watcher?,
+  plan: Positive? = none,            // that of the watcher that was started last
   offers: Map<Text, Offer> = Map(),  // what each booth was offered after the last pass
   used_tickets: Set<Text> = Set(),
   files: List<File> = [],
@@ -78,6 +80,7 @@ type Step =
   | change_file(file: u8, Change)
   | stop_watcher
   | start_watcher  // This restarts one that's running.
+  | set_plan(u8)   // So does this. The plan is from 1 to 3, or there's none.
   | wait_seconds(u8)
   | wait_minutes(u8)
 
@@ -94,13 +97,14 @@ type Change =
 
 // The steps
 
-fn start_watcher() -> Watcher {
-  Watcher.new("lab", small_study(), StatusFolder.create("lab"))
+fn start_watcher(plan: Positive?) -> Watcher {
+  design = Study { ..small_study(), planned_per_version: plan }
+  Watcher.new("lab", design, StatusFolder.create("lab"))
 }
 
-fn Lab.open() -> Lab {
+fn Lab.open(plan: Positive?) -> Lab {
   for folder in ["data", "excluded", "away"] { io.make_folders("lab/{folder}") }
-  var lab = Lab { watcher: start_watcher() }
+  var lab = Lab { watcher: start_watcher(plan), plan }
   lab.pass()
   lab
 }
@@ -182,7 +186,11 @@ fn Lab.play(edit self, step: Step) {
       @start_session(@people.size - 1)
     }
     :stop_watcher => @watcher = none
-    :start_watcher => @watcher = start_watcher()
+    :start_watcher => @watcher = start_watcher(@plan)
+    :set_plan(choice) => {
+      @plan = Positive.of(Int(choice) % 4)
+      @watcher = start_watcher(@plan)
+    }
     :wait_seconds(seconds) => @now += 1s * (Int(seconds) % 61)
     :wait_minutes(minutes) => @now += 1m * (Int(minutes) % 12)
     :change_file(file, change) => if not @files.is_empty() {
@@ -398,7 +406,7 @@ fn Lab.pass(edit self) {
 
   warned = shown.lines().filter(line => line.starts_with("  session ")).map(line => copy line)
   expect warned == warnings.sorted()
-  @check_offers(edit totals, busy)
+  @check_offers(edit totals, busy, shown)
   expect state.sessions.size == @people.count(person => person.known is not none)
   expect state.reserved.size == @offers.size
   for line in shown.lines()[1..3] { expect line.ends_with(" {totals[line[..1]]}") }
@@ -416,13 +424,18 @@ fn offer_at(booth: Str) -> Offer? {
 }
 
 // Adds the reserved places to the totals.
-fn Lab.check_offers(edit self, edit totals: Map<Text, Int>, busy: Set<Text>) {
+fn Lab.check_offers(edit self, edit totals: Map<Text, Int>, busy: Set<Text>, shown: Str) {
   @offers.retain((_, offer) => not @used_tickets.has(offer.ticket))
   for _, offer in @offers { totals.increment(offer.version) }
 
   for booth in booths {
     if @offers.has(booth) or busy.has(booth) {
       expect offer_at(booth) == @offers.get(booth)
+      continue
+    }
+
+    if @plan is some(plan) and totals["A"] >= plan and totals["B"] >= plan {
+      expect offer_at(booth) is none and shown.contains("  {booth}: free, no place left\n")
       continue
     }
 
@@ -434,8 +447,8 @@ fn Lab.check_offers(edit self, edit totals: Map<Text, Int>, busy: Set<Text>) {
   }
 }
 
-fn lab_after(steps: [Step]) -> Lab {
-  var lab = Lab.open()
+fn lab_after(steps: [Step], plan: Positive? = none) -> Lab {
+  var lab = Lab.open(plan)
   for step in steps + [:start_watcher] {
     lab.play(step)
     lab.pass()
@@ -487,6 +500,27 @@ fn busy_day(seed: Int, length: Size) -> List<Step> {
 test "the watcher agrees with the model all through a busy day" (seed: Int) {
   set_time_limit(120s)
   _ = lab_after(busy_day(seed, 60))
+}
+
+// Many people come, and most of them finish, while the plan keeps changing.
+fn planned_day(seed: Int, length: Size) -> List<Step> {
+  var rng = random.new(seed), steps = List<Step>()
+  for step in busy_day(seed, length) {
+    steps.push(step)
+    choice = u8(rng.below(256))
+    match rng.below(8) {
+      0 => steps.push(:set_plan(choice))
+      1..=3 => steps.extend([Step.seat(choice)] + List.filled(3, Step.answer(0, 0, 0)))
+      else => {}
+    }
+  }
+
+  steps
+}
+
+test "the watcher agrees with the model as a planned study fills up" (seed: Int) {
+  set_time_limit(120s)
+  _ = lab_after(planned_day(seed, 15), plan: 2)
 }
 
 fn ledger_after(steps: [Step]) -> Ledger? {
