@@ -472,10 +472,21 @@ fn offers() -> List<Offer?> { ["b1", "b2", "b3"].map(offer_at) }
 // The version that's waiting in each booth, or a dash.
 fn offered() -> Text { offers().map(offer => offer?.version else "-").join("") }
 
+fn plan_line() -> Text? {
+  tally = try read_file("lab/status/tally.txt")
+  copy try tally.lines().first_where(line => line.contains("Plan:"))
+}
+
+fn plan_file() -> Text? {
+  read_file("lab/status/plan.json").map(text => copy text.trim_end())
+}
+
 test "the booths that are listed first get the places" {
   in_planned_lab(() => {
     tally = once()
     expect offered() is "AB-" | "BA-" and tally.contains("\n  b3: free, no place left\n")
+    expect tally.lines()[3] == "Plan: 1 per version, open, 2 more to seat (A 1, B 1)"
+    expect plan_file() == `{"state":"open","to_seat":2}`
 
     before = offers()
     set_study(plan: "1", booths: `["b2", "b3"]`)
@@ -491,10 +502,13 @@ test "the place of someone who fails is offered at once, in another booth" {
     write_file("lab/data/bob.csv", file_after(0, "bob", "B", 200.0))
     full = once()
     expect offered() == "---" and full.contains("\n  b1: in use by bob\n")
+    expect plan_line() == "Plan: 1 per version, full, 0 more to seat (A 0, B 0)"
+    expect plan_file() == `{"state":"full","to_seat":0}`
 
     write_file("lab/data/bob.csv", file_after(0, "bob", "B", 200.0) + "bob,b1,,B,201,1,fail\n")
     _ = once()
     expect offered() == "-B-"
+    expect plan_line() == "Plan: 1 per version, open, 1 more to seat (A 0, B 1)"
   })
 }
 
@@ -503,16 +517,16 @@ test "an exclusion opens a place, whose assignment stays when that's undone" {
     finish("ann", "A", 100.0)
     finish("bob", "B", 200.0)
     _ = once()
-    expect offered() == "---"
+    expect offered() == "---" and plan_file() == `{"state":"done","to_seat":0}`
 
     move_file("ann.csv", from: "data", to: "excluded")
     _ = once()
-    expect offered() == "A--"
+    expect offered() == "A--" and plan_file() == `{"state":"open","to_seat":1}`
 
     before = offers()
     move_file("ann.csv", from: "excluded", to: "data")
     _ = once()
-    expect offers() == before
+    expect offers() == before and plan_file() == `{"state":"done","to_seat":0}`
   })
 }
 
@@ -525,15 +539,17 @@ test "the plan can be raised, lowered and dropped, and waiting assignments stay"
     set_study(plan: "2")
     _ = once()
     expect offered() is "AB-" | "BA-"
+    expect plan_line() == "Plan: 2 per version, open, 2 more to seat (A 1, B 1)"
 
     before = offers()
     set_study(plan: "1")
     _ = once()
-    expect offers() == before
+    expect offers() == before and plan_file() == `{"state":"done","to_seat":0}`
 
     set_study(plan: none)
     _ = once()
     expect offers()[..2] == before[..2] and offer_at("b3") is not none
+    expect plan_line() is none and plan_file() is none
   })
 }
 
@@ -542,5 +558,58 @@ test "a plan that isn't a whole number from 1 is refused" {
     set_study(plan: each("0", "1.5", "-1", "null", "true", `"2"`, "[1]"))
     result = run_command("lab --once")
     expect result.exit_code == 2 and result.stderr.contains("planned_per_version")
+  })
+}
+
+test "the largest plan is added up exactly" {
+  in_planned_lab(() => {
+    set_study(plan: "{Int.max_value()}")
+    _ = once()
+    expect plan_file() == `{"state":"open","to_seat":18446744073709551614}`
+  })
+}
+
+test "a running watcher logs each change of state, and no other progress" {
+  in_planned_lab(() => {
+    process = start_watching()
+    finish("ann", "A", 100.0)
+    wait(5s)
+    for trials in 0..=2 {
+      write_file("lab/data/bob.csv", file_after(trials, "bob", "B", 200.0))
+      wait(5s)
+    }
+
+    move_file("ann.csv", from: "data", to: "excluded")
+    wait(5s)
+    log = process.stderr()
+    expect log.lines().filter_map(line => line.cut_text("Plan: 1 per version, ").1) == [
+      "open, 2 more to seat (A 1, B 1)",
+      "full, 0 more to seat (A 0, B 0)",
+      "done, 0 more to seat (A 0, B 0)",
+      "open, 1 more to seat (A 1, B 0)",
+    ]
+  })
+}
+
+test "booths that work at the same time stop at the plan" {
+  in_lab(() => {
+    set_study(plan: "4")
+    _ = start_watching()
+    simulate(only: [], () => {
+      sim.set_max_delay(5ms)
+      _ = tasks.map(["b1", "b2", "b3"], booth => {
+        for turn in 0..9 {
+          if not becomes_true(5s, () => offer_at(booth) is not none) { break }
+          id = "{booth}-{turn}"
+          whole = trials_for(id, booth, 2)
+          write_file("lab/data/{id}.csv", trials_for(id, booth, 1))
+          expect becomes_true(1s, () => offer_at(booth) is none)
+          write_file("lab/data/{id}.csv", whole)
+        }
+      })
+    })
+
+    expect plan_line() == "Plan: 4 per version, done, 0 more to seat (A 0, B 0)"
+    expect read_file("lab/status/tally.txt")?.count("complete, counted") == 8 and offered() == "---"
   })
 }

@@ -150,6 +150,10 @@ pub fn Session.counts_for(self, version: Str) -> Bool {
   @status.is_counted and @record.versions.first() == version
 }
 
+pub fn Session.is_complete_in(self, version: Str) -> Bool {
+  @status is :complete and @counts_for(version)
+}
+
 // What a pass over the files found of a session that's already known.
 pub data Sighting { record: Record?, unreadable_files: List<Text> = [] }
 

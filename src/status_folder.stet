@@ -3,6 +3,7 @@
 import io
 import json { Json }
 import ./ledger { Ledger }
+import ./plan { Progress }
 
 // What a booth reads in next/BOOTH.json.
 data Offer is Json { ticket: Text, version: Text }
@@ -46,10 +47,22 @@ pub fn StatusFolder.commit(edit self, state: Ledger) {
   @saved = encoded
 }
 
-// Shows a committed state to the booths and the staff.
-pub fn StatusFolder.publish(self, state: Ledger, tally: Str) {
+// Shows a committed state to the booths and the staff. The tally goes last, so that no other file
+// is ever behind it.
+pub fn StatusFolder.publish(self, state: Ledger, progress: Progress?, tally: Str) {
   for name, offer in offers_of(state) { save_if_different("{@next()}/{name}", offer) }
+  @show_progress(progress)
   save_if_different("{@top}/tally.txt", tally)
+}
+
+fn StatusFolder.show_progress(self, progress: Progress?) {
+  file: Path = "{@top}/plan.json"
+  if progress is some(one) {
+    // json.encode would put an i128 in quotes.
+    save_if_different(file, "\{\"state\":\"{one.state.name}\",\"to_seat\":{one.total_to_seat()}}\n")
+  } else if io.exists(file) {
+    io.remove(file)
+  }
 }
 
 // Returns the name and the contents of each file that belongs in next/.

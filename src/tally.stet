@@ -5,12 +5,15 @@ import ./balance { Assignment }
 import ./digest { Check }
 import ./evidence { Findings }
 import ./ledger { Ledger }
+import ./plan { Progress }
 import ./sessions { Session }
 import ./study { Study }
 
 pub fn text(state: Ledger, problems: [Text], design: Study, now: Moment) -> Text {
   ids = state.sessions.keys().sorted()
+  plan_line = plan.progress(design, state.sessions).map(one => describe_progress(one) + "\n")
   totals_table(state, design)
+    + (plan_line else "")
     + section("Problems", problems)
     + section("Booths", design.booths.map(booth => describe_booth(booth, state, design, now)))
     + section("Sessions", ids.map(id => describe_with_files(id, state.sessions[id], design)))
@@ -47,7 +50,7 @@ fn section(title: Str, lines: [Text]) -> Text {
 fn totals_table(state: Ledger, design: Study) -> Text {
   var rows: List<List<Text>> = [["Version", "Complete", "Running", "Reserved", "Total"]]
   for version in design.versions {
-    complete = state.sessions.count((_, one) => one.counts_for(version) and one.status is :complete)
+    complete = state.sessions.count((_, one) => one.is_complete_in(version))
     running = state.sessions.count((_, one) => one.counts_for(version) and one.status is :running)
     reserved = state.reserved.count(one => one.version == version)
     total = balance.total(version, state.sessions, state.reserved)
@@ -55,6 +58,12 @@ fn totals_table(state: Ledger, design: Study) -> Text {
   }
 
   unicode.format_table(rows, [:left, :right, :right, :right, :right])
+}
+
+pub fn describe_progress(progress: Progress) -> Text {
+  by_version = progress.to_seat.map(((version, count)) => "{version} {count}").join(", ")
+  to_seat = "{progress.total_to_seat()} more to seat ({by_version})"
+  "Plan: {progress.per_version} per version, {progress.state.name}, {to_seat}"
 }
 
 fn describe_booth(booth: Str, state: Ledger, design: Study, now: Moment) -> Text {

@@ -4,6 +4,7 @@ import system
 import tasks
 import ./lab_lock { LabLock }
 import ./ledger { Ledger }
+import ./plan
 import ./scan { Scan, Scanner }
 import ./status_folder { StatusFolder }
 import ./study { Study }
@@ -16,6 +17,7 @@ pub type Watcher {
   status: StatusFolder,
   state: Ledger,
   problem_count: Size = 0,
+  logged_plan_state: plan.State? = none,
 }
 
 pub fn Watcher.new(lab: Path, take design: Study, take status: StatusFolder) -> Watcher {
@@ -26,7 +28,7 @@ pub fn Watcher.new(lab: Path, take design: Study, take status: StatusFolder) -> 
 // Looks at the files once, and returns the tally.
 pub fn Watcher.pass(edit self) -> Text {
   // A booth is never offered an assignment that a crash could make the watcher forget.
-  claim before StatusFolder.publish(_, shown, _) { StatusFolder.commit(state: shown) returned _ }
+  claim before StatusFolder.publish(_, shown, _, _) { StatusFolder.commit(state: shown) returned _ }
 
   // The ledger is told what the scanner found, and nothing else about the files.
   claim before Ledger.update(_, told, _, _) {
@@ -45,7 +47,7 @@ pub fn Watcher.pass(edit self) -> Text {
   problems = file_problems + tally.shared_id_warnings(@state, found)
   @problem_count = problems.size
   text = tally.text(@state, problems, @design, now)
-  @status.publish(@state, text)
+  @status.publish(@state, plan.progress(@design, @state.sessions), text)
   text
 }
 
@@ -83,6 +85,11 @@ fn Watcher.pass_and_log(edit self) {
   _ = @pass()
 
   for line in tally.news(before, @state, @design) { Log.line(system.unquoted_line(line)) }
+  if plan.progress(@design, @state.sessions) is some(now) and @logged_plan_state != now.state {
+    Log.line(system.unquoted_line(tally.describe_progress(now)))
+    @logged_plan_state = now.state
+  }
+
   if @problem_count > problems_before {
     Log.line("a file has a problem, which status/tally.txt describes")
   }

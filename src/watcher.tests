@@ -406,10 +406,32 @@ fn Lab.pass(edit self) {
 
   warned = shown.lines().filter(line => line.starts_with("  session ")).map(line => copy line)
   expect warned == warnings.sorted()
+  @check_progress(totals, shown)
   @check_offers(edit totals, busy, shown)
   expect state.sessions.size == @people.count(person => person.known is not none)
   expect state.reserved.size == @offers.size
   for line in shown.lines()[1..3] { expect line.ends_with(" {totals[line[..1]]}") }
+}
+
+fn Person.has_completed(self, version: Str, now: Moment) -> Bool {
+  @status(now) == :complete and @known?.version() == version
+}
+
+// `seated` has each version's complete and running sessions.
+fn Lab.check_progress(self, seated: Map<Text, Int>, shown: Str) {
+  size = @plan else {
+    expect not shown.contains("Plan:") and not io.exists("lab/status/plan.json")
+    return
+  }
+
+  (a, b) = (max(size - seated["A"], 0), max(size - seated["B"], 0))
+  is_done =
+    ["A", "B"].all(version => @people.count(one => one.has_completed(version, @now)) >= size)
+  state = if is_done { "done" } else if a + b == 0 { "full" } else { "open" }
+  expect shown.lines()[3]
+    == "Plan: {size} per version, {state}, {a + b} more to seat (A {a}, B {b})"
+  file = json.parse(io.read("lab/status/plan.json"))
+  expect file.at("state").text() == state and file.at("to_seat").int() == a + b
 }
 
 fn excluded_until(shown: Str, id: Str) -> Moment? {
