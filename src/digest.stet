@@ -68,6 +68,7 @@ pub data Leader<Rank> { rank: Rank, booth: Text }
 pub data Summary {
   facts: Facts = Facts {},
   row_count: Int = 0,
+  started: Moment,         // the earliest time in any row
   newest: Leader<Moment>,  // the row with the latest time, by its booth's clock
   furthest: Leader<Int>,   // the row with the highest trial, or 0 if there's none yet
   last: Leader<Moment>,    // the row that's last in the file, whatever its time
@@ -106,9 +107,17 @@ pub fn Digest.add(edit self, row: Row) {
   claim @sessions[row.session].row_count == ((old @sessions).get(row.session)?.row_count else 0) + 1
   claim every id, summary in old @sessions { @sessions[id].row_count >= summary.row_count }
 
+  // Its session starts no later than it does, and no other session's start moves.
+  claim @sessions[row.session].started
+    == min((old @sessions).get(row.session)?.started else row.time, row.time)
+  claim every id, summary in old @sessions {
+    id == row.session or @sessions[id].started == summary.started
+  }
+
   @last_times[row.booth] = row.time
   timed = Leader { rank: row.time, booth: row.booth }
   edit summary = @sessions.get_or_insert_by(row.session, () => Summary {
+    started: row.time,
     newest: timed,
     furthest: Leader { rank: 0, booth: row.booth },
     last: timed,
@@ -116,6 +125,7 @@ pub fn Digest.add(edit self, row: Row) {
 
   summary.facts.add(row)
   summary.row_count += 1
+  summary.started = min(summary.started, row.time)
   if row.time >= summary.newest.rank { summary.newest = timed }
   summary.last = timed
   if row.trial is some(trial) and trial >= summary.furthest.rank {

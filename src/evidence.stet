@@ -23,6 +23,7 @@ fn Mark.is_replaced_by<Rank: Ordered>(self, other: Mark<Rank>) -> Bool {
 
 pub data Evidence {
   facts: Facts,
+  started: Moment,
   newest: Mark<Moment>,
   furthest: Mark<Int>,
   files: List<Text>,
@@ -33,11 +34,13 @@ fn Evidence.of(summary: Summary, file: TrialFile) -> Evidence {
   spec date = file.source.modified - file.digest.time_after(summary)
   claim result.facts == summary.facts and result.is_excluded == file.source.is_excluded
   claim result.newest.written == date and result.furthest.written == date
+  claim result.started == summary.started
 
   // A booth may keep all its sessions in one file, whose date is then only the latest one's.
   written = file.source.modified - file.digest.time_after(summary)
   Evidence {
     facts: summary.facts,
+    started: summary.started,
     newest: Mark { row: summary.newest, written },
     furthest: Mark { row: summary.furthest, written },
     files: [file.source.name],
@@ -52,6 +55,7 @@ fn Evidence.merge(edit self, other: Evidence) {
   }
 
   claim @is_excluded == (old @is_excluded or other.is_excluded)
+  claim @started == min(old @started, other.started)
 
   // A later copy doesn't make the session look recent.
   claim if other.newest.row.rank <= old @newest.row.rank
@@ -60,6 +64,7 @@ fn Evidence.merge(edit self, other: Evidence) {
   }
 
   @facts.add_all(other.facts)
+  @started = min(@started, other.started)
   if @newest.is_replaced_by(other.newest) { @newest = other.newest }
   if @furthest.is_replaced_by(other.furthest) { @furthest = other.furthest }
   @files.extend(other.files)
@@ -110,6 +115,7 @@ pub spec fn includes(whole: Evidence, part: Evidence) -> Bool {
     if part.facts.has(fact) { whole.facts.has(fact) }
   })
     and (whole.is_excluded or not part.is_excluded)
+    and whole.started <= part.started
     and not whole.newest.is_replaced_by(part.newest)
     and not whole.furthest.is_replaced_by(part.furthest)
 }
@@ -123,6 +129,9 @@ pub spec fn comes_from(seen: Evidence, id: Str, files: [TrialFile]) -> Bool {
   })
     and (not seen.is_excluded
       or any file in files { file.evidence_of(id) is some(part) and part.is_excluded })
+    and (any file in files {
+      file.evidence_of(id) is some(part) and part.started == seen.started
+    })
     and (any file in files {
       file.evidence_of(id) is some(part) and part.newest == seen.newest
     })
@@ -169,6 +178,7 @@ spec fn is_join(both: Evidence, a: Evidence, b: Evidence) -> Bool {
     both.facts.has(fact) == (a.facts.has(fact) or b.facts.has(fact))
   })
     and both.is_excluded == (a.is_excluded or b.is_excluded)
+    and both.started == min(a.started, b.started)
     and both.newest == (if a.newest.is_replaced_by(b.newest) { b.newest } else { a.newest })
     and both.furthest
       == (if a.furthest.is_replaced_by(b.furthest) { b.furthest } else { a.furthest })

@@ -73,3 +73,12 @@ test "the order of the files doesn't decide between two rows of the same time" {
   expect merged([a, b]).sessions["ann"].last_activity()
     == merged([b, a]).sessions["ann"].last_activity()
 }
+
+test "a session starts at its earliest row, wherever that is" {
+  var files: List<TrialFile> = [
+    file("data/a.csv", 9, ["ann,b1,t1,A,7,,", "bob,b1,t2,B,1,,"]),
+    file("excluded/b.csv", 9, ["ann,b1,t1,A,8,1,", "ann,b1,t1,A,5,2,", "ann,b1,t1,A,2,0,"]),
+  ]
+  files.swap(0, each(0, 1))
+  expect merged(files).sessions["ann"].started == Moment.from_seconds(5)
+}

@@ -75,6 +75,13 @@ spec fn is_credited(
     }
 }
 
+// A session's start is the earliest that its files have ever shown.
+spec fn has_earliest_start(session: Session, before: Session?, seen: Evidence?) -> Bool {
+  known = before?.record.started
+  shown = seen else return session.record.started == known
+  session.record.started == min(known else shown.started, shown.started)
+}
+
 pub fn Ledger.update(edit self, found: Findings, design: Study, now: Moment) {
   // Every session that was ever found has one entry, and a verdict that's up to date.
   claim every id: Text {
@@ -91,6 +98,10 @@ pub fn Ledger.update(edit self, found: Findings, design: Study, now: Moment) {
     if found.unreadable.is_empty() {
       is_credited(@sessions[id], (old @sessions).get(id), seen, design, now)
     }
+  }
+
+  claim every id, session in @sessions {
+    has_earliest_start(session, (old @sessions).get(id), found.sessions.get(id))
   }
 
   // No exclusion ends without a trace, and no trace is made up or lost.
@@ -184,6 +195,7 @@ fn follow_sessions(edit all: Map<Text, Session>, found: Findings, design: Study,
 pub fn followed(id: Str, known: Session, found: Findings, design: Study, now: Moment) -> Session {
   claim result.status == result.record.judge(design, now)
   claim is_earned(result, known, found.sessions.get(id), design)
+  claim has_earliest_start(result, known, found.sessions.get(id))
   claim if found.sessions.get(id) is some(seen) and found.unreadable.is_empty() {
     is_credited(result, known, seen, design, now)
   }
@@ -214,6 +226,7 @@ pub fn followed(id: Str, known: Session, found: Findings, design: Study, now: Mo
 pub fn first_seen(seen: Evidence, design: Study, now: Moment) -> Session {
   claim result.status == result.record.judge(design, now)
   claim is_earned(result, none, seen, design)
+  claim has_earliest_start(result, none, seen)
   claim is_credited(result, none, seen, design, now)
 
   Session.new(Record.of(seen), design, now)

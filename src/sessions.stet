@@ -26,6 +26,7 @@ pub data Record {
   files: List<Text>,
   is_excluded: Bool,
   is_missing: Bool = false,
+  started: Moment? = none,  // An older ledger has none, until the session's rows are seen again.
 }
 
 pub Record is Json {
@@ -72,6 +73,7 @@ pub fn Record.of(seen: Evidence) -> Record {
 
   claim result.versions.size == seen.facts.versions.size
   claim result.failed_checks == seen.facts.failed_checks and result.is_excluded == seen.is_excluded
+  claim result.started == seen.started
 
   (booth, last_heard) = seen.last_activity()
   Record {
@@ -84,6 +86,7 @@ pub fn Record.of(seen: Evidence) -> Record {
     last_heard,
     files: seen.files,
     is_excluded: seen.is_excluded,
+    started: seen.started,
   }
 }
 
@@ -201,6 +204,7 @@ pub fn Session.follow(edit self, sighting: Sighting, design: Study, now: Moment)
     // The old record stands, but what counts against the session doesn't wait.
     if seen.is_excluded { @record.is_excluded = true }
     @record.failed_checks.add_all(seen.failed_checks)
+    @record.started = earlier(@record.started, seen.started)
     @record.add_files(seen.files)
   }
 
@@ -214,6 +218,10 @@ pub fn Session.follow(edit self, sighting: Sighting, design: Study, now: Moment)
 
 fn Record.add_files(edit self, names: [Text]) {
   for name in names { @files.push_unique(name) }
+}
+
+fn earlier(a: Moment?, b: Moment?) -> Moment? {
+  if a is some(first) and b is some(second) { min(first, second) } else { a else b }
 }
 
 fn Record.has_more_than(self, other: Record) -> Bool {
@@ -230,6 +238,6 @@ fn Session.awaits_lost_rows(edit self, seen: Record?, now: Moment) -> Bool {
 
 fn Session.adopt(edit self, seen: Record) {
   failed_checks = @record.failed_checks.union(seen.failed_checks)
-  @record = Record { ..seen, failed_checks }
+  @record = Record { ..seen, failed_checks, started: earlier(@record.started, seen.started) }
   @doubted_since = none
 }

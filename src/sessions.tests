@@ -99,3 +99,15 @@ test "a failed check counts at once, even while other rows are lost" {
     == :failed
   expect session.see(record_after(3, 0s), 2s) == :failed
 }
+
+test "a start moves earlier at once and never later, whether rows come, stay or go" {
+  var session = started(Record { ..record_after(2, 0s), started: each(some(at(9s)), none) })
+  record = record_after(each(1, 2, 3), 0s)
+  _ = session.see(Record { ..record, started: at(5s) }, 1s)
+  expect session.record.started == at(5s)
+
+  for time in [1h, 2h] {
+    _ = session.see(each(some(Record { ..record, started: at(7s) }), none), time)
+    expect session.record.started == at(5s)
+  }
+}

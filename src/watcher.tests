@@ -54,6 +54,7 @@ type Person {
   last_trial: Size = 0,
   known: Known? = none,
   failed_checks: Set<Text> = Set(),  // all that were there to be seen at some pass
+  times: Set<Moment> = Set(),        // likewise
   exclusion_ended: Moment? = none,
 }
 
@@ -312,6 +313,7 @@ fn Person.notice(edit self, files: [File], locked: Set<Text>, now: Moment) {
   rows = files.flat_map(file => copy file.rows)
   is_excluded = files.any(file => file.is_excluded)
   @failed_checks.extend(rows.filter(row => row.has_failed).map(check_name))
+  @times.extend(rows.map(row => row.time))
 
   if goes_beyond(rows, @known?.rows else []) {
     by_time = first_written(files, row => row.time.ms())
@@ -392,6 +394,7 @@ fn Lab.pass(edit self) {
     expect state.sessions.get("p{who}")?.status == status
     expect (state.sessions.get("p{who}")?.record.failed_checks.size else 0)
       == person.failed_checks.size
+    expect state.sessions.get("p{who}")?.record.started == person.times.keys().min()
     known = person.known else continue
     if status is some(:complete | :running) { totals.increment(known.version()) }
     if known.is_working(@now) { busy.add(known.booth) }

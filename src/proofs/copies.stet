@@ -3,6 +3,7 @@ part of copies
 
 spec fn same_evidence(a: Evidence, b: Evidence) -> Bool {
   a.facts == b.facts
+    and a.started == b.started
     and a.newest == b.newest
     and a.furthest == b.furthest
     and a.is_excluded == b.is_excluded
