@@ -1,8 +1,8 @@
 // These tests run the real main on a simulated machine.
 import sim
 import server/scenarios {
-  CommandResult, HostProcess, becomes_true, main_host, read_file, remove_file, run_command,
-  set_disk_fault, start_command, wait, write_file,
+  CommandResult, HostProcess, becomes_true, main_host, read_file, read_file_bytes, remove_file,
+  run_command, set_disk_fault, start_command, wait, write_file,
 }
 
 with scenarios
@@ -481,12 +481,21 @@ fn plan_file() -> Text? {
   read_file("lab/status/plan.json").map(text => copy text.trim_end())
 }
 
+// The rows of status/sessions.csv, without its header.
+fn listed() -> List<Text> {
+  text = read_file("lab/status/sessions.csv") else panic("no list")
+  rows = text.strip_prefix("session,version,verdict,trials,failed_checks,started,sample\n")
+  (rows else panic("no header")).lines().map(row => copy row)
+}
+
+fn sample_column() -> Text { listed().map(row => row.cut_last(',').1 else "").join(" ") }
+
 test "the booths that are listed first get the places" {
   in_planned_lab(() => {
     tally = once()
     expect offered() is "AB-" | "BA-" and tally.contains("\n  b3: free, no place left\n")
     expect tally.lines()[3] == "Plan: 1 per version, open, 2 more to seat (A 1, B 1)"
-    expect plan_file() == `{"state":"open","to_seat":2}`
+    expect plan_file() == `{"state":"open","to_seat":2}` and listed().is_empty()
 
     before = offers()
     set_study(plan: "1", booths: `["b2", "b3"]`)
@@ -509,6 +518,10 @@ test "the place of someone who fails is offered at once, in another booth" {
     _ = once()
     expect offered() == "-B-"
     expect plan_line() == "Plan: 1 per version, open, 1 more to seat (A 0, B 1)"
+    expect listed() == [
+      "ann,A,complete,2,0,1970-01-01T00:01:40Z,yes",
+      "bob,B,failed,1,1,1970-01-01T00:03:20Z,no",
+    ]
   })
 }
 
@@ -522,11 +535,13 @@ test "an exclusion opens a place, whose assignment stays when that's undone" {
     move_file("ann.csv", from: "data", to: "excluded")
     _ = once()
     expect offered() == "A--" and plan_file() == `{"state":"open","to_seat":1}`
+    expect listed()[0] == "ann,A,excluded,2,0,1970-01-01T00:01:40Z,no"
 
     before = offers()
     move_file("ann.csv", from: "excluded", to: "data")
     _ = once()
     expect offers() == before and plan_file() == `{"state":"done","to_seat":0}`
+    expect sample_column() == "yes yes"
   })
 }
 
@@ -611,5 +626,121 @@ test "booths that work at the same time stop at the plan" {
 
     expect plan_line() == "Plan: 4 per version, done, 0 more to seat (A 0, B 0)"
     expect read_file("lab/status/tally.txt")?.count("complete, counted") == 8 and offered() == "---"
+  })
+}
+
+test "someone who resumes takes back their place in the sample, and leaves a spare" {
+  in_planned_lab(() => {
+    write_file("lab/data/ann.csv", file_after(1, "ann", "A", 100.0))
+    wait(1h)
+    finish("bob", "B", 200.0)
+    expect once().contains("ann (A, b1): abandoned") and offered() == "A--"
+
+    finish("cat", "A", 300.0, ticket: (offer_at("b1") else panic("no offer")).ticket)
+    expect not once().contains("spare") and sample_column() == "no yes yes"
+    expect plan_file() == `{"state":"done","to_seat":0}`
+
+    write_file("lab/data/ann.csv", file_after(1, "ann", "A", 100.0) + "ann,b1,,A,900,2,\n")
+    tally = once()
+    expect complete_in_a(tally) == 2 and sample_column() == "yes yes spare"
+    expect tally.contains("cat (A, b1): complete, counted: did every trial; spare [data/cat.csv]")
+
+    move_file("ann.csv", from: "data", to: "excluded")
+    expect not once().contains("spare") and sample_column() == "no yes yes"
+    expect plan_file() == `{"state":"done","to_seat":0}` and offered() == "---"
+  })
+}
+
+test "starts are ranked finely, and outlast a copy, a lost row and a restart" {
+  in_planned_lab(() => {
+    finish("amy", "A", 100.0)
+    finish("ann", "A", 100.0)
+    finish("abe", "A", each(100.5, 100.000001))
+    _ = once()
+    rows = listed()
+    expect rows == [
+      "abe,A,complete,2,0,1970-01-01T00:01:40Z,spare",
+      "amy,A,complete,2,0,1970-01-01T00:01:40Z,yes",
+      "ann,A,complete,2,0,1970-01-01T00:01:40Z,spare",
+    ]
+    expect offered() == "B--"
+    expect plan_line() == "Plan: 1 per version, open, 1 more to seat (A 0, B 1)"
+
+    write_file("lab/data/0.csv", file_after(2, "ann", "A", 100.0))
+    _ = once()
+    expect listed() == rows
+
+    write_file("lab/data/amy.csv", short_header + "amy,b1,,A,101,1,\namy,b1,,A,102,2,\n")
+    for _ in 0..2 {
+      _ = once()
+      expect listed() == rows
+      wait(2m)
+    }
+  })
+}
+
+test "with no plan everyone complete is in the sample, and cells are quoted" {
+  in_planned_lab(() => {
+    set_study(plan: none)
+    finish("ann", "A", 100.0)
+    write_file("lab/data/o.csv", file_after(2, `"o""neil, jr"`, "A", 200.0))
+    _ = once()
+    expect offered() == "BBA" or offered() == "BBB"
+    expect listed() == [
+      "ann,A,complete,2,0,1970-01-01T00:01:40Z,yes",
+      `"o""neil, jr",A,complete,2,0,1970-01-01T00:03:20Z,yes`,
+    ]
+  })
+}
+
+test "an ID is listed as its file has it, whatever bytes it holds" {
+  in_planned_lab(() => {
+    id = each(
+      concat(["zo", [0xeb]]),
+      concat(["zoë"]),
+      concat(["\"a\nb\""]),
+      concat(["=1\t\u{1b}2"]),
+    )
+    write_file("lab/data/a.csv", concat([short_header, id, ",b1,,A,100,,\n", id, ",b1,,B,101,,\n"]))
+    _ = once()
+    contents = read_file_bytes("lab/status/sessions.csv") else panic("no list")
+    expect contents.cut('\n').1
+      == concat([id, ",A and B,invalid,0,0,1970-01-01T00:01:40Z,no\n"])[..]
+  })
+}
+
+// The program wrote this before it knew of plans and starts.
+const planless_ledger = `{"sessions":{"ann":{"record":{"stet_version":2,"versions":["A"],"booth":"b1","trial_count":2,"first_missing_trial":3,"failed_checks":[],"newest_row":"1970-01-01T00:01:42.000Z","last_heard":"2027-01-09T12:16:33.658431Z","files":["data/ann.csv"],"is_excluded":false,"is_missing":false},"status":"complete","was_resumed":false},"cat":{"record":{"stet_version":2,"versions":["A"],"booth":"b1","trial_count":2,"first_missing_trial":3,"failed_checks":[],"newest_row":"1970-01-01T00:05:02.000Z","last_heard":"2027-01-09T12:16:33.658431Z","files":["data/cat.csv"],"is_excluded":false,"is_missing":false},"status":"complete","was_resumed":false}},"reserved":[{"ticket":"b1-c211b697365154e6","booth":"b1","version":"B","drawn":"2027-01-09T12:16:33.660676Z","totals":{"A":2,"B":0}},{"ticket":"b2-bc9526fde69192d8","booth":"b2","version":"B","drawn":"2027-01-09T12:16:33.660676Z","totals":{"A":2,"B":1}},{"ticket":"b3-e2af59b2fd34317f","booth":"b3","version":"B","drawn":"2027-01-09T12:16:33.660676Z","totals":{"A":2,"B":2}}],"closed":[]}`
+
+test "an older ledger's sessions rank last until their files show when they started" {
+  in_planned_lab(() => {
+    write_file("lab/status/ledger.json", planless_ledger)
+    finish("cat", "A", 300.0)
+    _ = once()
+    expect offers().map(offer => offer?.ticket else "")
+      == ["b1-c211b697365154e6", "b2-bc9526fde69192d8", "b3-e2af59b2fd34317f"]
+    expect listed() == ["ann,A,complete,2,0,,spare", "cat,A,complete,2,0,1970-01-01T00:05:00Z,yes"]
+
+    finish("ann", "A", 100.0)
+    _ = once()
+    expect listed() == [
+      "ann,A,complete,2,0,1970-01-01T00:01:40Z,yes",
+      "cat,A,complete,2,0,1970-01-01T00:05:00Z,spare",
+    ]
+  })
+}
+
+test "whatever fails, the plan's file and the list are whole, and never behind the tally" {
+  in_planned_lab(() => {
+    finish("ann", "A", 100.0)
+    _ = once()
+    finish("bob", "B", 200.0)
+    simulate(() => { _ = run_command("lab --once") })
+
+    is_listed = sample_column() == "yes yes"
+    is_done = plan_file() == `{"state":"done","to_seat":0}`
+    expect is_listed or sample_column() == "yes"
+    expect is_done or plan_file() == `{"state":"open","to_seat":1}`
+    if tally_has("bob (B") { expect is_listed and is_done }
   })
 }

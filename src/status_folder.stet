@@ -49,9 +49,16 @@ pub fn StatusFolder.commit(edit self, state: Ledger) {
 
 // Shows a committed state to the booths and the staff. The tally goes last, so that no other file
 // is ever behind it.
-pub fn StatusFolder.publish(self, state: Ledger, progress: Progress?, tally: Str) {
+pub fn StatusFolder.publish(
+  self,
+  state: Ledger,
+  progress: Progress?,
+  sessions_csv: [u8],
+  tally: Str,
+) {
   for name, offer in offers_of(state) { save_if_different("{@next()}/{name}", offer) }
   @show_progress(progress)
+  save_if_different("{@top}/sessions.csv", sessions_csv)
   save_if_different("{@top}/tally.txt", tally)
 }
 
@@ -80,10 +87,10 @@ fn StatusFolder.withdraw_all_but(self, offers: Map<Text, Text>) {
   }
 }
 
-fn save_if_different(file: Path, text: Str) {
-  if not holds(file, text) { io.save(file, text) }
+fn save_if_different(file: Path, contents: [u8]) {
+  if not holds(file, contents) { io.save(file, contents) }
 }
 
-fn holds(file: Path, text: Str) -> Bool {
-  (io.read(file) == text.bytes) catch io.Error { reason: :missing, .. } { false }
+fn holds(file: Path, contents: [u8]) -> Bool {
+  (io.read(file) == contents) catch io.Error { reason: :missing, .. } { false }
 }

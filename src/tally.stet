@@ -1,23 +1,51 @@
 // Writes the tally, and the reason for each number in it, for the lab's staff to read.
+import csv
 import printf
+import system
 import unicode
 import ./balance { Assignment }
 import ./digest { Check }
 import ./evidence { Findings }
 import ./ledger { Ledger }
 import ./plan { Progress }
-import ./sessions { Session }
+import ./sample { Standing }
+import ./sessions { Record, Session }
 import ./study { Study }
 
 pub fn text(state: Ledger, problems: [Text], design: Study, now: Moment) -> Text {
   ids = state.sessions.keys().sorted()
+  standings = sample.standings(design, state.sessions)
+  session_lines = ids.map(id => describe_in_full(id, state.sessions[id], standings[id], design))
   plan_line = plan.progress(design, state.sessions).map(one => describe_progress(one) + "\n")
   totals_table(state, design)
     + (plan_line else "")
     + section("Problems", problems)
     + section("Booths", design.booths.map(booth => describe_booth(booth, state, design, now)))
-    + section("Sessions", ids.map(id => describe_with_files(id, state.sessions[id], design)))
+    + section("Sessions", session_lines)
     + section("Assignments", describe_assignments(state))
+}
+
+// Lists the same sessions for a program to read. An ID has the bytes that it had in its trial file.
+pub fn sessions_csv(state: Ledger, design: Study) -> List<u8> {
+  standings = sample.standings(design, state.sessions)
+  var writer = csv.Writer.for_programs(',', line_ending: :lf)
+  writer.write_row([
+    "session", "version", "verdict", "trials", "failed_checks", "started", "sample",
+  ])
+  for id in state.sessions.keys().sorted() {
+    Session { record, status, .. } = state.sessions[id]
+    writer.write_row([
+      id,
+      describe_versions(record),
+      status.name,
+      "{record.trial_count}",
+      "{record.failed_checks.size}",
+      record.started.map(clock_time) else "",
+      standings[id].name,
+    ])
+  }
+
+  system.raw_name_bytes(writer.take_text())
 }
 
 // Returns a line for each new verdict and each new assignment.
@@ -77,8 +105,9 @@ fn describe_booth(booth: Str, state: Ledger, design: Study, now: Moment) -> Text
   }
 }
 
-fn describe_with_files(id: Str, session: Session, design: Study) -> Text {
-  "{describe_session(id, session, design)} [{session.record.files.join(", ")}]"
+fn describe_in_full(id: Str, session: Session, standing: Standing, design: Study) -> Text {
+  note = if standing is :spare { "; spare" } else { "" }
+  "{describe_session(id, session, design)}{note} [{session.record.files.join(", ")}]"
 }
 
 fn describe_session(id: Str, session: Session, design: Study) -> Text {
@@ -92,10 +121,12 @@ fn describe_session(id: Str, session: Session, design: Study) -> Text {
   if record.files.size > 1 { notes.push("one session in {record.files.size} files") }
   if not design.booths.has(record.booth) { notes.push("its booth isn't in the study") }
 
-  versions = record.versions.join(" and ")
+  versions = describe_versions(record)
   verdict = if session.status.is_counted { "counted" } else { "not counted" }
   "{id} ({versions}, {record.booth}): {session.status.name}, {verdict}: {notes.join("; ")}"
 }
+
+fn describe_versions(record: Record) -> Text { record.versions.join(" and ") }
 
 fn reason(session: Session, design: Study) -> Text {
   record = session.record

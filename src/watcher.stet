@@ -28,7 +28,9 @@ pub fn Watcher.new(lab: Path, take design: Study, take status: StatusFolder) -> 
 // Looks at the files once, and returns the tally.
 pub fn Watcher.pass(edit self) -> Text {
   // A booth is never offered an assignment that a crash could make the watcher forget.
-  claim before StatusFolder.publish(_, shown, _, _) { StatusFolder.commit(state: shown) returned _ }
+  claim before StatusFolder.publish(_, shown, _, _, _) {
+    StatusFolder.commit(state: shown) returned _
+  }
 
   // The ledger is told what the scanner found, and nothing else about the files.
   claim before Ledger.update(_, told, _, _) {
@@ -47,7 +49,8 @@ pub fn Watcher.pass(edit self) -> Text {
   problems = file_problems + tally.shared_id_warnings(@state, found)
   @problem_count = problems.size
   text = tally.text(@state, problems, @design, now)
-  @status.publish(@state, plan.progress(@design, @state.sessions), text)
+  progress = plan.progress(@design, @state.sessions)
+  @status.publish(@state, progress, tally.sessions_csv(@state, @design), text)
   text
 }
 

@@ -410,6 +410,7 @@ fn Lab.pass(edit self) {
   warned = shown.lines().filter(line => line.starts_with("  session ")).map(line => copy line)
   expect warned == warnings.sorted()
   @check_progress(totals, shown)
+  @check_sample(shown)
   @check_offers(edit totals, busy, shown)
   expect state.sessions.size == @people.count(person => person.known is not none)
   expect state.reserved.size == @offers.size
@@ -435,6 +436,37 @@ fn Lab.check_progress(self, seated: Map<Text, Int>, shown: Str) {
     == "Plan: {size} per version, {state}, {a + b} more to seat (A {a}, B {b})"
   file = json.parse(io.read("lab/status/plan.json"))
   expect file.at("state").text() == state and file.at("to_seat").int() == a + b
+}
+
+fn Person.start(self) -> Moment { @times.keys().min() else panic("they've been seen") }
+
+fn Lab.is_spare(self, who: Size) -> Bool {
+  size = @plan else return false
+  me = @people[who]
+  version = me.known?.version() else return false
+  var ahead = 0
+  for index, other in @people {
+    if not other.has_completed(version, @now) { continue }
+    if (other.start(), "p{index}") < (me.start(), "p{who}") { ahead += 1 }
+  }
+
+  me.has_completed(version, @now) and ahead >= size
+}
+
+fn Lab.check_sample(self, shown: Str) {
+  var rows = List<Text>()
+  for who, person in @people {
+    (some(known), some(status)) = (person.known, person.status(@now)) else continue
+    versions = Set.of(known.rows.map(row => copy row.offer.version)).keys().sorted().join(" and ")
+    counts = "{trials_in(known.rows).size},{person.failed_checks.size}"
+    start = "{person.start()}".first_bytes(19) + "Z"
+    place = if @is_spare(who) { "spare" } else if status == :complete { "yes" } else { "no" }
+    rows.push("p{who},{versions},{status.name},{counts},{start},{place}\n")
+    expect shown.lines().any(line => line.starts_with("  p{who} (") and line.contains("; spare ["))
+      == @is_spare(who)
+  }
+
+  expect io.read_text("lab/status/sessions.csv").cut('\n').1 == rows.sorted().join("")[..]
 }
 
 fn excluded_until(shown: Str, id: Str) -> Moment? {
