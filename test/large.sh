@@ -24,3 +24,10 @@ cp lab/data/p*0.csv lab/data/backup
 timeout 60 "$PROGRAM" lab --once > tally
 grep -qE '^A +1001 +0 +0 +1001$' tally
 grep -qE '^B +999 +0 +1 +1000$' tally
+
+# With a plan, the last of A's sessions by ID is spare, since all of them started together.
+echo '{"versions": ["A", "B"], "booths": ["b1"], "trials": 500, "planned_per_version": 1000}' > lab/study.json
+timeout 60 "$PROGRAM" lab --once > tally
+grep -qx 'Plan: 1000 per version, open, 1 more to seat (A 0, B 1)' tally
+[ "$(grep -c ',yes$' lab/status/sessions.csv)" = 1999 ]
+[ "$(grep ',spare$' lab/status/sessions.csv)" = p999,A,complete,500,0,2027-01-15T08:00:01Z,spare ]
