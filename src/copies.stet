@@ -1,8 +1,10 @@
-// The proof that copies and new names change no verdict, total or warning. Nothing here is run.
+// The proof that copies and new names change no verdict, total, warning or place in the sample.
+// Nothing here is run.
 import ./balance { Assignment }
 import ./digest { Check }
 import ./evidence { Evidence, Findings, TrialFile }
 import ./ledger { Ledger }
+import ./sample
 import ./sessions { Record, Session }
 import ./study { Study }
 
@@ -37,8 +39,14 @@ spec fn same_total(version: Str, a: Map<Text, Session>, b: Map<Text, Session>) -
   balance.places_taken(version, a, []) == balance.places_taken(version, b, [])
 }
 
-// Copying or renaming files after a pass leaves every verdict and total as it was. It adds no
-// failed check, since the records are the same, and no warning about tickets.
+spec fn same_sample(design: Study, a: Map<Text, Session>, b: Map<Text, Session>) -> Bool {
+  every id: Text {
+    sample.standing_of(id, design, a) == sample.standing_of(id, design, b)
+  }
+}
+
+// Copying or renaming files after a pass leaves the verdicts, totals and sample as they were. It
+// adds no failed check, since the records are the same, and no warning about tickets.
 pub fn copies_change_nothing(
   edit state: Ledger,
   files: [TrialFile],
@@ -75,8 +83,10 @@ pub fn copies_change_nothing(
     totals_agree(before, state.sessions, version)
   }
 
+  proof samples_agree(before, state.sessions, design)
   proof_only(
     same_sessions(before, state.sessions)
+      and same_sample(design, before, state.sessions)
       and (every version: Text { same_total(version, before, state.sessions) })
       and every id: Text {
         earlier.may_be_shared(id, found_a) == state.may_be_shared(id, found_b)
@@ -86,7 +96,7 @@ pub fn copies_change_nothing(
 
 // Nor do copies and names matter later. If two labs agree, and their files differ in nothing else,
 // they still agree after a pass, whatever new rows it brings. The same booths are then free, the
-// same tickets are used, and the same IDs are warned of.
+// same tickets are used, the same IDs are warned of, and the same people are in the sample.
 pub fn copies_make_no_difference(
   edit a: Ledger,
   edit b: Ledger,
@@ -130,8 +140,10 @@ pub fn copies_make_no_difference(
     tickets_agree(found_a, found_b, one, design)
   }
 
+  proof samples_agree(a.sessions, b.sessions, design)
   proof_only(
     same_sessions(a.sessions, b.sessions)
+      and same_sample(design, a.sessions, b.sessions)
       and (every version: Text { same_total(version, a.sessions, b.sessions) })
       and (every id: Text { a.may_be_shared(id, found_a) == b.may_be_shared(id, found_b) })
       and (every booth: Text {

@@ -200,3 +200,48 @@ proof fn totals_agree(a: Map<Text, Session>, b: Map<Text, Session>, version: Tex
   counts_no_more(a, b, version)
   counts_no_more(b, a, version)
 }
+
+// Ranking
+
+proof fn rivals_agree(a: Map<Text, Session>, b: Map<Text, Session>, id: Text, version: Text) {
+  require same_sessions(a, b)
+  claim sample.has_completed(id, version, a) == sample.has_completed(id, version, b)
+  claim sample.rivals_ahead(id, version, a).size == sample.rivals_ahead(id, version, b).size
+
+  prove every other: Text {
+    sample.has_completed(other, version, a) == sample.has_completed(other, version, b)
+  }
+
+  prove every other: Text {
+    sample.is_ahead(other, id, a) == sample.is_ahead(other, id, b)
+  }
+
+  (xs, ys) = (sample.rivals_ahead(id, version, a), sample.rivals_ahead(id, version, b))
+  prove every x in xs { ys.has(x) }
+  prove every y in ys { xs.has(y) }
+  sample.same_size(xs, ys)
+}
+
+proof fn standings_agree(a: Map<Text, Session>, b: Map<Text, Session>, id: Text, design: Study) {
+  require same_sessions(a, b)
+  claim sample.standing_of(id, design, a) == sample.standing_of(id, design, b)
+
+  if design.planned_per_version is some(plan) {
+    prove every version in design.versions {
+      sample.is_spare(id, version, plan, a) == sample.is_spare(id, version, plan, b)
+    } by {
+      rivals_agree(a, b, id, version)
+    }
+  }
+}
+
+proof fn samples_agree(a: Map<Text, Session>, b: Map<Text, Session>, design: Study) {
+  require same_sessions(a, b)
+  claim same_sample(design, a, b)
+
+  prove every id: Text {
+    sample.standing_of(id, design, a) == sample.standing_of(id, design, b)
+  } by {
+    standings_agree(a, b, id, design)
+  }
+}
