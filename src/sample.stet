@@ -58,10 +58,8 @@ pub proof fn sample_is_the_earliest(version: Str, design: Study, all: Map<Text, 
     place_decides(ranked, place, version, design, all)
   }
 
-  prove every id in complete { ranked.has(id) }
   prove every id in ranked { complete.has(id) }
   same_size(complete, ranked)
-  prove every id in chosen { ranked.has(id) }
   prove every id in chosen { ranked[..size].has(id) }
   prove every id in ranked[..size] { chosen.has(id) }
   same_size(chosen, ranked[..size])
@@ -77,15 +75,7 @@ pub fn standings(design: Study, all: Map<Text, Session>) -> Map<Text, Standing> 
   }
 
   plan = design.planned_per_version else return by_id
-  for at, version in design.versions {
-    invariant every id: Text { by_id.has(id) == all.has(id) }
-    invariant every id, session in all { (by_id[id] == :no) == (session.status != :complete) }
-    invariant every id, _ in all {
-      (by_id[id] == :spare) == any done in design.versions[..at] { is_spare(id, done, plan, all) }
-    }
-
-    mark_spares(edit by_id, version, plan, all)
-  }
+  for version in design.versions { mark_spares(edit by_id, version, plan, all) }
 
   by_id
 }

@@ -7,8 +7,6 @@ proof fn place_counts_rivals(ids: [Text], place: Int, version: Str, all: Map<Tex
 
   rivals = rivals_ahead(ids[place], version, all)
   prove every id in rivals { ids.has(id) }
-  prove every id in rivals { ids[..place].has(id) }
-  prove every at in 0..ids.size { ids.has(ids[at]) }
   prove every at in 0..place { has_completed(ids[at], version, all) }
   prove every id in ids[..place] { rivals.has(id) }
   same_size(rivals, ids[..place])
@@ -24,9 +22,6 @@ proof fn place_decides(
   require is_ranking(ids, version, all), 0 <= place < ids.size, design.versions.has(version)
   claim (standing_of(ids[place], design, all) == :yes)
     == (place < (design.planned_per_version else ids.size))
-
-  prove ids.has(ids[place])
-  prove has_completed(ids[place], version, all)
 
   place_counts_rivals(ids, place, version, all)
 }
