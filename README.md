@@ -2,7 +2,8 @@
 
 A watcher for a behavioral lab, on Linux. It follows every booth's trial files, judges who really
 completed the experiment, and writes each free booth's next assignment. That goes to a version with
-the fewest completed, running and reserved sessions, and chance breaks a tie.
+the fewest completed, running and reserved sessions, and chance breaks a tie. If the study has a
+planned sample size, it stops there, and lists who is in the sample.
 
 ## Try it
 
@@ -20,9 +21,9 @@ the fewest completed, running and reserved sessions, and chance breaks a tie.
     sleep 1; cat tmp/lab/status/tally.txt
     kill $!
 
-`next-condition LAB` runs until it gets a signal, and logs each verdict and assignment. With `--once`
-it updates everything once, prints the tally and exits. The exit code is 2 for a bad command line or
-study, and 1 for any other failure.
+`next-condition LAB` runs until it gets a signal, and logs each verdict, assignment and change in the
+plan's state. With `--once` it updates everything once, prints the tally and exits. The exit code is 2
+for a bad command line or study, and 1 for any other failure.
 
 ## The lab's folder
 
@@ -33,17 +34,20 @@ study, and 1 for any other failure.
 | `excluded/` | Move any of a session's files here to exclude it, and back to undo that |
 | `status/next/BOOTH.json` | The booth's next assignment, as in `{"ticket":"b1-640c4f640231f36d","version":"B"}` |
 | `status/tally.txt` | The totals, the reason for every verdict and assignment, and any problems with files or IDs |
+| `status/plan.json` | The plan's state, as in `{"state":"open","to_seat":3}`. It's there only if there's a plan |
+| `status/sessions.csv` | A row for each session, which says whether it's in the sample |
 | `status/ledger.json` | The watcher's memory |
 
 study.json needs `versions`, `booths` and `trials`. It may also have `allowed_failed_checks` (0 by
 default) and `abandoned_after_seconds` (600). Make that longer than any break in the experiment.
+`planned_per_version`, a whole number from 1, is the sample size. Without it, assignments never stop.
 
 ## What a booth's program does
 
-It reads its assignment when a participant sits down, and waits if there's none yet. Then it adds a
-row to a CSV file as the session starts and after each trial, and flushes it. The header needs these
-columns. Put `session` first (see Limits), and the rest in any order. All others are the lab's own,
-and are ignored.
+It reads its assignment when a participant sits down, and waits if there's none yet. With a plan, none
+may come, and status/plan.json says why. Then it adds a row to a CSV file as the session starts and
+after each trial, and flushes it. The header needs these columns. Put `session` first (see Limits), and
+the rest in any order. All others are the lab's own, and are ignored.
 
 | Column | What it holds |
 |-|-|
@@ -89,10 +93,39 @@ The first that fits applies. Only complete and running sessions count.
 | running | It had a new row within `abandoned_after_seconds` |
 | abandoned | It didn't |
 
+## The plan and the sample
+
+With a plan, an assignment is drawn only while some version's total of complete, running and reserved
+is below it. If free booths outnumber the places, those listed first in the study get them, and the
+others read `free, no place left`. A place that opens is offered in the same pass, if a booth can take
+it. Under its table, the tally has a line like this:
+
+    Plan: 20 per version, open, 3 more to seat (A 1, B 2)
+
+A version's number to seat is the plan less its complete and running sessions, and never below 0. The
+study is `done` when every version has the planned number complete. Otherwise it's `full` if there's
+nobody to seat, and else `open`. So a booth that has no assignment in an `open` study is in use, or the
+remaining places are waiting in other booths.
+
+status/sessions.csv lists the tally's sessions, in the same order:
+
+    session,version,verdict,trials,failed_checks,started,sample
+    ann,A,complete,40,0,2027-01-09T14:30:00Z,yes
+
+`started` is the earliest time that the session's valid rows have ever shown. Each pass ranks every
+version's complete sessions by that, to the microsecond, and then by ID. `sample` is `yes` for the first
+of them, up to the plan, `spare` for the rest, and `no` for a session that isn't complete. With no plan,
+every complete session is `yes`. A spare still counts in the totals, and the tally notes it as `spare`.
+
 ## Limits
 
 - **A waiting assignment is never drawn again,** since its booth may have read it. So a booth that
-  nobody uses keeps one place reserved, until it's taken out of the study.
+  nobody uses keeps one place reserved, until it's taken out of the study. It stays even if the plan
+  is lowered or someone else fills its place, so look at the plan's state before you seat anyone.
+- **The last places may be waiting in particular booths,** while the others have none. The tally says
+  which, so seat the last people there.
+- **People who resume still count, so a version can exceed the plan.** If they started earlier than
+  someone in the sample, they take that place once they're complete, even after the study is `done`.
 - **A session whose files are all deleted stops counting,** after a minute.
 - **Booths score the attention checks.** The watcher sees `pass` or `fail`, and never an answer.
 - **A row that can't be read is reported and left out,** even if an answer is what broke it. It gives
@@ -100,7 +133,8 @@ The first that fits applies. Only complete and running sessions count.
   comma, a quote or a line break, and mend the lines that the tally names.
 - **The booths' clocks must be in step,** with each other and with the one that dates the files.
   Someone who resumes in a booth whose clock is behind can stay abandoned, and that booth free, until
-  they pass their furthest trial. If files are dated too far in the past, nobody is running.
+  they pass their furthest trial. If files are dated too far in the past, nobody is running. The sample goes
+  by the booths' clocks too, so a slow one puts its people ahead.
 - **Put `session` first.** If a crash cuts a row within its first cell, and the booth goes on in the
   same file, the next row runs on from it and may look valid. With `trial` first, a row that's cut
   after `2` turns the next starting row into trial 2, so a session can be complete that never recorded
@@ -109,9 +143,9 @@ The first that fits applies. Only complete and running sessions count.
 
 ## What's proved
 
-The proofs begin with a file's rows, split into cells, and end with the ledger. Reading the disk, and
-writing the booths' files and the tally from the ledger, is only tested. A row that's reported and left
-out shows nothing, so neither its ticket nor its failed check is covered.
+The proofs begin with a file's rows, split into cells, and end with the ledger, and the progress and
+sample that are worked out from it. Reading the disk, and writing the files in `status/`, is only tested.
+A row that's reported and left out shows nothing, so its ticket, time and failed check aren't covered.
 
 **Balance**
 - Each new assignment goes to a version with the fewest complete, running and reserved sessions in
@@ -121,21 +155,31 @@ out shows nothing, so neither its ticket nor its failed check is covered.
 - An assignment stays reserved until a row names its ticket, or its booth or version leaves the study,
   and no longer. That a new ticket isn't one that's been used rests on its 64 random bits.
 - A booth is busy exactly when a session's record puts it there, unfinished, recently heard from, and
-  neither excluded nor missing. Every other booth has an assignment. None is drawn for a busy booth,
-  or for one that has an assignment already.
+  neither excluded nor missing. Every other booth has an assignment, unless there's a plan and no
+  version is below it. None is drawn for a busy booth, or for one that has an assignment already.
+
+**The plan and the sample** (src/plan.stet, src/sample.stet)
+- No new assignment takes its version's total above the plan. Which booths get the last places is only
+  tested.
+- Each version's number to seat, and the study's state, are exactly as described above. Adding up those
+  numbers is only tested.
+- A version's sample has as many of its complete sessions as the plan allows, and nobody else. Each of
+  them is ahead of every spare, by start and then by ID, and those with no start are last.
+- A session's start is the earliest of the one in the ledger and those that its files show. A row can
+  only make its own session's start earlier, and leaves it no later than that row's time.
 
 **Outcomes** (src/outcomes.stet)
 - If two sets of files differ only in the cells of the lab's own columns, then with the same luck a
-  pass gives the same ledger, and so the same verdicts and assignments. The proof has its own short
-  loop over a file with one header, which is tested against the real reader's. A row that isn't valid
-  CSV, or has too many cells, is reported and left out, even if an answer is what broke it.
+  pass gives the same ledger, and so the same verdicts, assignments and sample. The proof has its own
+  short loop over a file with one header, which is tested against the real reader's. A row that isn't
+  valid CSV, or has too many cells, is reported and left out, even if an answer is what broke it.
 
 **Counting once** (src/copies.stet)
 - Copying and renaming files leaves every verdict, each version's count of sessions, each session's
-  failed checks and the IDs that are warned of as they were. Later passes also give the same of those,
-  and the same free booths and used tickets, as they would have without that. This covers whole copies
-  that are no older than their originals and stay on their side of `excluded/`, while no original is
-  deleted and every file can be read. Other copies are only tested.
+  failed checks and start, the sample and the IDs that are warned of as they were. Later passes also give
+  the same of those, and the same free booths and used tickets, as they would have without that. This
+  covers whole copies that are no older than their originals and stay on their side of `excluded/`, while
+  no original is deleted and every file can be read. Other copies are only tested.
 - A row adds its version, ticket, trial and failed check to its own session, and to no other. The check
   is known by its trial, or by the row's time if it has none. A session with two or more rows in a file
   is never taken for a torn row and dropped. Joining a session's files keeps exactly the facts that any
@@ -162,16 +206,20 @@ out shows nothing, so neither its ticket nor its failed check is covered.
 - A model lab runs the real watcher on a fake disk. At random, people sit down, share an ID, take
   checks between trials, tear rows, start over and resume in the other booth, whose clock is slow. Files
   are copied, renamed, touched, excluded, locked, spoiled, written over, taken away and deleted, and the
-  watcher is stopped and restarted. After each pass the verdicts, the numbers of failed checks, the
-  warnings about IDs, the times of lifted exclusions, the totals and the booths' files have to match the
-  model's, and the scanner has to agree with one that remembers nothing.
+  watcher is stopped and restarted, with another plan or none. After each pass the verdicts, the numbers
+  of failed checks, the warnings about IDs, the times of lifted exclusions, the totals, the booths' files,
+  plan.json and sessions.csv have to match the model's, and the scanner has to agree with one that
+  remembers nothing.
 - Splitting a file into cells, whatever its answers hold, and what those cells mean.
 - A row that's cut off anywhere costs no later line, and invents no session if the ID is its first cell.
   Files that are joined end to end keep their rows.
 - Only one watcher goes on, even if `status/` is cleared.
-- A ledger from before checks could lack a trial keeps its assignments and its failed checks.
+- A ledger from before checks could lack a trial keeps its assignments and its failed checks. One from
+  before plans keeps its assignments, and its sessions get their starts from their files.
 - Tied versions have equal chances.
-- Assignments outlast kills, power cuts and a full disk, in simulation.
+- Assignments outlast kills, power cuts and a full disk, in simulation. There plan.json and sessions.csv
+  stay whole, and are never behind the tally.
+- Booths that work at the same time stop at the plan, and every ID is listed as its file has it.
 - The tally's wording, finding the files, and reacting to real booths and signals.
 - A study of 2,000 sessions and a million rows, which takes under a second to read.
 - The runtime refuses any write outside `status/`, so the trial files can't be changed.
