@@ -49,7 +49,8 @@ None.
   rescore, stop the watcher and delete status/ledger.json, which also drops the waiting assignments,
   the list of past ones, the times of lifted exclusions and any start whose row is gone.
 - A session's start is by its booth's clock, and can only move earlier. Rows in excluded/ count, and
-  correcting a time that was too early changes nothing until you rescore.
+  correcting a time that was too early changes nothing until you rescore. That goes for a torn row too, if
+  it was taken for that session's for a while.
 - Sessions from an older ledger whose files haven't been seen since have no start. They rank last, by ID.
 - In status/sessions.csv, `trials` counts different trial numbers, even those past the study's last. An
   ID has the bytes that it has in the trial files, even if they aren't UTF-8 or look like a formula.
