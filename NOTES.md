@@ -1,7 +1,10 @@
 # Notes
 
 ## Open questions about the spec
-None.
+- Should a session be complete if it skipped a trial before the one that's marked in `ends_session`?
+  The ticket on ending early says "however few trials it has", but rule 4 forbids that, and the ticket
+  only lets off the later trials. So rule 4 stands. Like anyone else with a gap, such a session is
+  running and holds its booth, and is then abandoned, unless the missing row turns up.
 
 ## Rules that must always hold
 1. Each new assignment goes to a version with the fewest completed, running and reserved sessions,
@@ -10,7 +13,8 @@ None.
    breaks its row (see Limits in README.md).
 3. A session counts once, however often its file is copied, renamed or resumed.
 4. Nobody counts as complete who skipped a trial or is excluded, or whose valid rows show more failed
-   checks than the study allows, numbered or not.
+   checks than the study allows, numbered or not. The trials after a session's lowest end mark (a `yes`
+   in `ends_session`) aren't owed, so they aren't skipped.
 5. A booth has at most one assignment, which stays the same until it's used, even through a crash.
    Only taking its booth or its version out of the study withdraws it.
 6. The watcher never changes a trial file.
@@ -20,10 +24,13 @@ None.
 9. Each version's sample is its earliest-started complete sessions, as many as the plan allows.
 10. Neither the measured outcome, nor copying or renaming a file within data/, changes who is in the
     sample. Rule 2's exception holds here too.
+11. Ending early gives nobody a better or worse place in the sample.
+12. A lab whose files have no `ends_session` column is judged as if there were no such feature.
 
 ## Other rules
 - A booth is in use while an unfinished session's newest row names it and isn't too old, even if that
-  session has failed or is invalid. Excluding the session frees the booth at once.
+  session has failed or is invalid. Excluding the session frees the booth at once. A session is
+  finished once it has every trial that it owes.
 - If a session resumes in a booth that already has its next assignment, that assignment stays.
 - A session counts for the version in its rows, even if its ticket is empty, unknown or for another
   version. While the watcher is stopped, nothing replaces a used ticket, and everyone who shares it
@@ -45,6 +52,9 @@ None.
   so that `ann` reads as `anann`, that's known by their shared ticket, once the file shows `ann` too.
   An `anann` that was seen before then counts for one more minute. If its row has a trial or a failed
   check, it's taken for a person until the file has two rows of `ann`.
+- A header with two `ends_session` columns is refused, as with any column that the watcher reads.
+- An end mark past the study's last trial changes nothing. One that's added to an old row counts at
+  once, even while the old record stands, but it isn't a sign of life or a resumption.
 - A failed check stays on a session's record, even if the trial is repeated or the file is edited. To
   rescore, stop the watcher and delete status/ledger.json, which also drops the waiting assignments,
   the list of past ones, the times of lifted exclusions and any start whose row is gone.
@@ -59,11 +69,13 @@ None.
 - The times of checks that have no trial are compared to the microsecond, and shown to the second. Finer
   digits are rounded in seconds since 1970, and dropped in the other form. A check whose time is edited
   counts again.
-- When a session's files lose rows and gain none, its old record stands for a minute. It stands for
-  as long as one of its files can't be read. Meanwhile a failed check or an exclusion still counts at
-  once. New rows replace the record, but don't lift an exclusion while a file can't be read.
-- If a file that leaves excluded/ takes away a trial or the session's newest row, the exclusion is lifted
-  a minute later, when those are given up. One that comes and goes between two passes leaves no trace.
+- When a session's files lose rows or its end mark, and gain no rows, its old record stands for a minute.
+  It stands for as long as one of its files can't be read. Meanwhile a failed check or an exclusion still
+  counts at once. New rows replace the record, mark and all, but don't lift an exclusion while a file
+  can't be read.
+- If a file that leaves excluded/ takes away a trial, the end mark or the session's newest row, the
+  exclusion is lifted a minute later, when those are given up. One that comes and goes between two passes
+  leaves no trace.
 - A file in excluded/ that has no valid rows is reported as one that can't be read.
 - A file that's renamed while it can't be read is taken to be gone. An excluded session whose files are
   all gone stays excluded.
