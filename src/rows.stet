@@ -1,4 +1,4 @@
-// One row of a trial file. Only the seven columns that the watcher needs are picked out, so the
+// One row of a trial file. Only the columns that the watcher needs are picked out, so the
 // measured outcome gets no further than this module.
 import time
 import ./study { Positive }
@@ -11,17 +11,20 @@ pub data Row {
   time: Moment,
   trial: Positive?,  // This is none in a starting row, a sign of life or a check between trials.
   has_failed_check: Bool,
+  ends_session: Bool,  // The booth says that this trial is the person's last.
 }
 
-pub table Flaw  | message: Str {
-  wrong_width   | "the row has more or fewer cells than the header"
-  unnamed       | "session, booth and version can't be empty"
-  bad_time      | "time must be seconds since 1970, or like 2027-01-09T14:30:00Z"
-  bad_trial     | "trial must be empty or a whole number from 1"
-  bad_attention | "attention must be empty, pass or fail"
+pub table Flaw      | message: Str {
+  wrong_width       | "the row has more or fewer cells than the header"
+  unnamed           | "session, booth and version can't be empty"
+  bad_time          | "time must be seconds since 1970, or like 2027-01-09T14:30:00Z"
+  bad_trial         | "trial must be empty or a whole number from 1"
+  bad_attention     | "attention must be empty, pass or fail"
+  bad_end           | "ends_session must be empty, yes or no"
+  end_without_trial | "ends_session can be yes only in a row that has a trial"
 }
 
-// Where each of the seven columns is, and how many a row has in all.
+// Where each of those columns is, and how many a row has in all.
 data Columns {
   session: Size,
   booth: Size,
@@ -30,6 +33,7 @@ data Columns {
   time: Size,
   trial: Size,
   attention: Size,
+  ends_session: Size?,
   width: Size,
 }
 
@@ -43,6 +47,10 @@ fn position(header: [Text], name: Str) -> Size {
   at
 }
 
+fn optional_position(header: [Text], name: Str) -> Size? {
+  if header.any(cell => cell == name) { position(header, name) } else { none }
+}
+
 spec fn Columns.fit(self, header: [Text]) -> Bool {
   @width == header.size
     and header.get(@session) == "session"
@@ -52,6 +60,7 @@ spec fn Columns.fit(self, header: [Text]) -> Bool {
     and header.get(@time) == "time"
     and header.get(@trial) == "trial"
     and header.get(@attention) == "attention"
+    and @ends_session == header.find_where(cell => cell == "ends_session")
 }
 
 fn Columns.of(header: [Text]) -> Columns {
@@ -65,6 +74,7 @@ fn Columns.of(header: [Text]) -> Columns {
     time: position(header, "time"),
     trial: position(header, "trial"),
     attention: position(header, "attention"),
+    ends_session: optional_position(header, "ends_session"),
     width: header.size,
   }
 }
@@ -96,6 +106,7 @@ fn Columns.read(self, cells: [Text]) -> Reading {
     cells[@time].trim(),
     cells[@trial].trim(),
     cells[@attention].trim(),
+    if @ends_session is some(at) { cells[at].trim() } else { "" },
   )
 }
 
@@ -107,11 +118,22 @@ fn read_cells(
   time_cell: Str,
   trial_cell: Str,
   attention: Str,
+  end_cell: Str,
 ) -> Reading {
   // A check is never the reason why a row is left out, and a row that says `fail` has failed one.
   spec says_fail = attention.equals_no_case_ascii("fail")
   claim if says_fail or attention.equals_no_case_ascii("pass") { result != :flawed(:bad_attention) }
   claim if result is :row(row) { row.has_failed_check == says_fail }
+
+  // Only a `yes` beside a trial ends a session, and nothing but `no` or a blank is passed over.
+  claim if result is :row(row) {
+    row.ends_session == end_cell.equals_no_case_ascii("yes")
+      and if row.ends_session {
+        row.trial is not none
+      } else {
+        end_cell == "" or end_cell.equals_no_case_ascii("no")
+      }
+  }
 
   if session == "" or booth == "" or version == "" { return :flawed(:unnamed) }
   written = parse_time(time_cell) else return :flawed(:bad_time)
@@ -123,7 +145,21 @@ fn read_cells(
   is_check = has_failed_check or attention.equals_no_case_ascii("pass")
   if attention != "" and not is_check { return :flawed(:bad_attention) }
 
-  :row(Row { session, booth, ticket, version, time: written, trial, has_failed_check })
+  ends_session = end_cell.equals_no_case_ascii("yes")
+  goes_on = end_cell == "" or end_cell.equals_no_case_ascii("no")
+  if not ends_session and not goes_on { return :flawed(:bad_end) }
+  if ends_session and trial is none { return :flawed(:end_without_trial) }
+
+  :row(Row {
+    session,
+    booth,
+    ticket,
+    version,
+    time: written,
+    trial,
+    has_failed_check,
+    ends_session,
+  })
 }
 
 fn parse_trial(cell: Str) -> Positive? { Positive.of(try cell.to_int()) }
@@ -139,6 +175,7 @@ fn parse_time(cell: Str) -> Moment? {
 
 spec fn is_needed(column: Str) -> Bool {
   column is "session" | "booth" | "ticket" | "version" | "time" | "trial" | "attention"
+    or column == "ends_session"
 }
 
 pub spec fn agree_where_needed(header: [Text], cells: [Text], others: [Text]) -> Bool {

@@ -27,6 +27,7 @@ test "columns are found by name, in a file that was written on Windows" {
       time: Moment.from_ms(1500),
       trial: 7,
       has_failed_check: true,
+      ends_session: false,
     },
   ]
 }
@@ -69,6 +70,33 @@ test "a bad row is reported and left out, and the next one is read" {
 test "each needed column has to be there, once" {
   expect rows_of(header.replace("attention", "atention")) fails BadHeader { column: "attention" }
   expect rows_of(header.replace("answer", "trial")) fails BadHeader { column: "trial" }
+}
+
+test "ends_session is read in any position, whatever its case and spaces" {
+  (cell, is_end) =
+    each(("yes", true), (" YES ", true), ("no", false), (" No", false), ("", false), (" ", false))
+  var names = header.trim().split(',').list(), cells = "ann,b1,t1,A,1,1,,yes".split(',').list()
+  at = each(0..=names.size)
+  names.insert(at, each("ends_session", " Ends_Session "))
+  cells.insert(at, cell)
+  expect rows_of("{names.join(",")}\n{cells.join(",")}\n").map(row => row.ends_session) == [is_end]
+}
+
+test "a row with another value in ends_session, or a yes and no trial, is reported and left out" {
+  (row, flaw) = each(
+    ("ann,b1,t1,A,1,1,,maybe", rows.Flaw.bad_end),
+    ("ann,b1,t1,A,1,1,,y", rows.Flaw.bad_end),
+    ("ann,b1,t1,A,1,,,0", rows.Flaw.bad_end),
+    ("ann,b1,t1,A,1,,,yes", rows.Flaw.end_without_trial),
+    ("ann,b1,t1,A,1,,pass,Yes", rows.Flaw.end_without_trial),
+  )
+  contents = "{header.replace("answer", "ends_session")}{row}\nann,b1,t1,A,1,,,no\n"
+  expect rows_of(contents).size == 1 and problems_of(contents) == ["line 2: {flaw.message}"]
+}
+
+test "ends_session can't be there twice" {
+  twice = header.replace("answer", "ends_session,Ends_session")
+  expect rows_of(twice) fails BadHeader { column: "ends_session" }
 }
 
 test "any bytes may be a quoted answer" (answer: List<u8>) {
