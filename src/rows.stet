@@ -91,6 +91,16 @@ pub fn Header.of(cells: [Text]) -> Header {
   Header { cells, columns: Columns.of(cells.map(column_name)) }
 }
 
+// If this header is written again straight after half a cell, its first name is spoiled. That's
+// refused if the column is required, but with ends_session it would pass for a header that lacks
+// it.
+pub fn Header.is_repeated_in(self, cells: [Text]) -> Bool {
+  @columns.ends_session == 0
+    and cells.size == @cells.size
+    and cells[0].ends_with(@cells[0])
+    and cells[1..] == @cells[1..]
+}
+
 pub type Reading = row(Row) | flawed(Flaw)
 
 pub fn Header.read(self, cells: [Text]) -> Reading { @columns.read(cells) }

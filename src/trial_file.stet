@@ -57,7 +57,11 @@ pub fn starts_with_header(start: [u8]) -> Bool {
 type Headers { by_width: Map<Int, Header> = Map() }
 
 fn Headers.is_empty(self) -> Bool { @by_width.is_empty() }
-fn Headers.add(edit self, cells: [Text]) { @by_width[cells.size] = Header.of(cells) }
+
+fn Headers.add(edit self, cells: [Text]) {
+  if @by_width.get(cells.size) is some(known) and known.is_repeated_in(cells) { return }
+  @by_width[cells.size] = Header.of(cells)
+}
 
 fn Headers.read(self, cells: [Text]) -> Reading {
   header = @by_width.get(cells.size) else return :flawed(:wrong_width)

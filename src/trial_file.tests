@@ -206,6 +206,7 @@ fn shuffled_file(seed: Int) -> Text {
     ("rt", "412"),
   ]
   columns.truncate(7 + rng.below(3))
+  if rng.below(2) == 0 { columns.push(("ends_session", "yes")) }
   rng.shuffle(edit columns)
   mark = if rng.below(2) == 0 { "\u{feff}" } else { "" }
   "{mark}{columns.map(one => copy one.0).join(",")}\n{columns.map(one => copy one.1).join(",")}\n"
@@ -222,6 +223,12 @@ test "a header that's written straight after half a row loses no later rows" (se
   row = file.lines()[1]
   contents = file + row[..Int(size) % row.size] + file.trim_prefix("\u{feff}")
   expect rows_of(contents) == rows_of(file) + rows_of(file)
+}
+
+test "a header that runs on from half of an ends_session cell doesn't hide later marks" {
+  first = "ends_session,{header}"
+  contents = "{first}{each("n", "no", "\u{0}", "no\u{feff}")}{first}yes,ann,b1,t1,A,1,1,,\n"
+  expect rows_of(contents).map(row => row.ends_session) == [true]
 }
 
 test "IDs that aren't UTF-8 are still told apart" {
