@@ -78,7 +78,7 @@ fn draw_version(design: Study, all: Map<Text, Session>, reserved: [Assignment]) 
 spec fn is_working_in(booth: Str, record: Record, design: Study, now: Moment) -> Bool {
   record.booth == booth
     and not (record.is_excluded or record.is_missing)
-    and record.first_missing_trial <= design.trials
+    and record.first_missing_trial <= min(record.end_mark else design.trials, design.trials)
     and now - record.last_heard < Duration.from_seconds(design.abandoned_after_seconds)
 }
 

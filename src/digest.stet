@@ -13,9 +13,10 @@ pub data Facts {
   tickets: Set<Text> = Set(),
   trials: Set<Int> = Set(),
   failed_checks: Set<Check> = Set(),
+  end_marks: Set<Int> = Set(),  // the trials that a booth marked as the last
 }
 
-pub type Fact = version(Text) | ticket(Text) | trial(Int) | failed_check(Check)
+pub type Fact = version(Text) | ticket(Text) | trial(Int) | failed_check(Check) | end_mark(Int)
 
 pub spec fn Facts.has(self, fact: Fact) -> Bool {
   match fact {
@@ -23,6 +24,7 @@ pub spec fn Facts.has(self, fact: Fact) -> Bool {
     :ticket(ticket) => @tickets.has(ticket)
     :trial(trial) => @trials.has(trial)
     :failed_check(check) => @failed_checks.has(check)
+    :end_mark(trial) => @end_marks.has(trial)
   }
 }
 
@@ -34,6 +36,7 @@ spec fn states(row: Row, fact: Fact) -> Bool {
     :failed_check(:in_trial(trial)) => row.has_failed_check and row.trial == trial
     :failed_check(:unnumbered(time)) =>
       row.has_failed_check and row.trial is none and row.time == time
+    :end_mark(trial) => row.ends_session and row.trial == trial
   }
 }
 
@@ -46,6 +49,7 @@ fn Facts.add(edit self, row: Row) {
   @versions.add(row.version)
   if row.ticket != "" { @tickets.add(row.ticket) }
   if row.trial is some(trial) { @trials.add(trial) }
+  if row.ends_session and row.trial is some(trial) { @end_marks.add(trial) }
   if row.has_failed_check {
     @failed_checks.add(
       if row.trial is some(trial) { :in_trial(trial) } else { :unnumbered(row.time) }
@@ -60,6 +64,7 @@ pub fn Facts.add_all(edit self, other: Facts) {
   @tickets.add_all(other.tickets)
   @trials.add_all(other.trials)
   @failed_checks.add_all(other.failed_checks)
+  @end_marks.add_all(other.end_marks)
 }
 
 // The row of a session that ranks highest in some way.

@@ -744,3 +744,160 @@ test "whatever fails, the plan's file and the list are whole, and never behind t
     if tally_has("bob (B") { expect is_listed and is_done }
   })
 }
+
+// The rest begin in an empty lab with two booths and five trials, where a booth may end a session.
+
+const five_trials = `{"versions": ["A", "B"], "booths": ["b1", "b2"], "trials": 5}`
+const marked_header = "session,booth,ticket,version,time,trial,attention,ends_session\n"
+const ann_goes_on = marked_header + "ann,b1,,A,100,,,\nann,b1,,A,101,1,,\nann,b1,,A,102,2,,no\n"
+const ann_ends = ann_goes_on + "ann,b1,,A,103,3,,yes\n"
+const ann_ended = "ann (A, b1): complete, counted: ended early, at trial 3 of 5"
+
+fn in_five_trial_lab(scene: fn()) {
+  in_lab(() => {
+    write_file("lab/study.json", five_trials)
+    scene()
+  })
+}
+
+// The file of someone in b1 who does a trial each second, and whose last one is marked.
+fn file_ending_at(last: Size, id: Str, version: Str, start: Int) -> Text {
+  var contents = "{marked_header}{id},b1,,{version},{start},,,\n"
+  for trial in 1..=last {
+    contents.add(
+      "{id},b1,,{version},{start + trial},{trial},,{if trial == last { "yes" } else { "no" }}\n"
+    )
+  }
+
+  contents
+}
+
+test "a marked trial completes its session and frees its booth, in the same pass" {
+  in_five_trial_lab(() => {
+    write_file("lab/data/ann.csv", ann_goes_on)
+    expect once().contains("ann (A, b1): running") and offered() == "-B-"
+
+    write_file("lab/data/ann.csv", ann_ends)
+    tally = once()
+    before = offers()
+    expect tally.contains("\n  {ann_ended} [data/ann.csv]\n") and offer_at("b1") is not none
+    expect listed() == ["ann,A,complete,3,0,1970-01-01T00:01:40Z,yes"]
+
+    expect once() == tally and offers() == before
+    expect listed() == ["ann,A,complete,3,0,1970-01-01T00:01:40Z,yes"]
+  })
+}
+
+test "a session may end at its first trial, in an old file" {
+  in_five_trial_lab(() => {
+    columns = "session,Ends_Session,booth,ticket,version,time,trial,attention\n"
+    write_file("lab/data/cat.csv", columns + "cat,,b1,,B,100,,\ncat, YES ,b1,,B,101,1,\n")
+    wait(1h)
+    expect once().contains("cat (B, b1): complete, counted: ended early, at trial 1 of 5 [")
+    expect offered() is "AA-" | "AB-"
+  })
+}
+
+test "someone who does all the trials did every trial, marked or not" {
+  in_five_trial_lab(() => {
+    write_file(
+      "lab/data/ann.csv",
+      each(
+        file_ending_at(5, "ann", "A", 100),
+        file_ending_at(6, "ann", "A", 100),
+        ann_ends + "ann,b1,,A,104,4,,\nann,b1,,A,105,5,,\n",
+      ),
+    )
+    write_file("lab/data/bob.csv", file_after(5, "bob", "B", 200.0))
+    expect once().count("complete, counted: did every trial [") == 2
+  })
+}
+
+test "the lowest mark is the end, and later rows don't reopen the session" {
+  in_five_trial_lab(() => {
+    write_file("lab/data/ann.csv", ann_ends)
+    _ = once()
+    write_file("lab/data/ann.csv", ann_ends + "ann,b1,,A,104,4,,{each("yes", "no")}\n")
+    tally = once()
+    expect tally.contains("{ann_ended} [") and tally.contains("b1: free")
+    expect listed() == ["ann,A,complete,4,0,1970-01-01T00:01:40Z,yes"]
+  })
+}
+
+test "someone who resumes in a file that has the column can end early, and counts once" {
+  in_five_trial_lab(() => {
+    write_file("lab/data/ann.csv", file_after(2, "ann", "A", 100.0))
+    wait(1h)
+    expect once().contains("ann (A, b1): abandoned")
+
+    for name in ["ann2.csv", "0.csv"] {
+      write_file("lab/data/{name}", marked_header + "ann,b2,,A,900,3,,yes\n")
+      tally = once()
+      expect tally.contains("ann (A, b2): complete, counted: ended early, at trial 3 of 5;")
+      expect complete_in_a(tally) == 1
+    }
+  })
+}
+
+test "ending early counts toward the plan, and changes nobody's place in the sample" {
+  in_five_trial_lab(() => {
+    write_file("lab/study.json", five_trials.replace("}", `, "planned_per_version": 1}`))
+    write_file(
+      "lab/data/ann.csv",
+      each(file_after(4, "ann", "A", 100.0) + "ann,b1,,A,900,5,\n", ann_ends),
+    )
+    write_file("lab/data/cat.csv", file_ending_at(each(2, 5), "cat", "A", 200))
+    write_file("lab/data/bob.csv", file_ending_at(1, "bob", "B", 300))
+    _ = once()
+    expect sample_column() == "yes yes spare" and offered() == "---"
+    expect plan_file() == `{"state":"done","to_seat":0}`
+  })
+}
+
+test "a mark that can't be read is reported, and ends nothing" {
+  in_five_trial_lab(() => {
+    write_file(
+      "lab/data/ann.csv",
+      ann_goes_on + each("ann,b1,,A,103,3,,maybe\n", "ann,b1,,A,103,,,yes\n"),
+    )
+    tally = once()
+    expect tally.contains("\nProblems\n  data/ann.csv: line 5: ends_session ")
+    expect tally.contains("ann (A, b1): running, counted: 2 of 5 trials [")
+  })
+}
+
+test "a mark doesn't excuse an earlier trial" {
+  in_five_trial_lab(() => {
+    second = "ann,b1,,A,102,2,,no\n"
+    write_file("lab/data/ann.csv", ann_ends.replace(second, ""))
+    expect once().contains("ann (A, b1): running, counted: 2 of 5 trials [") and offered() == "-B-"
+    wait(11m)
+    expect once().contains("ann (A, b1): abandoned, not counted: 2 of 5 trials, no trial 2,")
+
+    write_file("lab/data/found.csv", marked_header + second)
+    expect once().contains(ann_ended)
+  })
+}
+
+test "a mark doesn't excuse a failed check, but frees the booth" {
+  in_five_trial_lab(() => {
+    write_file(
+      "lab/data/ann.csv",
+      each(ann_goes_on + "ann,b1,,A,103,3,fail,yes\n", ann_ends + "ann,b1,,A,104,4,fail,\n"),
+    )
+    expect once().contains("ann (A, b1): failed, not counted") and offered() is "AB-" | "BA-"
+  })
+}
+
+// The program wrote this before it knew of marks, when Ann's file already had one.
+const markless_ledger = `{"sessions":{"ann":{"record":{"stet_version":2,"versions":["A"],"booth":"b1","trial_count":3,"first_missing_trial":4,"failed_checks":[],"newest_row":"1970-01-01T00:01:43.000Z","last_heard":"2027-01-09T11:34:37.989828Z","files":["data/ann.csv"],"is_excluded":false,"is_missing":false,"started":"1970-01-01T00:01:40.000Z"},"status":"abandoned","was_resumed":false}},"reserved":[{"ticket":"b1-bf016aa1258c3ca0","booth":"b1","version":"A","drawn":"2027-01-09T12:34:37.994145Z","totals":{"A":0,"B":0}},{"ticket":"b2-f0da73d8867575e5","booth":"b2","version":"B","drawn":"2027-01-09T12:34:37.994145Z","totals":{"A":1,"B":0}}],"closed":[]}`
+
+test "an older ledger keeps its assignments, and its sessions get their marks from their files" {
+  in_five_trial_lab(() => {
+    write_file("lab/status/ledger.json", markless_ledger)
+    write_file("lab/data/ann.csv", ann_ends)
+    expect once().contains("{ann_ended} [data/ann.csv]")
+    expect offer_at("b1") == Offer { ticket: "b1-bf016aa1258c3ca0", version: "A" }
+    expect offer_at("b2") == Offer { ticket: "b2-f0da73d8867575e5", version: "B" }
+  })
+}

@@ -27,6 +27,7 @@ pub data Record {
   is_excluded: Bool,
   is_missing: Bool = false,
   started: Moment? = none,  // An older ledger has none, until the session's rows are seen again.
+  end_mark: Int? = none,    // the lowest trial that its booth marked as the last
 }
 
 pub Record is Json {
@@ -74,6 +75,11 @@ pub fn Record.of(seen: Evidence) -> Record {
   claim result.versions.size == seen.facts.versions.size
   claim result.failed_checks == seen.facts.failed_checks and result.is_excluded == seen.is_excluded
   claim result.started == seen.started
+  claim if result.end_mark is some(end) {
+    seen.facts.end_marks.has(end) and every mark in seen.facts.end_marks { end <= mark }
+  } else {
+    seen.facts.end_marks.is_empty()
+  }
 
   (booth, last_heard) = seen.last_activity()
   Record {
@@ -87,10 +93,16 @@ pub fn Record.of(seen: Evidence) -> Record {
     files: seen.files,
     is_excluded: seen.is_excluded,
     started: seen.started,
+    end_mark: seen.facts.end_marks.keys().min(),
   }
 }
 
-fn Record.is_finished(self, design: Study) -> Bool { @first_missing_trial > design.trials }
+pub fn Record.did_every_trial(self, design: Study) -> Bool { @first_missing_trial > design.trials }
+
+// An end mark lets off the trials after it, and none before it.
+fn Record.is_finished(self, design: Study) -> Bool {
+  @did_every_trial(design) or (@end_mark is some(end) and @first_missing_trial > end)
+}
 
 fn Record.is_active(self, design: Study, now: Moment) -> Bool {
   not @is_finished(design) and now - @last_heard < design.patience()
@@ -107,11 +119,11 @@ pub fn Record.judge(self, design: Study, now: Moment) -> Status {
     and @versions.size == 1
     and design.versions.has(@versions[0])
     and @failed_checks.size <= design.allowed_failed_checks
-  spec has_every_trial = @first_missing_trial > design.trials
+  spec owes_nothing = @first_missing_trial > min(@end_mark else design.trials, design.trials)
   spec is_quiet = now - @last_heard >= Duration.from_seconds(design.abandoned_after_seconds)
-  claim (result == :complete) == (is_usable and has_every_trial)
-  claim (result == :running) == (is_usable and not has_every_trial and not is_quiet)
-  claim (result == :abandoned) == (is_usable and not has_every_trial and is_quiet)
+  claim (result == :complete) == (is_usable and owes_nothing)
+  claim (result == :running) == (is_usable and not owes_nothing and not is_quiet)
+  claim (result == :abandoned) == (is_usable and not owes_nothing and is_quiet)
 
   if @is_excluded { return :excluded }
   if @is_missing { return :missing }
@@ -126,7 +138,9 @@ pub proof fn complete_means_usable(seen: Evidence, design: Study, now: Moment) {
   claim if Record.of(seen).judge(design, now) == :complete {
     not seen.is_excluded
       and seen.facts.failed_checks.size <= design.allowed_failed_checks
-      and every trial in 1..=design.trials { seen.facts.trials.has(trial) }
+      and every trial in 1..=design.trials {
+        seen.facts.trials.has(trial) or any mark in seen.facts.end_marks { mark < trial }
+      }
   }
 }
 

@@ -132,7 +132,11 @@ fn reason(session: Session, design: Study) -> Text {
   record = session.record
   progress = "{record.trial_count} of {design.trials.with_noun("trial")}"
   match session.status {
-    :complete => "did every trial"
+    :complete => match record.end_mark {
+      some(end) if not record.did_every_trial(design) =>
+        "ended early, at trial {end} of {design.trials}"
+      else => "did every trial"
+    }
     :running => progress
     :abandoned => {
       since = clock_time(record.last_heard)
