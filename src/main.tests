@@ -866,6 +866,21 @@ test "a mark that can't be read is reported, and ends nothing" {
   })
 }
 
+test "a mark that's edited away stops counting after a minute" {
+  in_five_trial_lab(() => {
+    write_file("lab/data/ann.csv", ann_ends)
+    expect once().contains(ann_ended)
+    before = offers()
+    write_file("lab/data/ann.csv", ann_ends.replace("yes", "no"))
+    expect once().contains(ann_ended)
+
+    wait(61s)
+    tally = once()
+    expect tally.contains("ann (A, b1): running, counted: 3 of 5 trials [")
+    expect complete_in_a(tally) == 0 and offers() == before
+  })
+}
+
 test "a mark doesn't excuse an earlier trial" {
   in_five_trial_lab(() => {
     second = "ann,b1,,A,102,2,,no\n"

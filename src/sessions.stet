@@ -215,10 +215,11 @@ pub fn Session.follow(edit self, sighting: Sighting, design: Study, now: Moment)
       none => @record.is_missing = true
     }
   } else if sighting.record is some(seen) {
-    // The old record stands, but what counts against the session doesn't wait.
+    // The old record stands, but neither what counts against the session nor a new mark waits.
     if seen.is_excluded { @record.is_excluded = true }
     @record.failed_checks.add_all(seen.failed_checks)
     @record.started = earlier(@record.started, seen.started)
+    if seen.ends_before(@record) { @record.end_mark = seen.end_mark }
     @record.add_files(seen.files)
   }
 
@@ -242,9 +243,18 @@ fn Record.has_more_than(self, other: Record) -> Bool {
   @newest_row > other.newest_row or @trial_count > other.trial_count
 }
 
-// Returns true if rows have disappeared so recently that they may come back.
+fn Record.ends_before(self, other: Record) -> Bool {
+  @end_mark is some(end) and (other.end_mark is not some(other_end) or end < other_end)
+}
+
+// Returns true if rows or a mark have disappeared so recently that they may come back.
 fn Session.awaits_lost_rows(edit self, seen: Record?, now: Moment) -> Bool {
-  if seen is some(record) and not @record.has_more_than(record) { return false }
+  if seen is some(record)
+      and not @record.has_more_than(record)
+      and not @record.ends_before(record) {
+    return false
+  }
+
   since = min(@doubted_since else now, now)
   @doubted_since = since
   now - since < grace

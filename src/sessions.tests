@@ -111,3 +111,23 @@ test "a start moves earlier at once and never later, whether rows come, stay or 
     expect session.record.started == at(5s)
   }
 }
+
+test "a mark that disappears is given up after a minute, even if a later one is left" {
+  marked = Record { ..record_after(2, 0s), end_mark: 1 }
+  (left, verdict) = each<(Int?, Status)>((none, :running), (2, :complete), (3, :running))
+  edited = Record { ..marked, end_mark: left }
+  var session = started(marked)
+  expect session.see(edited, 1s) == :complete and session.see(edited, 1m) == :complete
+  expect session.record.end_mark == 1
+  expect session.see(edited, 1m + 1s) == verdict and session.record.end_mark == left
+  expect session.see(marked, 2m) == :complete and session.see(edited, 5m) == :complete
+}
+
+test "a new mark counts at once, even while other rows are lost or can't be read" {
+  var session = started(Record { ..record_after(2, 0s), end_mark: each(none, some(3)) })
+  expect session.see(record_after(2, 0s), 1h) == :abandoned
+  record = Record { ..record_after(2, each(0s, -1s)), end_mark: 2 }
+  unreadable_files = each<List<Text>>([], ["data/b.csv"])
+  session.follow(Sighting { record, unreadable_files }, small_study(), at(1h))
+  expect session.status == :complete and not session.was_resumed
+}
