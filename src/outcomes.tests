@@ -16,12 +16,16 @@ fn sheet_of(answers: [(Text, Text)]) -> Sheet {
       "{index % 3 + 1}",
       attention,
       last,
+      if index == 7 { "yes" } else { "" },
     ])
   }
 
   Sheet {
     source: Source { name: "data/a.csv", modified: at(0s), is_excluded: false },
-    header: ["rt", "Session", "booth", "ticket", "version", "time", "trial", "attention", "answer"],
+    header: [
+      "rt", "Session", "booth", "ticket", "version", "time", "trial", "attention", "answer",
+      "ends_session",
+    ],
     lines,
   }
 }

@@ -14,7 +14,7 @@ import ./study { Positive }
 
 with Fs, Disk, FileInfo, FileControl = FakeDisk.new()
 
-const header = "session,booth,ticket,version,time,trial,attention,score\n"
+const header = "session,booth,ticket,version,time,trial,attention,score"
 const booths: List<Text> = ["b1", "b2"]
 
 // The half second keeps any two rows from having the same time.
@@ -33,7 +33,15 @@ type Lab {
   now: Moment = at(1000h),
 }
 
-type Row { offer: Offer, booth: Text, time: Moment, trial: Int?, has_failed: Bool, line: Text }
+type Row {
+  offer: Offer,
+  booth: Text,
+  time: Moment,
+  trial: Int?,
+  has_failed: Bool,
+  line: Text,
+  is_marked: Bool = false,
+}
 
 type File {
   owner: Size,
@@ -61,6 +69,7 @@ type Person {
 // What the watcher should believe about a person.
 type Known {
   rows: List<Row>,
+  marks: Set<Int>,
   booth: Text,
   last_heard: Moment,
   is_excluded: Bool,
@@ -72,7 +81,9 @@ type Known {
 type Step =
   | seat(booth: u8)
   | answer(person: u8, attention: u8, score: Int)
-  | check(person: u8, attention: u8)  // an attention check that isn't a trial
+  | check(person: u8, attention: u8)        // an attention check that isn't a trial
+  | last_answer(person: u8, attention: u8)  // It's marked, if their files have the column.
+  | skip_trial(person: u8)
   // Their next answer ends the row, unless they resume.
   | tear(person: u8, attention: u8, size: u8)
   | resume(person: u8, booth: u8, starts_over: Bool)
@@ -95,6 +106,7 @@ type Change =
   | spoil        // or mend
   | delete
   | replace_with(other: u8)
+  | edit_mark(row: u8)  // from no to yes, or back
 
 // The steps
 
@@ -124,9 +136,19 @@ fn File.folder(self) -> Path {
 
 fn File.path(self) -> Path { "{@folder()}/{@name}" }
 
+// Every other person's files have ends_session.
+fn has_end_column(who: Size) -> Bool { who % 2 == 0 }
+
+fn Row.flip_mark(edit self, owner: Size) {
+  if not has_end_column(owner) or @trial is none { return }
+  @is_marked = not @is_marked
+  @line = "{@line.cut_last(',').0},{if @is_marked { "yes" } else { "no" }}\n"
+}
+
 fn File.text(self) -> Text {
   note = if @is_spoiled { "A note\n" } else { "" }
-  whole = note + header + @rows.map(row => copy row.line).join("")
+  header_end = if has_end_column(@owner) { ",ends_session\n" } else { "\n" }
+  whole = note + header + header_end + @rows.map(row => copy row.line).join("")
   if @torn is some((row, size)) { whole + row.line[..size] } else { whole }
 }
 
@@ -142,7 +164,7 @@ fn File.write(edit self, date: Moment) {
 
 fn Lab.row_for(self, who: Size, trial: Int?, attention: Str, score: Int) -> Row {
   Person { offer, booth, .. } = @people[who]
-  rest = "{trial.map(number => "{number}") else ""},{attention},{score}"
+  rest = "{trial.map(number => "{number}") else ""},{attention},{score}{if has_end_column(who) { "," } else { "" }}"
   time = if booth == "b2" { @now - slowness_of_b2 } else { @now }
   line = "p{who},{booth},{offer.ticket},{offer.version},{time},{rest}\n"
   Row { offer, booth, time, trial, has_failed: attention == "fail", line }
@@ -205,6 +227,18 @@ fn Lab.play(edit self, step: Step) {
       @files[index].rows.push(row)
       @files[index].write(@now)
     }
+    :last_answer(person, attention) => {
+      who = @person_for(person)
+      index = @open_file(who)
+      var row = @files[index].torn.take()?.0 else @next_trial(who, attention, 0)
+      row.flip_mark(who)
+      @files[index].rows.push(row)
+      @files[index].write(@now)
+    }
+    :skip_trial(person) => {
+      who = @person_for(person)
+      @people[who].last_trial += 1
+    }
     :check(person, attention) => {
       who = @person_for(person)
       index = @open_file(who)
@@ -266,6 +300,10 @@ fn Lab.change_file(edit self, index: Size, change: Change) {
       @files[index] = File { ..file, owner, rows, torn, is_open: false }
       @files[index].write(@now)
     }
+    :edit_mark(row) => if not file.rows.is_empty() {
+      @files[index].rows[Int(row) % file.rows.size].flip_mark(file.owner)
+      @files[index].write(@now)
+    }
   }
 }
 
@@ -311,6 +349,7 @@ fn Person.notice(edit self, files: [File], locked: Set<Text>, now: Moment) {
   places = places_of(files)
   unreadable = @known?.places.intersection(locked) else Set()
   rows = files.flat_map(file => copy file.rows)
+  marks = trials_in(rows.filter(row => row.is_marked))
   is_excluded = files.any(file => file.is_excluded)
   @failed_checks.extend(rows.filter(row => row.has_failed).map(check_name))
   @times.extend(rows.map(row => row.time))
@@ -322,6 +361,7 @@ fn Person.notice(edit self, files: [File], locked: Set<Text>, now: Moment) {
     stays_excluded = @known?.is_excluded == true and not unreadable.is_empty()
     @known = Known {
       rows,
+      marks,
       booth,
       last_heard,
       is_excluded: is_excluded or stays_excluded,
@@ -334,8 +374,9 @@ fn Person.notice(edit self, files: [File], locked: Set<Text>, now: Moment) {
   edit known = @known else return
   if is_excluded { known.is_excluded = true }
   known.places.add_all(places)
+  known.marks.add_all(marks)
   if not unreadable.is_empty() { return }
-  if goes_beyond(known.rows, rows) {
+  if goes_beyond(known.rows, rows) or known.marks.keys().min() != marks.keys().min() {
     since = known.lost_rows_at else now
     known.lost_rows_at = since
     if now - since < 1m { return }
@@ -344,12 +385,27 @@ fn Person.notice(edit self, files: [File], locked: Set<Text>, now: Moment) {
   if rows.is_empty() {
     known.is_missing = true
   } else {
-    known = Known { rows, booth: known.booth, last_heard: known.last_heard, is_excluded, places }
+    known = Known {
+      rows,
+      marks,
+      booth: known.booth,
+      last_heard: known.last_heard,
+      is_excluded,
+      places,
+    }
   }
 }
 
 fn Known.version(self) -> Text { @rows[0].offer.version }
-fn Known.has_finished(self) -> Bool { trials_in(@rows).has_all(Set.of([1, 2, 3])) }
+
+fn Known.has_finished(self) -> Bool {
+  [1, 2, 3].all(trial => trials_in(@rows).has(trial) or @marks.any(mark => mark < trial))
+}
+
+fn Known.why_complete(self) -> Text {
+  if trials_in(@rows).has_all(Set.of([1, 2, 3])) { return "did every trial" }
+  "ended early, at trial {@marks.keys().min() else panic("there's a mark")} of 3"
+}
 
 fn Known.is_working(self, now: Moment) -> Bool {
   not (@is_excluded or @is_missing or @has_finished()) and now - @last_heard < 10m
@@ -398,6 +454,11 @@ fn Lab.pass(edit self) {
     known = person.known else continue
     if status is some(:complete | :running) { totals.increment(known.version()) }
     if known.is_working(@now) { busy.add(known.booth) }
+    if status == :complete {
+      expect shown.contains(
+        "  p{who} ({known.version()}, {known.booth}): complete, counted: {known.why_complete()}"
+      )
+    }
 
     tickets = tickets_in(files)
     @used_tickets.extend(tickets)
@@ -578,6 +639,29 @@ fn planned_day(seed: Int, length: Size) -> List<Step> {
 test "the watcher agrees with the model as a planned study fills up" (seed: Int) {
   set_time_limit(120s)
   _ = lab_after(planned_day(seed, 15), plan: 2)
+}
+
+// Booths end sessions early, people skip trials, and the staff edit marks.
+fn day_of_early_ends(seed: Int, length: Size) -> List<Step> {
+  var rng = random.new(seed), steps = List<Step>()
+  for step in busy_day(seed, length) {
+    steps.push(step)
+    (person, a, b) = (u8(rng.below(2)), u8(rng.below(256)), u8(rng.below(256)))
+    match rng.below(12) {
+      0 => steps.extend([Step.seat(a), Step.last_answer(0, 0)])
+      1..=2 => steps.push(:last_answer(person, a % 32))
+      3 => steps.push(:skip_trial(person))
+      4..=7 => steps.push(:change_file(a, :edit_mark(b)))
+      else => {}
+    }
+  }
+
+  steps
+}
+
+test "the watcher agrees with the model when sessions end early" (seed: Int) {
+  set_time_limit(120s)
+  _ = lab_after(day_of_early_ends(seed, 25), plan: Positive.of(seed.floor_mod(3)))
 }
 
 fn ledger_after(steps: [Step]) -> Ledger? {
