@@ -16,8 +16,18 @@ pub data Ledger {
 
 pub Ledger is Json { is_saved = true }
 
+spec fn is_after_a_mark(trial: Int, shown: Evidence) -> Bool {
+  any mark in shown.facts.end_marks { mark < trial }
+}
+
+spec fn shows_all_owed(shown: Evidence, design: Study) -> Bool {
+  every trial in 1..=design.trials {
+    shown.facts.trials.has(trial) or is_after_a_mark(trial, shown)
+  }
+}
+
 // Nobody is complete whose files show an exclusion, or have ever shown too many failed checks. And
-// either the files have every trial, or the earlier record did.
+// either the files have every trial that's owed, or the earlier record did.
 spec fn is_earned(session: Session, before: Session?, seen: Evidence?, design: Study) -> Bool {
   opaque
 
@@ -26,18 +36,19 @@ spec fn is_earned(session: Session, before: Session?, seen: Evidence?, design: S
   if seen is some(shown) and not failed.has_all(shown.facts.failed_checks) { return false }
   if session.status != :complete { return true }
 
-  had_finished = before is some(known) and known.record.first_missing_trial > design.trials
+  had_finished = before is some(Session { record, .. })
+    and (record.first_missing_trial > min(record.end_mark else design.trials, design.trials)
+      or (seen is some(shown) and is_after_a_mark(record.first_missing_trial, shown)))
   failed.size <= design.allowed_failed_checks
     and if seen is some(shown) {
-      not shown.is_excluded
-        and (had_finished or every trial in 1..=design.trials { shown.facts.trials.has(trial) })
+      not shown.is_excluded and (had_finished or shows_all_owed(shown, design))
     } else {
       had_finished
     }
 }
 
 // Nobody is left out of the count, either. When a session's files bring new rows and nothing is
-// against it, it counts for its version if it has every trial or those rows are recent.
+// against it, it counts for its version if it owes no trial or those rows are recent.
 spec fn is_credited(
   session: Session,
   before: Session?,
@@ -66,13 +77,17 @@ spec fn is_credited(
   quiet_for = now - max(shown.newest.written, shown.furthest.written)
   version = session.record.versions.first() else return false
   facts.versions.has(version)
-    and if every trial in 1..=design.trials { facts.trials.has(trial) } {
+    and if shows_all_owed(shown, design) {
       session.status == :complete
     } else if quiet_for < Duration.from_seconds(design.abandoned_after_seconds) {
       session.status == :running
     } else {
       session.status == :abandoned
     }
+}
+
+spec fn is_let_off(session: Session, shown: Evidence) -> Bool {
+  every mark in shown.facts.end_marks { session.record.end_mark is some(end) and end <= mark }
 }
 
 // A session's start is the earliest that its files have ever shown.
@@ -103,6 +118,9 @@ pub fn Ledger.update(edit self, found: Findings, design: Study, now: Moment) {
   claim every id, session in @sessions {
     has_earliest_start(session, (old @sessions).get(id), found.sessions.get(id))
   }
+
+  // A mark counts in the pass that finds it, even if it was added to an old row.
+  claim every id, seen in found.sessions { is_let_off(@sessions[id], seen) }
 
   // No exclusion ends without a trace, and no trace is made up or lost.
   claim every id, session in @sessions {
@@ -196,6 +214,7 @@ pub fn followed(id: Str, known: Session, found: Findings, design: Study, now: Mo
   claim result.status == result.record.judge(design, now)
   claim is_earned(result, known, found.sessions.get(id), design)
   claim has_earliest_start(result, known, found.sessions.get(id))
+  claim if found.sessions.get(id) is some(seen) { is_let_off(result, seen) }
   claim if found.sessions.get(id) is some(seen) and found.unreadable.is_empty() {
     is_credited(result, known, seen, design, now)
   }
@@ -227,6 +246,7 @@ pub fn first_seen(seen: Evidence, design: Study, now: Moment) -> Session {
   claim result.status == result.record.judge(design, now)
   claim is_earned(result, none, seen, design)
   claim has_earliest_start(result, none, seen)
+  claim is_let_off(result, seen)
   claim is_credited(result, none, seen, design, now)
 
   Session.new(Record.of(seen), design, now)

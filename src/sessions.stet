@@ -197,6 +197,13 @@ pub fn Session.follow(edit self, sighting: Sighting, design: Study, now: Moment)
     every name in seen.files { @record.files.has(name) }
   }
 
+  // While every file can be read, a mark that's gone from them is doubted, and for under a minute.
+  claim if sighting.record is some(seen)
+      and sighting.unreadable_files.is_empty()
+      and @record.end_mark != seen.end_mark {
+    @doubted_since == min(old @doubted_since else now, now) and now - (@doubted_since else now) < 1m
+  }
+
   // Only a new row can bring a session back to life, or take it to another booth.
   claim if not (sighting.record is some(seen) and seen.has_more_than(old @record)) {
     @record.last_heard <= old @record.last_heard and @record.booth == old @record.booth

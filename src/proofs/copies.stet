@@ -39,6 +39,10 @@ proof fn includes_both_ways(a: Evidence, b: Evidence) {
 
   prove every ticket: Text { a.facts.has(:ticket(ticket)) == b.facts.has(:ticket(ticket)) }
   prove every trial: Int { a.facts.has(:trial(trial)) == b.facts.has(:trial(trial)) }
+  prove every trial: Int {
+    a.facts.has(:end_mark(trial)) == b.facts.has(:end_mark(trial))
+  }
+
   prove every check: Check {
     a.facts.has(:failed_check(check)) == b.facts.has(:failed_check(check))
   }
