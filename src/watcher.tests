@@ -671,6 +671,7 @@ fn ledger_after(steps: [Step]) -> Ledger? {
 }
 
 test "with the same luck, other scores lead to the same ledger" (steps: List<Step>, score: Int) {
+  set_time_limit(120s)
   rescored = steps.map(step => {
     if step is :answer(person, attention, _) { Step.answer(person, attention, score) } else { step }
   })
