@@ -31,3 +31,10 @@ timeout 60 "$PROGRAM" lab --once > tally
 grep -qx 'Plan: 1000 per version, open, 1 more to seat (A 0, B 1)' tally
 [ "$(grep -c ',yes$' lab/status/sessions.csv)" = 1999 ]
 [ "$(grep ',spare$' lab/status/sessions.csv)" = p999,A,complete,500,0,2027-01-15T08:00:01Z,spare ]
+
+# The study allows more trials than anyone did, so the same rows are complete only if they're marked.
+# All but the last of each person's rows say no.
+echo '{"versions": ["A", "B"], "booths": ["b1"], "trials": 600}' > lab/study.json
+sed -i -e '1s/$/,ends_session/' -e '2,500s/$/,no/' -e '501s/$/,yes/' lab/data/p*.csv
+timeout 60 "$PROGRAM" lab --once > tally
+[ "$(grep -c 'complete, counted: ended early, at trial 500 of 600' tally)" = 2000 ]
