@@ -46,8 +46,8 @@ default) and `abandoned_after_seconds` (600). Make that longer than any break in
 
 It reads its assignment when a participant sits down, and waits if there's none yet. With a plan, none
 may come, and status/plan.json says why. Then it adds a row to a CSV file as the session starts and
-after each trial, and flushes it. The header needs these columns. Put `session` first (see Limits), and
-the rest in any order. All others are the lab's own, and are ignored.
+after each trial, and flushes it. The header needs these columns, except the last. Put `session` first
+(see Limits), and the rest in any order. All others are the lab's own, and are ignored.
 
 | Column | What it holds |
 |-|-|
@@ -57,10 +57,19 @@ the rest in any order. All others are the lab's own, and are ignored.
 | `time` | When the row was written, in seconds since 1970 or like `2027-01-09T14:30:00Z` |
 | `trial` | The trial's number, from 1. Leave it empty in the starting row, to show life in a break, or for a check that isn't a trial |
 | `attention` | `pass` or `fail` if the row is an attention check, and otherwise empty |
+| `ends_session` | Optional. `yes` in the row of the person's last trial, and otherwise `no` or empty |
 
 A session is all the rows that have the same `session` cell, in whatever files they are.
 A resumed session keeps its ID, ticket and version. If a crash may have left half a row, resume in a
 new file, or the next row is lost too. demo/booth.sh is a small example.
+
+If people do different numbers of trials, set `trials` to the most that anyone can do, and have the booth
+mark each person's last one in `ends_session`. Case and surrounding spaces don't matter. Any other value,
+or `yes` in a row with no trial, makes the row unreadable. The trials after the lowest mark aren't owed,
+and later rows don't reopen the session. With every trial up to the mark, it's complete in that pass, its
+booth is free, and it counts toward the plan like any other. Its reason in the tally is `ended early, at
+trial 3 of 5`, or `did every trial` if it has all of the study's. A mark that's gone from the files stops
+counting within a minute, as a lost trial does.
 
 A check in the instructions or a questionnaire has no trial number, and is known by its time. Each one
 that's failed is added to those in the trials, and a session's rows with the same time are one check.
@@ -89,7 +98,7 @@ The first that fits applies. Only complete and running sessions count.
 | missing | Its rows have been gone from every file for a minute |
 | invalid | Its rows name two versions, or one that isn't in the study |
 | failed | It failed more attention checks than the study allows |
-| complete | It has every trial from 1 to `trials` |
+| complete | It has every trial from 1 to `trials`, or from 1 to one that's marked in `ends_session` |
 | running | It had a new row within `abandoned_after_seconds` |
 | abandoned | It didn't |
 
@@ -112,10 +121,11 @@ status/sessions.csv lists the tally's sessions, in the same order:
     session,version,verdict,trials,failed_checks,started,sample
     ann,A,complete,40,0,2027-01-09T14:30:00Z,yes
 
-`started` is the earliest time that the session's valid rows have ever shown. Each pass ranks every
-version's complete sessions by that, to the microsecond, and then by ID. `sample` is `yes` for the first
-of them, up to the plan, `spare` for the rest, and `no` for a session that isn't complete. With no plan,
-every complete session is `yes`. A spare still counts in the totals, and the tally notes it as `spare`.
+`trials` is the number done. `started` is the earliest time that the session's valid rows have ever shown.
+Each pass ranks every version's complete sessions by that, to the microsecond, and then by ID, so ending
+early makes no difference. `sample` is `yes` for the first of them, up to the plan, `spare` for the rest,
+and `no` for a session that isn't complete. With no plan, every complete session is `yes`. A spare still
+counts in the totals, and the tally notes it as `spare`.
 
 ## Limits
 
@@ -128,6 +138,9 @@ every complete session is `yes`. A spare still counts in the totals, and the tal
   someone in the sample, they take that place once they're complete, even after the study is `done`.
 - **A session whose files are all deleted stops counting,** after a minute.
 - **Booths score the attention checks.** The watcher sees `pass` or `fail`, and never an answer.
+- **Booths decide who has ended,** and the watcher can't tell why. So don't mark someone who quits.
+- **A mark doesn't excuse an earlier trial or a failed check.** A session with a gap before its mark is
+  running and holds its booth, and is then abandoned, unless the missing row turns up.
 - **A row that can't be read is reported and left out,** even if an answer is what broke it. It gives
   no trial and no failed check, and doesn't hold its session back. So quote any answer that may hold a
   comma, a quote or a line break, and mend the lines that the tally names.
@@ -138,14 +151,16 @@ every complete session is `yes`. A spare still counts in the totals, and the tal
 - **Put `session` first.** If a crash cuts a row within its first cell, and the booth goes on in the
   same file, the next row runs on from it and may look valid. With `trial` first, a row that's cut
   after `2` turns the next starting row into trial 2, so a session can be complete that never recorded
-  it. The file can't settle that. With `session` first, the cut spoils only the ID, so the row adds
-  nothing to that session, and its ticket usually gives it away.
+  it. With `ends_session` first, a cut after `yes` can mark the next row. The file can't settle that.
+  With `session` first, the cut spoils only the ID, so the row adds nothing to that session, and its
+  ticket usually gives it away.
 
 ## What's proved
 
 The proofs begin with a file's rows, split into cells, and end with the ledger, and the progress and
 sample that are worked out from it. Reading the disk, and writing the files in `status/`, is only tested.
-A row that's reported and left out shows nothing, so its ticket, time and failed check aren't covered.
+A row that's reported and left out shows nothing, so its ticket, time, mark and failed check aren't
+covered.
 
 **Balance**
 - Each new assignment goes to a version with the fewest complete, running and reserved sessions in
@@ -164,7 +179,8 @@ A row that's reported and left out shows nothing, so its ticket, time and failed
 - Each version's number to seat, and the study's state, are exactly as described above. Adding up those
   numbers is only tested.
 - A version's sample has as many of its complete sessions as the plan allows, and nobody else. Each of
-  them is ahead of every spare, by start and then by ID, and those with no start are last.
+  them is ahead of every spare, by start and then by ID, and those with no start are last. So among
+  complete sessions, ending early gives nobody a better or worse place.
 - A session's start is the earliest of the one in the ledger and those that its files show. A row can
   only make its own session's start earlier, and leaves it no later than that row's time.
 
@@ -180,22 +196,26 @@ A row that's reported and left out shows nothing, so its ticket, time and failed
   the same of those, and the same free booths and used tickets, as they would have without that. This
   covers whole copies that are no older than their originals and stay on their side of `excluded/`, while
   no original is deleted and every file can be read. Other copies are only tested.
-- A row adds its version, ticket, trial and failed check to its own session, and to no other. The check
-  is known by its trial, or by the row's time if it has none. A session with two or more rows in a file
-  is never taken for a torn row and dropped. Joining a session's files keeps exactly the facts that any
-  of them has, and one excluded file excludes it. The ledger has one entry for each session ID that was
-  ever found.
+- A row adds its version, ticket, trial, mark and failed check to its own session, and to no other. The
+  check is known by its trial, or by the row's time if it has none. A session with two or more rows in a
+  file is never taken for a torn row and dropped. Joining a session's files keeps exactly the facts that
+  any of them has, and one excluded file excludes it. The ledger has one entry for each session ID that
+  was ever found.
 - An ID is taken to be shared exactly when its files show two different tickets that aren't empty, and
   it isn't excluded. The line in the tally is only tested.
 
 **Verdicts**
 - A session's record is judged complete, running or abandoned exactly as in the table.
 - When a session's files bring a later time or more trials, every file can be read, and nothing is
-  against it, it's complete if they have every trial, and otherwise running if those rows
+  against it, it's complete if they have every trial that's owed, and otherwise running if those rows
   are recent. It counts for the version that they name. Dating a row is only tested.
 - Nobody is complete whose files show an exclusion, or have ever shown too many failed checks, numbered
   or not. A valid row has failed a check exactly when it says `fail`. Which rows are valid is only tested.
-  Nobody is complete unless their files show every trial, or their record already did.
+  Nobody is complete unless their files show every trial that's owed, or their record already did.
+- A valid row is marked exactly when its `ends_session` cell says `yes`, and then it has a trial. Picking
+  out that cell is only tested. A mark is on its session's record from the pass that finds it, unless a
+  lower one is. If a session's files can all be read and still have rows of it, a mark that they've lost
+  is kept only while the record has been in doubt for under a minute.
 - An exclusion isn't lifted while one of the session's files can't be read. A pass that lifts one puts
   its time in the ledger, and nothing else changes that time.
 - Unless a session's files show a later time or more trials than its record, it stays in the same
@@ -204,18 +224,19 @@ A row that's reported and left out shows nothing, so its ticket, time and failed
 ## What's only tested, or checked at run time
 
 - A model lab runs the real watcher on a fake disk. At random, people sit down, share an ID, take
-  checks between trials, tear rows, start over and resume in the other booth, whose clock is slow. Files
-  are copied, renamed, touched, excluded, locked, spoiled, written over, taken away and deleted, and the
-  watcher is stopped and restarted, with another plan or none. After each pass the verdicts, the numbers
-  of failed checks, the warnings about IDs, the times of lifted exclusions, the totals, the booths' files,
-  plan.json and sessions.csv have to match the model's, and the scanner has to agree with one that
-  remembers nothing.
+  checks between trials, skip trials, end early, tear rows, start over and resume in the other booth, whose
+  clock is slow. Files are copied, renamed, touched, excluded, locked, spoiled, written over, taken away
+  and deleted, marks are edited, and the watcher is stopped and restarted, with another plan or none. After
+  each pass the verdicts, the reasons for being complete, the numbers of failed checks, the warnings about
+  IDs, the times of lifted exclusions, the totals, the booths' files, plan.json and sessions.csv have to
+  match the model's, and the scanner has to agree with one that remembers nothing.
 - Splitting a file into cells, whatever its answers hold, and what those cells mean.
 - A row that's cut off anywhere costs no later line, and invents no session if the ID is its first cell.
   Files that are joined end to end keep their rows.
 - Only one watcher goes on, even if `status/` is cleared.
 - A ledger from before checks could lack a trial keeps its assignments and its failed checks. One from
-  before plans keeps its assignments, and its sessions get their starts from their files.
+  before plans keeps its assignments, and its sessions get their starts from their files. One from before
+  `ends_session` keeps its assignments, and its sessions get their marks from their files.
 - Tied versions have equal chances.
 - Assignments outlast kills, power cuts and a full disk, in simulation. There plan.json and sessions.csv
   stay whole, and are never behind the tally.
