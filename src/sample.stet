@@ -61,6 +61,8 @@ pub proof fn sample_is_the_earliest(version: Str, design: Study, all: Map<Text, 
   prove every id in ranked { complete.has(id) }
   same_size(complete, ranked)
   prove every id in chosen { ranked[..size].has(id) }
+
+  // Conversely, everyone at the top of the ranking is chosen.
   prove every id in ranked[..size] { chosen.has(id) }
   same_size(chosen, ranked[..size])
 }

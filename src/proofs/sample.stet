@@ -8,6 +8,8 @@ proof fn place_counts_rivals(ids: [Text], place: Int, version: Str, all: Map<Tex
   rivals = rivals_ahead(ids[place], version, all)
   prove every id in rivals { ids.has(id) }
   prove every at in 0..place { has_completed(ids[at], version, all) }
+
+  // Conversely, everyone who is ranked earlier is a rival.
   prove every id in ids[..place] { rivals.has(id) }
   same_size(rivals, ids[..place])
 }
