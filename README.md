@@ -157,10 +157,17 @@ counts in the totals, and the tally notes it as `spare`.
 
 ## What's proved
 
-The proofs begin with a file's rows, split into cells, and end with the ledger, and the progress and
-sample that are worked out from it. Reading the disk, and writing the files in `status/`, is only tested.
-A row that's reported and left out shows nothing, so its ticket, time, mark and failed check aren't
-covered.
+The proofs begin with the rows that were read, and end with the ledger, and the progress and sample that
+are worked out from it. A session's *record* is what the ledger remembers of it. These gaps apply to all
+the rules below:
+- Reading the disk, and writing the files in `status/`, is only tested. So is turning a line into a row:
+  splitting it, picking out each cell, reading its time and trial, and deciding whether it's valid.
+- A row that's reported and left out shows nothing, so its ticket, time, mark, failed check and exclusion
+  aren't covered.
+- A session is an ID, and it isn't proved that each ID is a real person's. A row that's cut by a crash
+  can invent one, which then counts (see REVIEWS.md).
+- Where a rule needs every file to be readable, that means the whole lab's. A link in `data/`, or a
+  note or recording in `excluded/`, counts as unreadable, and then that rule isn't proved for anyone.
 
 **Balance**
 - Each new assignment goes to a version with the fewest complete, running and reserved sessions in
@@ -186,9 +193,9 @@ covered.
 
 **Outcomes** (src/outcomes.stet)
 - If two sets of files differ only in the cells of the lab's own columns, then with the same luck a
-  pass gives the same ledger, and so the same verdicts, assignments and sample. The proof has its own
-  short loop over a file with one header, which is tested against the real reader's. A row that isn't
-  valid CSV, or has too many cells, is reported and left out, even if an answer is what broke it.
+  pass gives the same ledger, and so the same verdicts, assignments and sample. This is proved for files
+  that have one header, with a simpler reader that's tested against the real one. It doesn't cover an
+  answer that breaks its row, as an unquoted comma does (see Limits).
 
 **Counting once** (src/copies.stet)
 - Copying and renaming files leaves every verdict, each version's count of sessions, each session's
@@ -197,10 +204,11 @@ covered.
   covers whole copies that are no older than their originals and stay on their side of `excluded/`, while
   no original is deleted and every file can be read. Other copies are only tested.
 - A row adds its version, ticket, trial, mark and failed check to its own session, and to no other. The
-  check is known by its trial, or by the row's time if it has none. A session with two or more rows in a
-  file is never taken for a torn row and dropped. Joining a session's files keeps exactly the facts that
-  any of them has, and one excluded file excludes it. The ledger has one entry for each session ID that
-  was ever found.
+  check is known by its trial, or by the row's time if it has none.
+- A session with two or more rows in a file is never taken for a torn row and left out. One with a single
+  row there can be.
+- Putting a session's files together loses nothing and adds nothing, and one excluded file excludes it.
+  The ledger has one entry for each session ID that was ever found.
 - An ID is taken to be shared exactly when its files show two different tickets that aren't empty, and
   it isn't excluded. The line in the tally is only tested.
 
@@ -210,16 +218,17 @@ covered.
   against it, it's complete if they have every trial that's owed, and otherwise running if those rows
   are recent. It counts for the version that they name. Dating a row is only tested.
 - Nobody is complete whose files show an exclusion, or have ever shown too many failed checks, numbered
-  or not. A valid row has failed a check exactly when it says `fail`. Which rows are valid is only tested.
-  Nobody is complete unless their files show every trial that's owed, or their record already did.
-- A valid row is marked exactly when its `ends_session` cell says `yes`, and then it has a trial. Picking
-  out that cell is only tested. A mark is on its session's record from the pass that finds it, unless a
-  lower one is. If a session's files can all be read and still have rows of it, a mark that they've lost
-  is kept only while the record has been in doubt for under a minute.
+  or not. A valid row has failed a check exactly when its `attention` cell says `fail`.
+- Nobody is complete unless their files show every trial that's owed, or their record already did.
+- A valid row is marked exactly when its `ends_session` cell says `yes`, and then it has a trial. A
+  session's lowest mark counts from the pass that finds it.
+- Once a mark is seen to be gone, no pass a minute or more later counts it, provided that the session's
+  own files can all be read and still have rows of it.
 - An exclusion isn't lifted while one of the session's files can't be read. A pass that lifts one puts
   its time in the ledger, and nothing else changes that time.
 - Unless a session's files show a later time or more trials than its record, it stays in the same
-  booth, and isn't heard from. Finding its newest row, and when lost rows are given up, is only tested.
+  booth, and its quiet spell doesn't start again. Finding its newest row is only tested, and so is how
+  long a record outlasts rows that are gone.
 
 ## What's only tested, or checked at run time
 
