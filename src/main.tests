@@ -916,3 +916,44 @@ test "an older ledger keeps its assignments, and its sessions get their marks fr
     expect offer_at("b2") == Offer { ticket: "b2-f0da73d8867575e5", version: "B" }
   })
 }
+
+// The rest begin in an empty lab with two booths and two trials, where a booth has crashed or the
+// staff tidy up. H stands for the columns that every file needs.
+
+fn in_two_trial_lab(plan: Str? = none, scene: fn()) {
+  in_lab(() => {
+    set_study(plan, booths: `["b1", "b2"]`)
+    scene()
+  })
+}
+
+fn write_data(name: Str, contents: Str) {
+  write_file("lab/data/{name}", contents.replace("H", short_header.trim()))
+}
+
+fn problems_in(tally: Str) -> List<Text> {
+  section = tally.cut_text("\nProblems\n").1 else return []
+  section.cut_text("\n\n").0.lines().map(line => copy line.trim())
+}
+
+test "a crash inside quotes doesn't cost the next row, whose answer has a line break" {
+  in_two_trial_lab(() => {
+    (start, extra, verdict) = each(
+      ("ann,b1,t1,A,200,1,,", "", "ann,A,complete,2,0,1970-01-01T00:03:20Z,yes"),
+      (
+        "ann,b1,t1,A,200,,fail,",
+        "ann,b1,t1,A,201,1,,blue,ok\n",
+        "ann,A,failed,2,1,1970-01-01T00:03:20Z,no",
+      ),
+    )
+    write_data(
+      "ann.csv",
+      "H,stimulus,answer\nann,b1,t1,A,101,1,,\"red, ro\n{start}\"red, round\",\"one\ntwo\"\n"
+        + "{extra}ann,b1,t1,A,202,2,,blue,ok\n",
+    )
+    wait(1h)
+    expect problems_in(once())
+      == ["data/ann.csv: line 2: there's text after a cell's closing quote"]
+    expect listed() == [verdict]
+  })
+}
