@@ -168,6 +168,71 @@ test "wherever a row is cut off, all the rows after its line are read" (
   expect found == rows_of(header + rest) and found.size == later.size
 }
 
+// A booth's program, with its own columns and its own way of quoting.
+type Booth { columns: List<Text>, quotes_all: Bool }
+
+// `session` is first, and the lab has up to three columns anywhere after it.
+fn Booth.random(edit rng: random.Rng) -> Booth {
+  var rest: List<Text> = ["booth", "ticket", "version", "time", "trial", "attention"]
+  own: List<Text> = ["answer", "stimulus", "reaction_time"]
+  rest.extend(own[..rng.below(4)])
+  if rng.below(2) == 0 { rest.push("ends_session") }
+  if rng.below(2) == 0 { rng.shuffle(edit rest) }
+  rest.insert(0, "session")
+  Booth { columns: rest, quotes_all: rng.below(3) == 0 }
+}
+
+fn Booth.line_of(self, cells: [Text]) -> Text {
+  cells
+      .map(cell => {
+        is_quoted = @quotes_all or cell.has(',') or cell.has('"') or cell.has('\n')
+        if is_quoted { "\"{cell.replace("\"", "\"\"")}\"" } else { copy cell }
+      })
+      .join(",")
+    + "\n"
+}
+
+fn Booth.header(self) -> Text { @line_of(@columns) }
+
+fn pick(edit rng: random.Rng, choices: [Text]) -> Text { copy choices[rng.below(choices.size)] }
+
+// The answers look like marks and checks, and have all that CSV has to quote.
+fn Booth.row(self, id: Str, trial: Int, edit rng: random.Rng) -> Text {
+  @line_of(@columns.map(column => match column {
+    "session" => copy id
+    "booth" => "b1"
+    "ticket" => "t-{id}"
+    "version" => "A"
+    "time" => "{100 + trial}"
+    "trial" => "{trial}"
+    "attention" => pick(edit rng, ["", "pass", "fail"])
+    "ends_session" => pick(edit rng, ["", "no", "yes"])
+    else =>
+      List.filled_by(rng.below(4), _ => pick(edit rng, ["yes", "fail", ",", "\"", "\n"])).join("")
+  }))
+}
+
+fn Booth.rows(self, id: Str, count: Size, edit rng: random.Rng) -> Text {
+  List.filled_by(count, index => @row(id, index + 1, edit rng)).join("")
+}
+
+test "a cut row costs no later row, whatever the columns and the answers are" (seed: Int) {
+  var rng = random.new(seed)
+  booth = Booth.random(edit rng)
+  torn = booth.row("ann", 1, edit rng)
+  rest = booth.rows("bob", 4, edit rng)
+  whole = rows_of(booth.header() + rest)
+  expect whole.size == 4
+
+  for size in 0..torn.size {
+    found = rows_of("{booth.header()}{torn[..size]}\n{rest}")
+
+    // The one exception is a cut in quotes, which a later quote closes into a valid row.
+    if torn[..size].count("\"") % 2 == 1 and found.first()?.session == "ann" { continue }
+    expect found.filter(row => row.session != "ann") == whole
+  }
+}
+
 test "a whole answer is never read as rows" (before: List<Answer>, after: List<Answer>) {
   answer = "\"\n{lines_of("eve", [:plain, :empty])}\""
   contents = header + lines_of("ann", before) + "bob,b1,t,A,{each("1", "noon")},1,,{answer}\n"
@@ -178,6 +243,13 @@ test "a file in which every row is broken is read in good time" {
   contents = header + "ann\",b1,t1,A,1,1,,\"yes\n".repeat(20_000)
   found = tasks.isolated(limits: tasks.Limits { cpu: :total(5s) }, () => rows_of(contents).size)
   expect found == 0
+}
+
+test "broken rows are read in good time, however they're broken and however wide the header is" {
+  wide = header.replace("answer", "answer,".repeat(each(0, 500)) + "answer")
+  row = each(`ann",b1,t1,A,1,1,,"yes`, `"ann","b1","t1","A","1`, `ann,b1,t1,A,1,1,,"a, b`, `a","b`)
+  contents = wide + "{row}\n".repeat(20_000) + each("", "the end\"\n")
+  _ = tasks.isolated(limits: tasks.Limits { cpu: :total(5s) }, () => rows_of(contents).size)
 }
 
 test "a booth's program may change its columns partway through a file" {
