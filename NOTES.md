@@ -26,6 +26,7 @@
     sample. Rule 2's exception holds here too.
 11. Ending early gives nobody a better or worse place in the sample.
 12. A lab whose files have no `ends_session` column is judged as if there were no such feature.
+13. A row that's cut by a crash costs no later whole row, except as the Limits in README.md say.
 
 ## Other rules
 - A booth is in use while an unfinished session's newest row names it and isn't too old, even if that
@@ -46,8 +47,8 @@
 - A row counts only once its line has ended. A file may have several headers, and a row is read by
   the last one above it that has as many cells.
 - A row whose quotes are broken costs only its first line. The lines that it took in are read as rows,
-  even if they were part of an answer that's been cut off. But if a later quote happens to close it
-  into a valid row, those lines are its answer.
+  even if they were part of an answer that's been cut off. So are those of any row that can't be read,
+  unless it has the right number of cells, and its line breaks come after all that the watcher reads.
 - A row that's added straight after half of another is reported and left out. If the cut was in the ID,
   so that `ann` reads as `anann`, that's known by their shared ticket, once the file shows `ann` too.
   An `anann` that was seen before then counts for one more minute. If its row has a trial or a failed

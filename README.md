@@ -144,6 +144,10 @@ counts in the totals, and the tally notes it as `spare`.
 - **A row that can't be read is reported and left out,** even if an answer is what broke it. It gives
   no trial and no failed check, and doesn't hold its session back. So quote any answer that may hold a
   comma, a quote or a line break, and mend the lines that the tally names.
+- **A crash can cost more than the row that it cuts,** in two ways. A row that's written straight after
+  the cut, on the same line, is reported and left out with it. And if the cut is inside quotes, a later
+  quote may happen to close it into a valid row. The lines between are then its answer, and nothing is
+  reported.
 - **The booths' clocks must be in step,** with each other and with the one that dates the files.
   Someone who resumes in a booth whose clock is behind can stay abandoned, and that booth free, until
   they pass their furthest trial. If files are dated too far in the past, nobody is running. The sample goes

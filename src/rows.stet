@@ -101,6 +101,13 @@ pub fn Header.is_repeated_in(self, cells: [Text]) -> Bool {
     and cells[1..] == @cells[1..]
 }
 
+// Returns the position of the last column that the watcher reads.
+pub fn Header.last_needed(self) -> Size {
+  Columns { session, booth, ticket, version, time, trial, attention, ends_session, .. } = @columns
+  all = [session, booth, ticket, version, time, trial, attention, ends_session else session]
+  all.max() else panic("there are eight")
+}
+
 pub type Reading = row(Row) | flawed(Flaw)
 
 pub fn Header.read(self, cells: [Text]) -> Reading { @columns.read(cells) }

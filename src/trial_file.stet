@@ -20,7 +20,7 @@ pub fn read(contents: [u8], handle: fn(Row)) -> Report {
 
   var splitter = Splitter.new(whole_lines), headers = Headers {}, problems = List<Text>()
   var is_unfinished = tail != ""
-  while splitter.next_row() is some(split) {
+  while splitter.next_row(width => headers.by_width.has(width)) is some(split) {
     match split {
       :need_input => {}
       :invalid(:unclosed_quote) if headers.is_empty() or splitter.is_on_last_line() => {
@@ -36,7 +36,7 @@ pub fn read(contents: [u8], handle: fn(Row)) -> Report {
         // A program that's resumed may write a header again, and it may be a different one.
         :flawed(flaw) => headers.add(splitter.reader.row) catch BadHeader { .. } {
           problems.push("line {splitter.line_number()}: {flaw.message}")
-          if flaw is :wrong_width { splitter.give_up_row() }
+          if headers.may_be_cut(splitter.reader.row) { splitter.give_up_row() }
         }
       }
     }
@@ -68,15 +68,22 @@ fn Headers.read(self, cells: [Text]) -> Reading {
   header.read(cells)
 }
 
+// A flawed row is whole if it has all its cells, and its flaw comes before any line break.
+fn Headers.may_be_cut(self, cells: [Text]) -> Bool {
+  header = @by_width.get(cells.size) else return true
+  cells[..=header.last_needed()].any(cell => cell.has('\n'))
+}
+
 // Splits lines into rows of cells. A quoted answer may take several lines.
 type Splitter {
   lines: List<Str>,
   reader: csv.LineReader,
-  start: Size = 0,  // the first line of the current row
-  end: Size = 0,    // the line after its last
-  // A row that starts before this line has to end on its own line. Otherwise the time to read a
-  // file of broken rows could grow as the square of its size.
-  rereading_until: Size = 0,
+  start: Size = 0,            // the first line of the current row
+  end: Size = 0,              // the line after its last
+  rereading_until: Size = 0,  // Rows that start before this line were part of a broken one.
+  // For a row that's inside quotes as it comes to each line, how many more cells it has, or none if
+  // its quotes are broken. This is empty until it's needed.
+  cells_to_come: List<Int?> = [],
 }
 
 fn Splitter.new(text: Str) -> Splitter {
@@ -85,20 +92,62 @@ fn Splitter.new(text: Str) -> Splitter {
     max_row_bytes: text.size + 1,
   })
 
-  Splitter { lines: text.split('\n').list(), reader }
+  // A header in the middle of a file may have a byte order mark too.
+  Splitter { lines: text.split('\n').map(line => line.trim_prefix("\u{feff}")), reader }
 }
 
 // Leaves a valid row's cells in the reader. Returns none after the last line.
-fn Splitter.next_row(edit self) -> csv.LineResult? {
+fn Splitter.next_row(edit self, is_wanted: fn(Int) -> Bool) -> csv.LineResult? {
   if @end == @lines.size { return none }
   @start = @end
-  loop {
-    // A header in the middle of a file may have a byte order mark too.
-    split = @reader.add_line(@lines[@end].trim_prefix("\u{feff}"))
-    @end += 1
-    if not @reader.is_mid_row() { return split }
-    if @end == @lines.size or @start < @rereading_until { return @reader.end() }
+  @end += 1
+
+  // Following every broken row to its end could take a time that grows as the square of the file's
+  // size. So lines are joined a second time only if they make a row of a width that's wanted.
+  first = @lines[@start]
+  if @start < @rereading_until and @is_dead_end(first, is_wanted) {
+    return :invalid(:unclosed_quote)
   }
+
+  var split = @reader.add_line(first)
+  while @reader.is_mid_row() {
+    if @end == @lines.size { return @reader.end() }
+    split = @reader.add_line(@lines[@end])
+    @end += 1
+  }
+
+  split
+}
+
+// Returns true if a row's first line ends inside quotes, and the next lines can't make it whole.
+fn Splitter.is_dead_end(edit self, first: Str, is_wanted: fn(Int) -> Bool) -> Bool {
+  (cells, is_open) = measure(edit @reader, first)
+  if not is_open { return false }
+  if @cells_to_come.is_empty() { @cells_to_come = count_cells_to_come(edit @reader, @lines) }
+  not (cells is some(count) and @cells_to_come[@end] is some(more) and is_wanted(count + more))
+}
+
+// Also has an entry for the end of the file.
+fn count_cells_to_come(edit reader: csv.LineReader, lines: [Str]) -> List<Int?> {
+  var counts = List<Int?>.filled(lines.size + 1, none)
+  for at, line in reverse lines {
+    // The doubled quote makes text after the closing one an error, as a line break does.
+    (cells, is_open) = measure(edit reader, `"""` + line)
+    later = if is_open { counts[at + 1] } else { some(0) }
+    if cells is some(count) and later is some(more) { counts[at] = count - 1 + more }
+  }
+
+  counts
+}
+
+// Returns how many cells start on a line, unless it's invalid, and whether it ends inside quotes.
+fn measure(edit reader: csv.LineReader, line: Str) -> (Int?, Bool) {
+  var split = reader.add_line(line)
+  is_open = reader.is_mid_row()
+  if is_open { split = reader.add_line(`"`) }
+  cells = if split is :row { some(reader.row.size) } else { none }
+  _ = reader.end()
+  (cells, is_open)
 }
 
 // A quote that's never closed takes the next lines into its cell, and they may be other people's

@@ -225,11 +225,12 @@ test "a cut row costs no later row, whatever the columns and the answers are" (s
   expect whole.size == 4
 
   for size in 0..torn.size {
-    found = rows_of("{booth.header()}{torn[..size]}\n{rest}")
+    cut = "{booth.header()}{torn[..size]}\n"
+    found = rows_of(cut + rest)
 
-    // The one exception is a cut in quotes, which a later quote closes into a valid row.
-    if torn[..size].count("\"") % 2 == 1 and found.first()?.session == "ann" { continue }
-    expect found.filter(row => row.session != "ann") == whole
+    // The one exception is that a later quote closes what's left of the cut row into a valid one.
+    if rows_of(cut).is_empty() and found.first() is some(row) and row.session != "bob" { continue }
+    expect found == rows_of(cut) + whole
   }
 }
 

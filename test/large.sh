@@ -38,3 +38,14 @@ echo '{"versions": ["A", "B"], "booths": ["b1"], "trials": 600}' > lab/study.jso
 sed -i -e '1s/$/,ends_session/' -e '2,500s/$/,no/' -e '501s/$/,yes/' lab/data/p*.csv
 timeout 60 "$PROGRAM" lab --once > tally
 [ "$(grep -c 'complete, counted: ended early, at trial 500 of 600' tally)" = 2000 ]
+
+# A million rows, each of which is broken in a way that makes it take in all the later ones.
+rm -r lab/data/* lab/status
+awk 'BEGIN {
+  print "session,booth,ticket,version,time,trial,attention,stimulus,answer"
+  for (row = 1; row <= 500000; row++) print "\"ann\",\"b1\",\"t1\",\"A\",\"10"
+  for (row = 1; row <= 500000; row++) print "ann\",b1,t1,A,100,1,,\"red"
+  print "bob,b1,t2,B,200,1,,\"red, round\",\"one\ntwo\""
+}' > lab/data/broken.csv
+timeout 60 "$PROGRAM" lab --once > tally
+grep -qx 'bob,B,running,1,0,1970-01-01T00:03:20Z,no' lab/status/sessions.csv
