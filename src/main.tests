@@ -957,3 +957,18 @@ test "a crash inside quotes doesn't cost the next row, whose answer has a line b
     expect listed() == [verdict]
   })
 }
+
+test "a crash inside a quoted ID doesn't count one person twice" {
+  in_two_trial_lab(plan: "2", () => {
+    cut = each(`"an`, `"`, `"ann`, `"ann"`)
+    write_data(
+      "ann.csv",
+      "H\n\"ann\",b1,t1,A,100,,\n\"ann\",b1,t1,A,101,1,\n"
+        + "{cut}\"ann\",b1,t1,A,200,,\n\"ann\",b1,t1,A,201,2,\n",
+    )
+    tally = once()
+    expect listed() == ["ann,A,complete,2,0,1970-01-01T00:01:40Z,yes"]
+    expect problems_in(tally) is [problem] and problem.starts_with("data/ann.csv: ")
+    expect tally.contains("b1: free, next is") and tally.contains("3 more to seat (A 1, B 2)")
+  })
+}
