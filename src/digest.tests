@@ -24,6 +24,23 @@ test "wherever a crash cuts a file, going on in it invents nobody" (first: Id, s
   expect all.sessions[next].facts.trials == Set.of([1, 2])
 }
 
+test "however an ID is quoted, a row that runs on from part of it is reported and left out" (
+  letters: List<u8>,
+  size: u8,
+) {
+  id = "x"
+    + letters.first_items(4).map(letter => ["a", "1", " ", `"`, ","][letter % 5]).join("")
+    + "y"
+  quoted = "\"{id.replace(`"`, `""`)}\""
+  cut = each(quoted[..1 + Int(size) % quoted.size], "\u{0}\u{0}", "x")
+  before = header + rows_of(quoted, "t1", 1)
+  after = "{quoted},b1,t1,A,9,2,,yes\n"
+  run_on = "{quoted},b1,t1,A,5,{each(",", "1,fail")},\n"
+
+  (all, problems) = Digest.of(before + cut + run_on + after)
+  expect all == Digest.of(before + after).0 and all.sessions.keys() == [id] and problems.size == 1
+}
+
 test "nobody is lost because one ID ends with another" (ids: Set<Id>) {
   rows = each(
     ids.keys().map(id => rows_of("{id}", "t{id}", id % 2)),
