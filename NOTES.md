@@ -50,9 +50,9 @@
   even if they were part of an answer that's been cut off. So are those of any row that can't be read,
   unless it has the right number of cells, and its line breaks come after all that the watcher reads.
 - A row that's added straight after half of another is reported and left out. If the cut was in the ID,
-  so that `ann` reads as `anann`, that's known by their shared ticket, once the file shows `ann` too.
-  An `anann` that was seen before then counts for one more minute. If its row has a trial or a failed
-  check, it's taken for a person until the file has two rows of `ann`.
+  so that `ann` reads as `anann` or `"an"ann"`, that's known by their shared ticket, once the file shows
+  `ann` too. An `anann` that was seen before then counts for one more minute. If its row has a trial or
+  a failed check, it's taken for a person until the file has two rows of `ann`.
 - A header with two `ends_session` columns is refused, as with any column that the watcher reads.
 - An end mark past the study's last trial changes nothing. One that's added to an old row counts at
   once, even while the old record stands, but it isn't a sign of life or a resumption.

@@ -156,8 +156,11 @@ counts in the totals, and the tally notes it as `spare`.
   same file, the next row runs on from it and may look valid. With `trial` first, a row that's cut
   after `2` turns the next starting row into trial 2, so a session can be complete that never recorded
   it. With `ends_session` first, a cut after `yes` can mark the next row. The file can't settle that.
-  With `session` first, the cut spoils only the ID, so the row adds nothing to that session, and its
-  ticket usually gives it away.
+  With `session` first, the cut spoils only the ID, so the row adds nothing to that session.
+- **A cut in an ID can invent a session,** such as `anann` or `"an"ann"`, whether or not IDs are quoted.
+  That row is reported and left out if it's the file's only one with that ID, and the file has the same
+  ticket in rows of `ann`. With empty tickets, or the same spoiled ID twice, the file can't settle it.
+  The invented session then counts like any other, until you delete its row.
 
 ## What's proved
 
@@ -169,7 +172,7 @@ the rules below:
 - A row that's reported and left out shows nothing, so its ticket, time, mark, failed check and exclusion
   aren't covered.
 - A session is an ID, and it isn't proved that each ID is a real person's. A row that's cut by a crash
-  can invent one, which then counts (see REVIEWS.md).
+  can invent one, which then counts (see Limits).
 - Where a rule needs every file to be readable, that means the whole lab's. A link in `data/`, or a
   note or recording in `excluded/`, counts as unreadable, and then that rule isn't proved for anyone.
 

@@ -148,11 +148,19 @@ pub fn Digest.drop_run_on_rows(edit self) -> List<Text> {
   // Looking up each size of ending is quicker than comparing every two sessions.
   sizes = Set.of(@sessions.map((id, _) => id.size))
   made_up = Set.of(@sessions.keys().filter(id => {
-    sizes.any(size => size < id.size and @is_row_of(id, id.last_bytes(size)))
+    [copy id, without_closing_quote(id)].any(spelling => {
+      sizes.any(size => size < spelling.size and @is_row_of(id, spelling.last_bytes(size)))
+    })
   }))
 
   @sessions.retain((id, _) => not made_up.has(id))
   made_up.keys()
+}
+
+// A quoted ID that runs on from half of another keeps its quotes, as `"an"ann"` does.
+fn without_closing_quote(id: Str) -> Text {
+  inside = id.strip_suffix(`"`) else return id
+  inside.replace(`""`, `"`).trim()
 }
 
 // Two people can share a ticket too, so two IDs with one row each are taken to be two people if the
