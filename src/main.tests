@@ -972,3 +972,41 @@ test "a crash inside a quoted ID doesn't count one person twice" {
     expect tally.contains("b1: free, next is") and tally.contains("3 more to seat (A 1, B 2)")
   })
 }
+
+test "joining files after a crash changes no verdict" {
+  in_two_trial_lab(plan: "1", () => {
+    cut = each("ann,b1,t1,A,10", "ann,b1,t1,A,101,1,,", "ann,b1,\"t")
+    files: List<(Text, Text)> = [
+      ("ann.csv", "H,ends_session\nann,b1,t1,A,100,,,\n{cut}"),
+      ("bob.csv", "H,answer\nbob,b2,t2,B,200,1,,yes\n"),
+      ("cat.csv", "H,answer\ncat,b2,t3,B,300,1,,no\ncat,b2,t3,B,301,2,,no\n"),
+    ]
+    for (name, contents) in files { write_data(name, contents) }
+    wait(1h)
+    _ = once()
+    verdicts = listed()
+    expect verdicts == [
+      "ann,A,abandoned,0,0,1970-01-01T00:01:40Z,no",
+      "bob,B,abandoned,1,0,1970-01-01T00:03:20Z,no",
+      "cat,B,complete,2,0,1970-01-01T00:05:00Z,yes",
+    ]
+
+    write_data("all.csv", files.map(file => copy file.1).join(""))
+    problems = problems_in(once())
+    expect listed() == verdicts and problems.size == 2
+    expect problems[0].starts_with("data/all.csv: line 3: ") and not problems[0].contains("more)")
+  })
+}
+
+test "an end mark counts under a header that runs on from half a row" {
+  in_two_trial_lab(() => {
+    write_data(
+      "log.csv",
+      "H,answer\nann,b1,t1,A,100,,,\nann,b1,t1,A,10H,ends_session\nbob,b2,t2,B,200,1,,yes\n",
+    )
+    tally = once()
+    expect tally.contains("bob (B, b2): complete, counted: ended early, at trial 1 of 2 [")
+    expect tally.contains("ann (A, b1): running, counted: 0 of 2 trials [")
+    expect tally.contains("b2: free")
+  })
+}
