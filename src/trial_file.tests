@@ -298,6 +298,62 @@ test "a header that's written straight after half a row loses no later rows" (se
   expect rows_of(contents) == rows_of(file) + rows_of(file)
 }
 
+fn rows_or_none(contents: Str) -> List<Row> {
+  rows_of(contents) catch BadHeader { .. } { [] }
+}
+
+// Returns true if a later quote closes what's left of a file's last row into a valid one.
+fn is_closed_by_luck(cut: Str, joined: [Row]) -> Bool {
+  cut.has('"') and joined.get(rows_or_none(cut).size) is some(row) and row.session != "bob"
+}
+
+test "wherever a file is cut, those that are joined to it have the rows that they had" (seed: Int) {
+  var rng = random.new(seed)
+  (first, second) = (Booth.random(edit rng), Booth.random(edit rng))
+  before = first.header() + first.rows("ann", 2, edit rng)
+  after = each("", "\u{feff}") + second.header() + second.rows("bob", 3, edit rng)
+  for size in 0..=before.size {
+    cut = before[..size]
+    joined = rows_or_none(cut + after)
+    if is_closed_by_luck(cut, joined) { continue }
+    expect joined == rows_or_none(cut) + rows_of(after)
+    if size > 0 and not cut.ends_with("\n") { expect not problems_of(cut + after).is_empty() }
+  }
+}
+
+// Its columns are in any order, and one that the watcher needs may be misspelled. After its first
+// row, others may be cut short, or have an answer that isn't quoted.
+fn sloppy_file(id: Str, edit rng: random.Rng) -> Text {
+  var booth = Booth.random(edit rng)
+  if rng.below(2) == 0 { rng.shuffle(edit booth.columns) }
+  var contents = booth.header()
+  if rng.below(4) == 0 { contents = contents.replace("attention", "atention") }
+  for trial in 1..=4 {
+    row = booth.row(id, trial, edit rng).replace("\n", "").replace(`"`, "")
+    contents.add(match if trial == 1 { 0 } else { rng.below(3) } {
+      0 => booth.row(id, trial, edit rng)
+      1 => row[..rng.below(row.size)] + "\n"
+      else => "{row},{pick(edit rng, ["yes", "fail"])}\n"
+    })
+  }
+
+  contents
+}
+
+test "joining files never makes a row say what it didn't, or drops one unreported" (seed: Int) {
+  var rng = random.new(seed)
+  first = Booth.random(edit rng)
+  start = first.header() + first.rows("ann", 1, edit rng)
+  last = first.row("ann", 2, edit rng)
+  after = sloppy_file("bob", edit rng)
+  for size in 0..=last.size {
+    cut = start + last[..size]
+    joined = rows_of(cut + after)
+    if is_closed_by_luck(cut, joined) or joined == rows_of(cut) + rows_or_none(after) { continue }
+    expect joined == rows_of(cut) and not problems_of(cut + after).is_empty()
+  }
+}
+
 test "a header that runs on from half of an ends_session cell doesn't hide later marks" {
   first = "ends_session,{header}"
   contents = "{first}{each("n", "no", "\u{0}", "no\u{feff}")}{first}yes,ann,b1,t1,A,1,1,,\n"
