@@ -1,10 +1,10 @@
 # Notes
 
 ## Open questions about the spec
-- Should a session be complete if it skipped a trial before the one that's marked in `ends_session`?
-  The ticket on ending early says "however few trials it has", but rule 4 forbids that, and the ticket
-  only lets off the later trials. So rule 4 stands. Like anyone else with a gap, such a session is
-  running and holds its booth, and is then abandoned, unless the missing row turns up.
+- Should an answer that holds a header be trusted? If a file is cut inside quotes and joined to another, a
+  later quote may close the cut row into a valid one, with the second header in its answer. Later rows are
+  then read by the first header, against rule 14. But a participant could type those very bytes, and
+  rule 2 forbids acting on them. So rule 2 stands.
 
 ## Rules that must always hold
 1. Each new assignment goes to a version with the fewest completed, running and reserved sessions,
@@ -27,6 +27,8 @@
 11. Ending early gives nobody a better or worse place in the sample.
 12. A lab whose files have no `ends_session` column is judged as if there were no such feature.
 13. A row that's cut by a crash costs no later whole row, except as the Limits in README.md say.
+14. What someone answered is never read as an end mark or an attention check because files were joined,
+    except where those Limits say that the file can't show it.
 
 ## Other rules
 - A booth is in use while an unfinished session's newest row names it and isn't too old, even if that
@@ -44,8 +46,12 @@
 - The newest row is the one with the latest time, or the one with the highest trial if its file is
   newer. So in a booth whose clock is behind, a resumed session is noticed at its first further trial.
   Only a new row changes a session's booth.
-- A row counts only once its line has ended. A file may have several headers, and a row is read by
-  the last one above it that has as many cells.
+- A row counts only once its line has ended. A file may have several headers, and a row is read only by
+  the last one above it, even if an earlier one would fit.
+- A line that isn't a valid row is taken for a header if it names four of the seven required columns. A
+  valid row is if six of its cells do.
+- A file whose first header is cut or misspelled is read from the next header that can be made out, if
+  its first line begins with `session` and names four of those columns. Otherwise the file is refused.
 - A row whose quotes are broken costs only its first line. The lines that it took in are read as rows,
   even if they were part of an answer that's been cut off. So are those of any row that can't be read,
   unless it has the right number of cells, and its line breaks come after all that the watcher reads.

@@ -147,7 +147,17 @@ counts in the totals, and the tally notes it as `spare`.
 - **A crash can cost more than the row that it cuts,** in two ways. A row that's written straight after
   the cut, on the same line, is reported and left out with it. And if the cut is inside quotes, a later
   quote may happen to close it into a valid row. The lines between are then its answer, and nothing is
-  reported.
+  reported. If a header was among them, the rows after that are read by the header before it.
+- **Rows whose header can't be made out are reported and left out,** up to the next header. Files may be
+  joined with `cat`, even after a crash, when a header lands on the same line as half a row. It's made out
+  if its first column is a required one, such as `session`, or is the same as in an earlier header with as
+  many columns. It may not be if it starts with `ends_session` or a column of the lab's own, or if a
+  name has a line break. Nor is one that's misspelled or cut short. Put a whole header on a line of its
+  own to get the rows back.
+- **Some joins can't be seen.** A line that names fewer than four of the required columns is only a bad
+  row, so don't join other tables to a trial file. And where a header could begin at more than one cell,
+  the first row that fits settles it, so a stray comma in that row can misplace the header. Start each
+  session with a row that has no answers.
 - **The booths' clocks must be in step,** with each other and with the one that dates the files.
   Someone who resumes in a booth whose clock is behind can stay abandoned, and that booth free, until
   they pass their furthest trial. If files are dated too far in the past, nobody is running. The sample goes
@@ -247,8 +257,9 @@ the rules below:
   IDs, the times of lifted exclusions, the totals, the booths' files, plan.json and sessions.csv have to
   match the model's, and the scanner has to agree with one that remembers nothing.
 - Splitting a file into cells, whatever its answers hold, and what those cells mean.
-- A row that's cut off anywhere costs no later line, and invents no session if the ID is its first cell.
-  Files that are joined end to end keep their rows.
+- Within the Limits above, a row that's cut off anywhere costs no later line, whatever the answers hold,
+  and invents no session if the ID is its first cell, quoted or not. Files that are joined end to end keep
+  their rows and what those say, wherever the first was cut.
 - Only one watcher goes on, even if `status/` is cleared.
 - A ledger from before checks could lack a trial keeps its assignments and its failed checks. One from
   before plans keeps its assignments, and its sessions get their starts from their files. One from before
@@ -258,5 +269,6 @@ the rules below:
   stay whole, and are never behind the tally.
 - Booths that work at the same time stop at the plan, and every ID is listed as its file has it.
 - The tally's wording, finding the files, and reacting to real booths and signals.
-- A study of 2,000 sessions and a million rows, which takes under a second to read.
+- A study of 2,000 sessions and a million rows, which takes about a second to read, and a million broken
+  rows, which take a few.
 - The runtime refuses any write outside `status/`, so the trial files can't be changed.

@@ -16,6 +16,7 @@ pub data Row {
 
 pub table Flaw      | message: Str {
   wrong_width       | "the row has more or fewer cells than the header"
+  unknown_header    | "the row's header can't be made out"
   unnamed           | "session, booth and version can't be empty"
   bad_time          | "time must be seconds since 1970, or like 2027-01-09T14:30:00Z"
   bad_trial         | "trial must be empty or a whole number from 1"
@@ -89,16 +90,6 @@ pub fn Header.of(cells: [Text]) -> Header {
   claim if succeeds { result.cells == cells }
 
   Header { cells, columns: Columns.of(cells.map(column_name)) }
-}
-
-// If this header is written again straight after half a cell, its first name is spoiled. That's
-// refused if the column is required, but with ends_session it would pass for a header that lacks
-// it.
-pub fn Header.is_repeated_in(self, cells: [Text]) -> Bool {
-  @columns.ends_session == 0
-    and cells.size == @cells.size
-    and cells[0].ends_with(@cells[0])
-    and cells[1..] == @cells[1..]
 }
 
 // Returns the position of the last column that the watcher reads.

@@ -1,9 +1,12 @@
 // Reads a trial file, which a booth may still be writing, or may have left torn in a crash.
 import csv
 import system
-import ./rows { BadHeader, Header, Reading, Row }
+import ./headers { Headers, count_names, is_name, names_in_a_header, names_in_a_valid_row }
+import ./rows { BadHeader, Row }
 
 pub data Report { has_header: Bool, problems: List<Text> }
+
+const spoiled_header = "a header is misspelled, or runs on from half a row"
 
 // Passes on each whole, valid row, and reports what was wrong with the rest. Fails if the first row
 // isn't a trial file's header.
@@ -18,33 +21,22 @@ pub fn read(contents: [u8], handle: fn(Row)) -> Report {
     (all, none) => ("", all)
   }
 
-  var splitter = Splitter.new(whole_lines), headers = Headers {}, problems = List<Text>()
-  var is_unfinished = tail != ""
-  while splitter.next_row(width => headers.by_width.has(width)) is some(split) {
+  var file = Reader { splitter: Splitter.new(whole_lines), is_unfinished: tail != "" }
+  while file.splitter.next_row(width => file.known.fits(width)) is some(split) {
     match split {
       :need_input => {}
-      :invalid(:unclosed_quote) if headers.is_empty() or splitter.is_on_last_line() => {
-        is_unfinished = true
-      }
-      :invalid(kind) => {
-        problems.push("line {splitter.line_number()}: {kind.message()}")
-        if not headers.is_empty() { splitter.give_up_row() }
-      }
-      :row if headers.is_empty() => headers.add(splitter.reader.row)
-      :row => match headers.read(splitter.reader.row) {
-        :row(row) => handle(row)
-        // A program that's resumed may write a header again, and it may be a different one.
-        :flawed(flaw) => headers.add(splitter.reader.row) catch BadHeader { .. } {
-          problems.push("line {splitter.line_number()}: {flaw.message}")
-          if headers.may_be_cut(splitter.reader.row) { splitter.give_up_row() }
-        }
-      }
+      :invalid(kind) => file.read_invalid(kind)
+      :row => file.read_cells(handle)
     }
   }
 
-  if headers.is_empty() and not problems.is_empty() { fail BadHeader { column: "session" } }
-  if is_unfinished { problems.push("the last row isn't finished") }
-  Report { has_header: not headers.is_empty(), problems }
+  Reader { known, problems, is_unfinished, .. } = file
+  if not known.has_made_out_one() and not problems.is_empty() {
+    fail known.refusal else BadHeader { column: "session" }
+  }
+
+  unfinished: List<Text> = if is_unfinished { ["the last row isn't finished"] } else { [] }
+  Report { has_header: known.has_made_out_one(), problems: problems + unfinished }
 }
 
 // Returns false if there's no whole row yet. Fails if the first isn't a trial file's header.
@@ -52,26 +44,63 @@ pub fn starts_with_header(start: [u8]) -> Bool {
   read(start, _ => {}).has_header
 }
 
-// A row is read by the latest header that has as many cells. The very latest wouldn't do, since one
-// that's written straight after half a row seems to have more columns than its rows do.
-type Headers { by_width: Map<Int, Header> = Map() }
-
-fn Headers.is_empty(self) -> Bool { @by_width.is_empty() }
-
-fn Headers.add(edit self, cells: [Text]) {
-  if @by_width.get(cells.size) is some(known) and known.is_repeated_in(cells) { return }
-  @by_width[cells.size] = Header.of(cells)
+type Reader {
+  splitter: Splitter,
+  known: Headers = Headers(),
+  problems: List<Text> = [],
+  is_unfinished: Bool,
+  header_line: Int? = none,  // the last header's, unless that line has been reported
 }
 
-fn Headers.read(self, cells: [Text]) -> Reading {
-  header = @by_width.get(cells.size) else return :flawed(:wrong_width)
-  header.read(cells)
+// Until there's a header, the file may not be CSV at all.
+fn Reader.is_in_table(self) -> Bool { not @known.is_empty() or has_header(@splitter.first_line()) }
+
+fn Reader.read_invalid(edit self, kind: csv.ErrorKind) {
+  if kind is :unclosed_quote and (not @is_in_table() or @splitter.is_on_last_line()) {
+    @is_unfinished = true
+    return
+  }
+
+  @report(@splitter.line_number(), "{kind.message()}")
+  if @is_in_table() { @give_up_row() }
 }
 
-// A flawed row is whole if it has all its cells, and its flaw comes before any line break.
-fn Headers.may_be_cut(self, cells: [Text]) -> Bool {
-  header = @by_width.get(cells.size) else return true
-  cells[..=header.last_needed()].any(cell => cell.has('\n'))
+fn Reader.read_cells(edit self, handle: fn(Row)) {
+  cells = @splitter.reader.row
+  line = @splitter.line_number()
+  name_count = count_names(cells)
+  match @known.read(cells) {
+    :row(row) if name_count < names_in_a_valid_row => handle(row)
+    :flawed(flaw) if name_count < names_in_a_header and @is_in_table() => {
+      may_be_cut = @known.may_be_cut(cells)
+      @report(line, flaw.message)
+      if may_be_cut { @give_up_row() }
+    }
+    // A header that was cut inside quotes has taken in another.
+    _ if cells.any(has_header) => {
+      @report(line, spoiled_header)
+      @give_up_row()
+    }
+    // A program that's resumed may write a header again, and it may be a different one.
+    else => {
+      @known.add(cells)
+      @header_line = line
+    }
+  }
+
+  if not @known.is_whole and @header_line.take() is some(spoiled) {
+    @report(spoiled, spoiled_header)
+  }
+}
+
+fn Reader.report(edit self, line: Int, problem: Str) { @problems.push("line {line}: {problem}") }
+
+// Leaves out a broken row's first line, apart from any header that runs on from it.
+fn Reader.give_up_row(edit self) {
+  @splitter.give_up_row()
+  if not has_header(@splitter.first_line()) { return }
+  @known.add(@splitter.split_header())
+  @header_line = none
 }
 
 // Splits lines into rows of cells. A quoted answer may take several lines.
@@ -109,6 +138,10 @@ fn Splitter.next_row(edit self, is_wanted: fn(Int) -> Bool) -> csv.LineResult? {
     return :invalid(:unclosed_quote)
   }
 
+  @split_from(first)
+}
+
+fn Splitter.split_from(edit self, first: Str) -> csv.LineResult {
   var split = @reader.add_line(first)
   while @reader.is_mid_row() {
     if @end == @lines.size { return @reader.end() }
@@ -157,5 +190,32 @@ fn Splitter.give_up_row(edit self) {
   @end = @start + 1
 }
 
+// Splits at every comma, for text whose quotes can't be trusted.
+fn pieces_of(text: Str) -> List<Text> { text.split(',').map(piece => piece.replace(`"`, "")) }
+
+fn has_header(text: Str) -> Bool { count_names(pieces_of(text)) >= names_in_a_header }
+
+// Splits a line that has a header after a broken row. Only the header's own quotes are sound, so
+// this works outward from its last known name. If those are broken too, the line is left whole.
+fn Splitter.split_header(edit self) -> List<Text> {
+  line = @lines[@start]
+  at = pieces_of(line).find_last_where(is_name) else panic("the line has a header")
+  parts = line.split(',').list()
+  rest = parts[at..].join(",")
+  if @is_dead_end(rest, _ => true) or @split_from(rest) is not :row { return [copy line] }
+
+  var cells = List<Text>(), end = at, quotes = 0
+  for start, part in reverse parts[..at] {
+    quotes += part.count(`"`)
+    if quotes % 2 == 0 or start == 0 {
+      cells.push(parts[start..end].join(",").replace(`"`, ""))
+      end = start
+    }
+  }
+
+  cells.reversed() + @reader.row
+}
+
+fn Splitter.first_line(self) -> Str { @lines[@start] }
 fn Splitter.line_number(self) -> Int { @start + 1 }
 fn Splitter.is_on_last_line(self) -> Bool { @start == @lines.size - 1 }

@@ -174,7 +174,7 @@ type Booth { columns: List<Text>, quotes_all: Bool }
 // `session` is first, and the lab has up to three columns anywhere after it.
 fn Booth.random(edit rng: random.Rng) -> Booth {
   var rest: List<Text> = ["booth", "ticket", "version", "time", "trial", "attention"]
-  own: List<Text> = ["answer", "stimulus", "reaction_time"]
+  own: List<Text> = ["answer", "reaction_time", "Sure, or not?"]
   rest.extend(own[..rng.below(4)])
   if rng.below(2) == 0 { rest.push("ends_session") }
   if rng.below(2) == 0 { rng.shuffle(edit rest) }
@@ -248,7 +248,13 @@ test "a file in which every row is broken is read in good time" {
 
 test "broken rows are read in good time, however they're broken and however wide the header is" {
   wide = header.replace("answer", "answer,".repeat(each(0, 500)) + "answer")
-  row = each(`ann",b1,t1,A,1,1,,"yes`, `"ann","b1","t1","A","1`, `ann,b1,t1,A,1,1,,"a, b`, `a","b`)
+  row = each(
+    `ann",b1,t1,A,1,1,,"yes`,
+    `"ann","b1","t1","A","1`,
+    `ann,b1,t1,A,1,1,,"a, b`,
+    `a","b`,
+    `session",x,"booth,ticket,version,time`,
+  )
   contents = wide + "{row}\n".repeat(20_000) + each("", "the end\"\n")
   _ = tasks.isolated(limits: tasks.Limits { cpu: :total(5s) }, () => rows_of(contents).size)
 }
@@ -352,6 +358,41 @@ test "joining files never makes a row say what it didn't, or drops one unreporte
     if is_closed_by_luck(cut, joined) or joined == rows_of(cut) + rows_or_none(after) { continue }
     expect joined == rows_of(cut) and not problems_of(cut + after).is_empty()
   }
+}
+
+test "a header with a line break in a name is made out after a cut in quotes" {
+  second = header.replace("answer", "\"How sure,\nfrom 1 to 5?\",ends_session")
+  contents = "{header}ann,b1,t1,A,1,1,,\"{each("red", "red\nro")}{second}bob,b1,t2,B,2,1,,5,yes\n"
+  expect rows_of(contents).map(row => (copy row.session, row.ends_session)) == [("bob", true)]
+}
+
+test "a header is found even if it makes the row before it valid" {
+  wide = header.replace("answer", "a,b,c,d,e,f,g,h")
+  contents = "{wide}ann,b1,t1,A,1,1,,ye{header}bob,b1,t2,B,2,2,,yes\n"
+  expect trials_of(contents) == [2]
+  expect problems_of(contents) == ["line 2: {spoiled_header}"]
+}
+
+test "rows are reported and left out if nothing shows where their header begins" {
+  (name, cell) = each(("rt", "412"), ("friends_session", "yes"), ("ends_session", "yes"))
+  contents = "{header}ann,b1,10{name},{header}{cell},bob,b1,t2,B,2,1,,yes\n"
+  expect rows_of(contents).is_empty()
+  expect problems_of(contents).sorted()
+    == ["line 2: {spoiled_header}", "line 3: the row's header can't be made out"]
+}
+
+test "an answer's stray comma isn't taken for a column that a cut row left in the header" {
+  cut = each("ann,", "ann,b1,", "ann,b1,t1,A,2,2,,")
+  contents = "{header}ann,b1,t1,A,1,1,,\n{cut}{header}bob,b1,t2,B,3,1,,fail,x\n"
+  expect rows_of(contents).map(row => copy row.session) == ["ann"]
+}
+
+test "a header in a whole answer changes nothing" {
+  other = header.replace("answer", "ends_session").trim()
+  answer = each("\"{other}\"", "\"I saw\n{other}\neve,b1,t3,A,1,1,,yes\n\"")
+  contents = "{header}ann,b1,t1,A,1,1,,{answer}\nann,b1,t1,A,2,2,,yes\n"
+  expect rows_of(contents) == rows_of(contents.replace(answer, ""))
+    and trials_of(contents) == [1, 2]
 }
 
 test "a header that runs on from half of an ends_session cell doesn't hide later marks" {
