@@ -1010,3 +1010,47 @@ test "an end mark counts under a header that runs on from half a row" {
     expect tally.contains("b2: free")
   })
 }
+
+fn rename_folder(from: Path, to: Path) { main_host().run_function(() => io.rename(from, to)) }
+fn exists(path: Path) -> Bool { main_host().run_function(() => io.exists(path)) }
+
+fn make_new_lab() {
+  set_study(plan: none, booths: `["b1", "b2"]`)
+  for area in ["data", "excluded"] { write_file("lab/{area}/.keep", "") }
+}
+
+const failed_pilot = "H\n1,b1,t1,A,100,1,fail\n1,b1,t1,A,101,2,\n"
+const replaced = "next-condition: the lab's folder was replaced by another\n"
+
+test "a new study under the pilot's name doesn't inherit its ledger" {
+  in_two_trial_lab(() => {
+    write_data("1.csv", failed_pilot)
+    process = start_watching()
+    rename_folder("lab", "pilot")
+    wait(5s)
+    expect process.exit_code() is none and not exists("lab")
+
+    make_new_lab()
+    expect process.wait_for_exit(5s) == 1 and process.stderr().ends_with(replaced)
+    expect not exists("lab/status")
+
+    write_data("1.csv", "H\n1,b1,t9,A,900,1,pass\n1,b1,t9,A,901,2,\n")
+    expect once().contains("1 (A, b1): complete")
+  })
+}
+
+test "a watcher goes on if its folder is renamed back" {
+  in_two_trial_lab(() => {
+    write_data("1.csv", failed_pilot)
+    process = start_watching()
+    before = offers()
+    rename_folder("lab", "pilot")
+    wait(5s)
+    expect not exists("lab")
+
+    rename_folder("pilot", "lab")
+    finish("ann", "A", 200.0)
+    expect becomes_true(5s, () => tally_has("ann (A, b1): complete"))
+    expect offers() == before and process.exit_code() is none
+  })
+}
