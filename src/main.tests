@@ -1054,3 +1054,31 @@ test "a watcher goes on if its folder is renamed back" {
     expect offers() == before and process.exit_code() is none
   })
 }
+
+test "whenever in a pass the folder is taken away or replaced, the two labs stay apart" {
+  in_two_trial_lab(() => {
+    write_data("1.csv", failed_pilot)
+    _ = once()
+    finish("ann", "A", 200.0)
+
+    // The first operations come before the watcher has started in any folder.
+    (operation, is_replaced) = (each(4..=160), each(false, true))
+    (_, swap) = sim.pause_at_file_operation(
+      operation,
+      1m,
+      () => run_command("lab --once"),
+      _ => {
+        rename_folder("lab", "pilot")
+        if is_replaced {
+          make_new_lab()
+          finish("newcomer", "B", 900.0)
+        }
+      },
+    )
+
+    if operation == 160 { expect swap is none }  // So no operation was left out.
+    if swap is none { return }
+    expect not exists(if is_replaced { "lab/status" } else { "lab" })
+    expect read_file("pilot/status/ledger.json")?.contains("newcomer") == false
+  })
+}
