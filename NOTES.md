@@ -29,6 +29,8 @@
 13. A row that's cut by a crash costs no later whole row, except as the Limits in README.md say.
 14. What someone answered is never read as an end mark or an attention check because files were joined,
     except where those Limits say that the file can't show it.
+15. No study's verdicts come from another folder's ledger. A watcher serves only the folder that it
+    started in.
 
 ## Other rules
 - A booth is in use while an unfinished session's newest row names it and isn't too old, even if that
@@ -91,6 +93,9 @@
   isn't named .csv is a trial file only if its first 64 KB begin with a valid header.
 - data/ and excluded/ must exist. If one can't be listed, or status/ can't be written, a watcher that's
   starting exits. One that's running logs it, makes no new assignments, and keeps trying.
+- A folder is known by its inode, so even a copy of the lab is another folder, and so is the target of a
+  link that has been changed. A plain file at the lab's path is waited out, like nothing at all.
+- Links inside status/ aren't followed, though status/ itself may be one.
 - Changes that Linux doesn't report, as on a network share, are noticed in about two seconds.
 - Only one watcher may use a lab at a time, and a damaged ledger stops it from starting. If status/
   is deleted and another starts before the first has noticed, the first exits.

@@ -42,6 +42,13 @@ study.json needs `versions`, `booths` and `trials`. It may also have `allowed_fa
 default) and `abandoned_after_seconds` (600). Make that longer than any break in the experiment.
 `planned_per_version`, a whole number from 1, is the sample size. Without it, assignments never stop.
 
+**To start a new study,** stop the watcher, make a new folder with study.json and an empty `data/` and
+`excluded/`, and start a watcher there. To reuse the name, rename the old folder first. Don't copy
+`status/`, or just empty the old `data/`, since the ledger remembers the old sessions by their IDs.
+
+A watcher serves only the folder that it started in. While nothing is at that path, it keeps trying and
+creates nothing. If another folder is there, it writes nothing in it, says why and exits with 1.
+
 ## What a booth's program does
 
 It reads its assignment when a participant sits down, and waits if there's none yet. With a plan, none
@@ -260,7 +267,8 @@ the rules below:
 - Within the Limits above, a row that's cut off anywhere costs no later line, whatever the answers hold,
   and invents no session if the ID is its first cell, quoted or not. Files that are joined end to end keep
   their rows and what those say, wherever the first was cut.
-- Only one watcher goes on, even if `status/` is cleared.
+- Only one watcher goes on, even if `status/` is cleared. If the lab's folder is renamed or replaced at
+  any point in a pass, nothing is written in the new one, and the old ledger learns nothing from it.
 - A ledger from before checks could lack a trial keeps its assignments and its failed checks. One from
   before plans keeps its assignments, and its sessions get their starts from their files. One from before
   `ends_session` keeps its assignments, and its sessions get their marks from their files.

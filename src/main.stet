@@ -5,8 +5,9 @@ import json
 import sockets
 import system
 import tasks
+import ./lab_folder { LabFolder }
 import ./lab_lock { LabLock }
-import ./status_folder { DamagedLedger, StatusFolder }
+import ./status_folder { DamagedLedger }
 import ./study
 import ./watcher { Watcher }
 
@@ -22,8 +23,10 @@ fn report(exit_code: u8, message: Str) -> u8 {
   io.report(exit_code, "next-condition: {system.unquoted_line(message)}")
 }
 
-fn run(lab: Path, is_once: Bool) -> u8 {
-  design = study.parse(io.read("{lab}/study.json")) catch e {
+fn run(path: Path, is_once: Bool) -> u8 {
+  study_file: Path = "{path}/study.json"
+  lab = LabFolder.open(path) catch e { return report(2, "{io.error(study_file, e.reason)}") }
+  design = study.parse(io.read(study_file)) catch e {
     return match e {
       io.Error(cause) => report(2, "{cause}")
       json.Error(cause) => report(2, "study.json: {cause}")
@@ -31,11 +34,11 @@ fn run(lab: Path, is_once: Bool) -> u8 {
   }
 
   var lock = LabLock.acquire(lab)
-  var keeper = Watcher.new(lab, design, StatusFolder.create(lab)) catch DamagedLedger { reason } {
+  var keeper = Watcher.new(lab, design) catch DamagedLedger { reason } {
     return report(1, "status/ledger.json is damaged: {reason}")
   }
 
-  if is_once { io.write_stdout(keeper.pass()) } else { keeper.run(lab, edit lock) }
+  if is_once { io.write_stdout(keeper.pass()) } else { keeper.run(edit lock) }
   0
 }
 

@@ -1061,8 +1061,8 @@ test "whenever in a pass the folder is taken away or replaced, the two labs stay
     _ = once()
     finish("ann", "A", 200.0)
 
-    // The first operations come before the watcher has started in any folder.
-    (operation, is_replaced) = (each(4..=160), each(false, true))
+    // Before its first operation, the watcher hasn't started in any folder.
+    (operation, is_replaced) = (each(2..=160), each(false, true))
     (_, swap) = sim.pause_at_file_operation(
       operation,
       1m,

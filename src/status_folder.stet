@@ -2,6 +2,7 @@
 // so a reader never sees half of one.
 import io
 import json { Json }
+import ./lab_folder { LabFolder }
 import ./ledger { Ledger }
 import ./plan { Progress }
 
@@ -9,7 +10,7 @@ import ./plan { Progress }
 data Offer is Json { ticket: Text, version: Text }
 
 pub type StatusFolder {
-  top: Path,
+  pub readonly lab: LabFolder,
   // The ledger as this process last saved it. That the file reads the same isn't enough, since an
   // interrupted save may not have reached the disk.
   saved: Text? = none,
@@ -17,33 +18,35 @@ pub type StatusFolder {
 
 pub data DamagedLedger { reason: Text }
 
-pub fn StatusFolder.create(lab: Path) -> StatusFolder {
-  top: Path = "{lab}/status"
-  io.make_folders(top)
-  StatusFolder { top }
-}
+pub fn StatusFolder.new(take lab: LabFolder) -> StatusFolder { StatusFolder { lab } }
 
-fn StatusFolder.ledger_file(self) -> Path { "{@top}/ledger.json" }
-fn StatusFolder.next(self) -> Path { "{@top}/next" }
+const ledger_file = "ledger.json"
 
 pub fn StatusFolder.load(self) -> Ledger {
-  contents = io.read(@ledger_file()) catch io.Error { reason: :missing, .. } { return Ledger {} }
+  top = @lab.open_status()
+  contents = top.read(ledger_file) catch io.Error { reason: :missing, .. } { return Ledger {} }
   json.decode_saved<Ledger>(contents) catch e { fail DamagedLedger { reason: "{e}" } }
 }
 
-// Makes this the state that a restart begins with.
+// Makes this the state that a restart begins with. Fails if the lab's folder is no longer at its
+// path, so nothing that was just read from another is kept.
 pub fn StatusFolder.commit(edit self, state: Ledger) {
-  // Used tickets go first, since removing them works even when the disk is full.
-  io.make_folders(@next())
-  @withdraw_all_but(offers_of(state))
+  top = @lab.open_status()
 
-  // A run that was killed may have changed next/ without syncing it.
-  if @saved is none { io.sync(@next()) }
+  // Used tickets go first, since removing them works even when the disk is full.
+  top.make_folders("next")
+  withdraw_all_but(top, offers_of(state))
+
+  // A run that was killed may have made status/ or changed next/ without syncing it.
+  if @saved is none {
+    @lab.sync()
+    top.sync("next")
+  }
 
   encoded = json.encode(state)
-  if @saved == encoded and io.exists(@ledger_file()) { return }
+  if @saved == encoded and top.exists(ledger_file) { return }
   @saved = none
-  io.save(@ledger_file(), encoded)
+  top.save(ledger_file, encoded)
   @saved = encoded
 }
 
@@ -56,19 +59,21 @@ pub fn StatusFolder.publish(
   sessions_csv: [u8],
   tally: Str,
 ) {
-  for name, offer in offers_of(state) { save_if_different("{@next()}/{name}", offer) }
-  @show_progress(progress)
-  save_if_different("{@top}/sessions.csv", sessions_csv)
-  save_if_different("{@top}/tally.txt", tally)
+  top = @lab.open_status()
+  for name, offer in offers_of(state) { save_if_different(top, "next/{name}", offer) }
+  show_progress(top, progress)
+  save_if_different(top, "sessions.csv", sessions_csv)
+  save_if_different(top, "tally.txt", tally)
 }
 
-fn StatusFolder.show_progress(self, progress: Progress?) {
-  file: Path = "{@top}/plan.json"
+fn show_progress(top: io.Folder, progress: Progress?) {
+  file = "plan.json"
   if progress is some(one) {
     // json.encode would put an i128 in quotes.
-    save_if_different(file, "\{\"state\":\"{one.state.name}\",\"to_seat\":{one.total_to_seat()}}\n")
-  } else if io.exists(file) {
-    io.remove(file)
+    text = "\{\"state\":\"{one.state.name}\",\"to_seat\":{one.total_to_seat()}}\n"
+    save_if_different(top, file, text)
+  } else if top.exists(file) {
+    top.remove(file)
   }
 }
 
@@ -79,18 +84,18 @@ fn offers_of(state: Ledger) -> Map<Text, Text> {
   })
 }
 
-fn StatusFolder.withdraw_all_but(self, offers: Map<Text, Text>) {
-  for name in io.list_names(@next()) {
-    file: Path = "{@next()}/{name}"
-    is_current = offers.get(name) is some(offer) and holds(file, offer)
-    if name.ends_with(".json") and not is_current { io.remove(file) }
+fn withdraw_all_but(top: io.Folder, offers: Map<Text, Text>) {
+  for name in top.list_names("next") {
+    file = "next/{name}"
+    is_current = offers.get(name) is some(offer) and holds(top, file, offer)
+    if name.ends_with(".json") and not is_current { top.remove(file) }
   }
 }
 
-fn save_if_different(file: Path, contents: [u8]) {
-  if not holds(file, contents) { io.save(file, contents) }
+fn save_if_different(top: io.Folder, file: Str, contents: [u8]) {
+  if not holds(top, file, contents) { top.save(file, contents) }
 }
 
-fn holds(file: Path, contents: [u8]) -> Bool {
-  (io.read(file) == contents) catch io.Error { reason: :missing, .. } { false }
+fn holds(top: io.Folder, file: Str, contents: [u8]) -> Bool {
+  (top.read(file) == contents) catch io.Error { reason: :missing, .. } { false }
 }

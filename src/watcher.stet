@@ -2,6 +2,7 @@
 import io
 import system
 import tasks
+import ./lab_folder { LabFolder }
 import ./lab_lock { LabLock }
 import ./ledger { Ledger }
 import ./plan
@@ -20,9 +21,11 @@ pub type Watcher {
   logged_plan_state: plan.State? = none,
 }
 
-pub fn Watcher.new(lab: Path, take design: Study, take status: StatusFolder) -> Watcher {
+pub fn Watcher.new(take lab: LabFolder, take design: Study) -> Watcher {
+  scanner = Scanner.new(lab.path)
+  status = StatusFolder.new(lab)
   state = status.load()
-  Watcher { design, scanner: Scanner.new(lab), status, state }
+  Watcher { design, scanner, status, state }
 }
 
 // Looks at the files once, and returns the tally.
@@ -54,19 +57,19 @@ pub fn Watcher.pass(edit self) -> Text {
   text
 }
 
-// Makes passes until the task is canceled, or another watcher has the lab. Only the first pass may
-// fail, since that usually means a mistake in setting up. Later trouble, such as a full disk, is
-// logged and waited out.
-pub fn Watcher.run(edit self, lab: Path, edit lock: LabLock) {
+// Makes passes until the task is canceled, another watcher has the lab, or another folder has its
+// path. Only the first pass may fail, since that usually means a mistake in setting up. Later
+// trouble, such as a full disk, is logged and waited out.
+pub fn Watcher.run(edit self, edit lock: LabLock) {
   // The watch begins before the first pass, so that no change falls between them.
-  var wakeups = Wakeups.start(lab), trouble: Text? = none
+  var wakeups = Wakeups.start(@status.lab.path), trouble: Text? = none
   @pass_and_log()
 
   loop {
     wakeups.wait()
     if tasks.is_canceled() { return }
     {
-      lock.renew()
+      lock.renew(@status.lab)
       @pass_and_log()
     } catch io.Error(e) {
       if tasks.is_canceled() { return }

@@ -112,7 +112,7 @@ type Change =
 
 fn start_watcher(plan: Positive?) -> Watcher {
   design = Study { ..small_study(), planned_per_version: plan }
-  Watcher.new("lab", design, StatusFolder.create("lab"))
+  Watcher.new(LabFolder.open("lab"), design)
 }
 
 fn Lab.open(plan: Positive?) -> Lab {

@@ -76,3 +76,21 @@ kill -TERM "$watcher"
 code=0
 wait "$watcher" || code=$?
 [ "$code" = 143 ] || fail "expected the exit code 143, but got $code"
+
+# The lab is renamed under a watcher, and back, and then deleted and made again.
+start
+await '^  ann .*: excluded'
+sleep 1
+mv lab pilot
+sleep 3
+[ ! -e lab ] || fail "the watcher made its folder again"
+mv pilot lab
+mv lab/excluded/ann* lab/data/ann.csv
+await '^  ann .*: complete'
+mv lab pilot
+rm -r pilot
+mkdir lab
+code=0
+wait "$watcher" || code=$?
+[ "$code" = 1 ] && grep -q 'folder was replaced' log || fail "expected the watcher to give up"
+[ -z "$(ls lab)" ] || fail "the watcher wrote in another folder"
