@@ -1082,3 +1082,68 @@ test "whenever in a pass the folder is taken away or replaced, the two labs stay
     expect read_file("pilot/status/ledger.json")?.contains("newcomer") == false
   })
 }
+
+const failing_ann = "H\nann,b1,t1,A,100,,\nann,b1,t1,A,101,1,fail\nann,b1,t1,A,102,2,\n"
+const real_ann = "H\nann,b1,t2,A,900,,\nann,b1,t2,A,901,1,\nann,b1,t2,A,902,2,\n"
+const failed_ann = "ann,A,failed,2,1,1970-01-01T00:01:40Z,no"
+
+fn with_two_anns(scene: fn()) {
+  in_two_trial_lab(plan: "1", () => {
+    write_data("a.csv", failing_ann)
+    write_data("b.csv", real_ann)
+    finish("cat", "A", 500.0, ticket: "t3")
+    expect once().contains("session ann has 2 tickets") and listed()[0] == failed_ann
+    scene()
+  })
+}
+
+fn tally_a_minute_later() -> Text {
+  _ = once()
+  wait(61s)
+  once()
+}
+
+test "mending a shared ID gives each person their own checks and start" {
+  with_two_anns(() => {
+    before = offers()
+    is_watching = each(false, true)
+    if is_watching { _ = start_watching() }
+    write_data("a.csv", failing_ann.replace("ann", "ann2"))
+    if is_watching { wait(61s) } else { _ = tally_a_minute_later() }
+
+    expect not tally_has("Problems") and offers() == before
+    expect listed() == [
+      "ann,A,complete,2,0,1970-01-01T00:15:00Z,spare",
+      "ann2,A,failed,2,1,1970-01-01T00:01:40Z,no",
+      "cat,A,complete,2,0,1970-01-01T00:08:20Z,yes",
+    ]
+  })
+}
+
+test "deleting one of two people's files doesn't clear its failed check" {
+  with_two_anns(() => {
+    remove_file("lab/data/a.csv")
+    _ = tally_a_minute_later()
+    expect listed()[0] == failed_ann
+  })
+}
+
+test "someone who failed stays failed when the other person is given a new ID" {
+  with_two_anns(() => {
+    write_data("b.csv", real_ann.replace("ann", "ann2"))
+    _ = tally_a_minute_later()
+    expect listed()[..2] == [failed_ann, "ann2,A,complete,2,0,1970-01-01T00:15:00Z,spare"]
+  })
+}
+
+test "a mend clears the record once, and later failed checks are remembered" {
+  with_two_anns(() => {
+    write_data("a.csv", failing_ann.replace("ann", "ann2"))
+    _ = tally_a_minute_later()
+    for contents in [real_ann.replace("902,2,", "902,2,fail"), real_ann] {
+      write_data("b.csv", contents)
+      _ = tally_a_minute_later()
+      expect listed()[0] == "ann,A,failed,2,1,1970-01-01T00:15:00Z,no"
+    }
+  })
+}
