@@ -63,6 +63,7 @@ type Person {
   known: Known? = none,
   failed_checks: Set<Text> = Set(),  // all that were there to be seen at some pass
   times: Set<Moment> = Set(),        // likewise
+  tickets: Set<Text> = Set(),        // likewise
   exclusion_ended: Moment? = none,
 }
 
@@ -107,6 +108,7 @@ type Change =
   | delete
   | replace_with(other: u8)
   | edit_mark(row: u8)  // from no to yes, or back
+  | give_new_id         // to the rows of this file alone
 
 // The steps
 
@@ -304,8 +306,21 @@ fn Lab.change_file(edit self, index: Size, change: Change) {
       @files[index].rows[Int(row) % file.rows.size].flip_mark(file.owner)
       @files[index].write(@now)
     }
+    :give_new_id => {
+      // Someone who hasn't begun may come first, so that the file keeps its columns.
+      newcomer = Person { offer: @people[file.owner].offer, booth: @people[file.owner].booth }
+      if has_end_column(@people.size) != has_end_column(file.owner) { @people.push(newcomer) }
+      (file.owner, file.is_open) = (@people.size, false)
+      @people.push(newcomer)
+      for edit row in file.rows { row.give_to(file.owner) }
+      if edit file.torn is some((row, _)) { row.give_to(file.owner) }
+      file.write(@now)
+      @files[index] = file
+    }
   }
 }
+
+fn Row.give_to(edit self, who: Size) { @line = "p{who}{@line[@line.find_or_end(',')..]}" }
 
 fn Lab.move_file(edit self, index: Size, take moved: File) {
   if moved.folder().display() != @files[index].folder().display() {
@@ -344,15 +359,18 @@ fn File.shows_rows(self) -> Bool { not @is_locked and not @is_spoiled and @rows.
 
 fn places_of(files: [File]) -> Set<Text> { Set.of(files.map(file => file.folder().display())) }
 
-// `files` are those that can be read, and hold any of this person's rows.
-fn Person.notice(edit self, files: [File], locked: Set<Text>, now: Moment) {
+// `files` are those that can be read, and hold any of this person's rows. `in_use` has the tickets
+// in everyone's.
+fn Person.notice(edit self, files: [File], in_use: [Text], locked: Set<Text>, now: Moment) {
   places = places_of(files)
   unreadable = @known?.places.intersection(locked) else Set()
   rows = files.flat_map(file => copy file.rows)
   marks = trials_in(rows.filter(row => row.is_marked))
   is_excluded = files.any(file => file.is_excluded)
-  @failed_checks.extend(rows.filter(row => row.has_failed).map(check_name))
-  @times.extend(rows.map(row => row.time))
+  @remember(files)
+  is_mended = unreadable.is_empty()
+    and @tickets.size >= 2
+    and @tickets.any(ticket => in_use.has(ticket) and not tickets_in(files).has(ticket))
 
   if goes_beyond(rows, @known?.rows else []) {
     by_time = first_written(files, row => row.time.ms())
@@ -368,6 +386,7 @@ fn Person.notice(edit self, files: [File], locked: Set<Text>, now: Moment) {
       places: places.union(unreadable),
     }
 
+    if is_mended { @start_afresh(files) }
     return
   }
 
@@ -394,6 +413,20 @@ fn Person.notice(edit self, files: [File], locked: Set<Text>, now: Moment) {
       places,
     }
   }
+
+  if is_mended { @start_afresh(files) }
+}
+
+fn Person.remember(edit self, files: [File]) {
+  rows = files.flat_map(file => copy file.rows)
+  @failed_checks.extend(rows.filter(row => row.has_failed).map(check_name))
+  @times.extend(rows.map(row => row.time))
+  @tickets.extend(tickets_in(files))
+}
+
+fn Person.start_afresh(edit self, files: [File]) {
+  (@failed_checks, @times, @tickets) = (Set(), Set(), Set())
+  @remember(files)
 }
 
 fn Known.version(self) -> Text { @rows[0].offer.version }
@@ -442,7 +475,7 @@ fn Lab.pass(edit self) {
   for who, edit person in @people {
     files = readable.filter(file => file.owner == who)
     was_excluded = person.status(@now) == :excluded
-    person.notice(files, unknown, @now)
+    person.notice(files, tickets_in(readable), unknown, @now)
     status = person.status(@now)
     if was_excluded and status != :excluded { person.exclusion_ended = @now }
     expect excluded_until(shown, "p{who}")
@@ -505,13 +538,14 @@ fn Lab.is_spare(self, who: Size) -> Bool {
   size = @plan else return false
   me = @people[who]
   version = me.known?.version() else return false
+  if not me.has_completed(version, @now) { return false }
   var ahead = 0
   for index, other in @people {
     if not other.has_completed(version, @now) { continue }
     if (other.start(), "p{index}") < (me.start(), "p{who}") { ahead += 1 }
   }
 
-  me.has_completed(version, @now) and ahead >= size
+  ahead >= size
 }
 
 fn Lab.check_sample(self, shown: Str) {
@@ -520,7 +554,7 @@ fn Lab.check_sample(self, shown: Str) {
     (some(known), some(status)) = (person.known, person.status(@now)) else continue
     versions = Set.of(known.rows.map(row => copy row.offer.version)).keys().sorted().join(" and ")
     counts = "{trials_in(known.rows).size},{person.failed_checks.size}"
-    start = "{person.start()}".first_bytes(19) + "Z"
+    start = if person.times.is_empty() { "" } else { "{person.start()}".first_bytes(19) + "Z" }
     place = if @is_spare(who) { "spare" } else if status == :complete { "yes" } else { "no" }
     rows.push("p{who},{versions},{status.name},{counts},{start},{place}\n")
     expect shown.lines().any(line => line.starts_with("  p{who} (") and line.contains("; spare ["))
@@ -662,6 +696,28 @@ fn day_of_early_ends(seed: Int, length: Size) -> List<Step> {
 test "the watcher agrees with the model when sessions end early" (seed: Int) {
   set_time_limit(120s)
   _ = lab_after(day_of_early_ends(seed, 25), plan: Positive.of(seed.floor_mod(3)))
+}
+
+// People share IDs and fail checks, and the staff give files new IDs, rightly or not.
+fn day_of_mends(seed: Int, length: Size) -> List<Step> {
+  var rng = random.new(seed), steps = List<Step>()
+  for step in busy_day(seed, length) {
+    steps.push(step)
+    (person, a, b) = (u8(rng.below(4)), u8(rng.below(256)), u8(rng.below(256)))
+    match rng.below(12) {
+      0..=2 => steps.push(:reuse_id(person, a))
+      3 => steps.push(:answer(person, 7, 0))
+      4..=6 => steps.push(:change_file(b, :give_new_id))
+      else => {}
+    }
+  }
+
+  steps
+}
+
+test "the watcher agrees with the model when shared IDs are mended" (seed: Int) {
+  set_time_limit(120s)
+  _ = lab_after(day_of_mends(seed, 20), plan: Positive.of(seed.floor_mod(4)))
 }
 
 fn ledger_after(steps: [Step]) -> Ledger? {
