@@ -64,12 +64,14 @@
 - A header with two `ends_session` columns is refused, as with any column that the watcher reads.
 - An end mark past the study's last trial changes nothing. One that's added to an old row counts at
   once, even while the old record stands, but it isn't a sign of life or a resumption.
-- A failed check stays on a session's record, even if the trial is repeated or the file is edited. To
-  rescore, stop the watcher and delete status/ledger.json, which also drops the waiting assignments,
-  the list of past ones, the times of lifted exclusions and any start whose row is gone.
-- A session's start is by its booth's clock, and can only move earlier. Rows in excluded/ count, and
-  correcting a time that was too early changes nothing until you rescore. That goes for a torn row too, if
-  it was taken for that session's for a while.
+- A failed check stays on a session's record, even if the trial is repeated or the file is edited, unless
+  a shared ID is mended.
+- A mend is known by a ticket that's now under any other ID, even one that's excluded or always had it. It
+  counts when the session's record is next taken from its files, so it waits if rows were lost. The session
+  then forgets all tickets but those in its files. If it has no rows left, it has no start or failed check.
+- A session's start is by its booth's clock, and only a mend moves it later. Rows in excluded/ count,
+  and correcting a time that was too early changes nothing until you rescore. That goes for a torn row too,
+  if it was taken for that session's for a while.
 - Sessions from an older ledger whose files haven't been seen since have no start. They rank last, by ID.
 - In status/sessions.csv, `trials` counts different trial numbers, even those past the study's last. An
   ID has the bytes that it has in the trial files, even if they aren't UTF-8 or look like a formula.

@@ -88,6 +88,16 @@ tickets, and it isn't excluded, the tally's Problems has a line like this until 
 
 An empty ticket isn't one.
 
+**To mend a shared ID,** give one of the two a new ID in all of their rows, copies included, and leave
+the tickets as they are. Once that ticket has left the session's files and is under the new ID, the session
+takes its failed checks and its start afresh from its files. That happens once, within a minute, but not
+while one of its files can't be read. Waiting assignments stay. Just deleting the other's file clears nothing.
+
+A mend with no such ticket needs a rescore: the tickets were empty or the same, or no pass of this version
+of the program saw the shared ID. **To rescore,** stop the watcher and delete `status/ledger.json`. That also
+drops the waiting assignments, the list of past ones, the times of lifted exclusions, and any failed check
+or start whose row is gone.
+
 A file may hold many sessions, and moving it to `excluded/` excludes them all. To exclude just one, put
 a file there that has the header and any of that session's rows.
 
@@ -128,11 +138,11 @@ status/sessions.csv lists the tally's sessions, in the same order:
     session,version,verdict,trials,failed_checks,started,sample
     ann,A,complete,40,0,2027-01-09T14:30:00Z,yes
 
-`trials` is the number done. `started` is the earliest time that the session's valid rows have ever shown.
-Each pass ranks every version's complete sessions by that, to the microsecond, and then by ID, so ending
-early makes no difference. `sample` is `yes` for the first of them, up to the plan, `spare` for the rest,
-and `no` for a session that isn't complete. With no plan, every complete session is `yes`. A spare still
-counts in the totals, and the tally notes it as `spare`.
+`trials` is the number done. `started` is the earliest time that the session's valid rows have ever shown,
+or have since its ID was mended. Each pass ranks every version's complete sessions by that, to the
+microsecond, and then by ID, so ending early makes no difference. `sample` is `yes` for the first of them,
+up to the plan, `spare` for the rest, and `no` for a session that isn't complete. With no plan, every
+complete session is `yes`. A spare still counts in the totals, and the tally notes it as `spare`.
 
 ## Limits
 
@@ -212,8 +222,8 @@ the rules below:
 - A version's sample has as many of its complete sessions as the plan allows, and nobody else. Each of
   them is ahead of every spare, by start and then by ID, and those with no start are last. So among
   complete sessions, ending early gives nobody a better or worse place.
-- A session's start is the earliest of the one in the ledger and those that its files show. A row can
-  only make its own session's start earlier, and leaves it no later than that row's time.
+- Apart from a mend, a session's start is the earliest of the one in the ledger and those that its files
+  show. A row can only make its own session's start earlier, and leaves it no later than that row's time.
 
 **Outcomes** (src/outcomes.stet)
 - If two sets of files differ only in the cells of the lab's own columns, then with the same luck a
@@ -241,8 +251,11 @@ the rules below:
 - When a session's files bring a later time or more trials, every file can be read, and nothing is
   against it, it's complete if they have every trial that's owed, and otherwise running if those rows
   are recent. It counts for the version that they name. Dating a row is only tested.
-- Nobody is complete whose files show an exclusion, or have ever shown too many failed checks, numbered
-  or not. A valid row has failed a check exactly when its `attention` cell says `fail`.
+- Nobody is complete whose files show an exclusion, or whose files and record have too many failed checks,
+  numbered or not. A valid row has failed a check exactly when its `attention` cell says `fail`.
+- A record forgets no failed check or ticket, except in a mend: it has shown two tickets, one has left its
+  files and is under another ID, and its files can all be read. It then has just the failed checks, tickets
+  and start that its files show, once it has waited at most a minute for lost rows.
 - Nobody is complete unless their files show every trial that's owed, or their record already did.
 - A valid row is marked exactly when its `ends_session` cell says `yes`, and then it has a trial. A
   session's lowest mark counts from the pass that finds it.
@@ -259,8 +272,8 @@ the rules below:
 - A model lab runs the real watcher on a fake disk. At random, people sit down, share an ID, take
   checks between trials, skip trials, end early, tear rows, start over and resume in the other booth, whose
   clock is slow. Files are copied, renamed, touched, excluded, locked, spoiled, written over, taken away
-  and deleted, marks are edited, and the watcher is stopped and restarted, with another plan or none. After
-  each pass the verdicts, the reasons for being complete, the numbers of failed checks, the warnings about
+  and deleted, marks and IDs are edited, and the watcher is stopped and restarted, with another plan or none.
+  After each pass the verdicts, the reasons for being complete, the numbers of failed checks, the warnings about
   IDs, the times of lifted exclusions, the totals, the booths' files, plan.json and sessions.csv have to
   match the model's, and the scanner has to agree with one that remembers nothing.
 - Splitting a file into cells, whatever its answers hold, and what those cells mean.
@@ -271,7 +284,8 @@ the rules below:
   any point in a pass, nothing is written in the new one, and the old ledger learns nothing from it.
 - A ledger from before checks could lack a trial keeps its assignments and its failed checks. One from
   before plans keeps its assignments, and its sessions get their starts from their files. One from before
-  `ends_session` keeps its assignments, and its sessions get their marks from their files.
+  `ends_session` keeps its assignments, and its sessions get their marks from their files. One from before
+  mends keeps its assignments, failed checks and starts.
 - Tied versions have equal chances.
 - Assignments outlast kills, power cuts and a full disk, in simulation. There plan.json and sessions.csv
   stay whole, and are never behind the tally.

@@ -26,13 +26,66 @@ spec fn shows_all_owed(shown: Evidence, design: Study) -> Bool {
   }
 }
 
-// Nobody is complete whose files show an exclusion, or have ever shown too many failed checks. And
-// either the files have every trial that's owed, or the earlier record did.
+spec fn shows_ticket(seen: Evidence?, ticket: Text) -> Bool {
+  seen is some(shown) and shown.facts.tickets.has(ticket)
+}
+
+// The session has shown two tickets, and one of them has left its files for another ID's. And none
+// of its files is unreadable.
+spec fn may_start_afresh(id: Str, before: Session?, found: Findings) -> Bool {
+  known = before else return false
+  seen = found.sessions.get(id)
+  (every name in known.record.files { not found.is_unreadable(name) })
+    and any moved in known.record.tickets {
+      not shows_ticket(seen, moved)
+        and (any _, other in found.sessions { other.facts.tickets.has(moved) })
+        and (known.record.tickets.size > 1
+          or (seen is some(shown) and shown.facts.tickets.size > 0))
+    }
+}
+
+// The session remembers nothing but what its files show, not even the ticket that left.
+spec fn is_afresh(session: Session, seen: Evidence?) -> Bool {
+  Record { failed_checks, tickets, started, .. } = session.record
+  shown = seen else return failed_checks.is_empty() and tickets.is_empty() and started is none
+  failed_checks == shown.facts.failed_checks
+    and tickets == shown.facts.tickets
+    and started == shown.started
+}
+
+// No failed check or ticket that its files have ever shown is lost, and its start is the earliest.
+spec fn remembers(session: Session, before: Session?, seen: Evidence?) -> Bool {
+  Record { failed_checks, tickets, .. } = session.record
+  has_earliest_start(session, before, seen)
+    and (before is not some(known)
+      or (failed_checks.has_all(known.record.failed_checks)
+        and tickets.has_all(known.record.tickets)))
+    and (seen is not some(shown) or tickets.has_all(shown.facts.tickets))
+}
+
+// Only a mend makes a session forget, and a mend waits less than a minute for lost rows.
+spec fn is_own_record(
+  session: Session,
+  id: Str,
+  before: Session?,
+  found: Findings,
+  now: Moment,
+) -> Bool {
+  opaque
+
+  seen = found.sessions.get(id)
+  if not may_start_afresh(id, before, found) { return remembers(session, before, seen) }
+  since = min(before?.doubted_since else now, now)
+  is_afresh(session, seen)
+    or (remembers(session, before, seen) and session.doubted_since == since and now - since < 1m)
+}
+
+// Nobody is complete whose files show an exclusion, or whose files and record have too many failed
+// checks. And either the files have every trial that's owed, or the earlier record did.
 spec fn is_earned(session: Session, before: Session?, seen: Evidence?, design: Study) -> Bool {
   opaque
 
   failed = session.record.failed_checks
-  if before is some(known) and not failed.has_all(known.record.failed_checks) { return false }
   if seen is some(shown) and not failed.has_all(shown.facts.failed_checks) { return false }
   if session.status != :complete { return true }
 
@@ -90,7 +143,6 @@ spec fn is_let_off(session: Session, shown: Evidence) -> Bool {
   every mark in shown.facts.end_marks { session.record.end_mark is some(end) and end <= mark }
 }
 
-// A session's start is the earliest that its files have ever shown.
 spec fn has_earliest_start(session: Session, before: Session?, seen: Evidence?) -> Bool {
   known = before?.record.started
   shown = seen else return session.record.started == known
@@ -116,7 +168,7 @@ pub fn Ledger.update(edit self, found: Findings, design: Study, now: Moment) {
   }
 
   claim every id, session in @sessions {
-    has_earliest_start(session, (old @sessions).get(id), found.sessions.get(id))
+    is_own_record(session, id, (old @sessions).get(id), found, now)
   }
 
   // A mark counts in the pass that finds it, even if it was added to an old row.
@@ -213,7 +265,7 @@ fn follow_sessions(edit all: Map<Text, Session>, found: Findings, design: Study,
 pub fn followed(id: Str, known: Session, found: Findings, design: Study, now: Moment) -> Session {
   claim result.status == result.record.judge(design, now)
   claim is_earned(result, known, found.sessions.get(id), design)
-  claim has_earliest_start(result, known, found.sessions.get(id))
+  claim is_own_record(result, id, known, found, now)
   claim if found.sessions.get(id) is some(seen) { is_let_off(result, seen) }
   claim if found.sessions.get(id) is some(seen) and found.unreadable.is_empty() {
     is_credited(result, known, seen, design, now)
@@ -235,6 +287,7 @@ pub fn followed(id: Str, known: Session, found: Findings, design: Study, now: Mo
   sighting = Sighting {
     record: found.sessions.get(id).map(seen => Record.of(seen)),
     unreadable_files: known.record.files.filter(name => found.is_unreadable(name)),
+    is_mended: is_mended(id, known.record, found),
   }
 
   var session = copy known
@@ -242,10 +295,17 @@ pub fn followed(id: Str, known: Session, found: Findings, design: Study, now: Mo
   session
 }
 
+// Returns true if a session has shown two tickets, and one of them is now only under other IDs.
+fn is_mended(id: Str, known: Record, found: Findings) -> Bool {
+  shown = found.sessions.get(id)?.facts.tickets else Set()
+  (known.tickets.size > 1 or not shown.is_empty())
+    and known.tickets.any(ticket => not shown.has(ticket) and user_of(ticket, found) is not none)
+}
+
 pub fn first_seen(seen: Evidence, design: Study, now: Moment) -> Session {
   claim result.status == result.record.judge(design, now)
   claim is_earned(result, none, seen, design)
-  claim has_earliest_start(result, none, seen)
+  claim remembers(result, none, seen)
   claim is_let_off(result, seen)
   claim is_credited(result, none, seen, design, now)
 

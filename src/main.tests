@@ -1,4 +1,5 @@
 // These tests run the real main on a simulated machine.
+import file_details
 import sim
 import server/scenarios {
   CommandResult, HostProcess, becomes_true, main_host, read_file, read_file_bytes, remove_file,
@@ -1145,5 +1146,50 @@ test "a mend clears the record once, and later failed checks are remembered" {
       _ = tally_a_minute_later()
       expect listed()[0] == "ann,A,failed,2,1,1970-01-01T00:15:00Z,no"
     }
+  })
+}
+
+fn set_mode(path: Path, mode: u16) {
+  main_host().run_function(() => file_details.chmod(path, mode))
+}
+
+test "a mend waits while one of the session's files can't be read" {
+  with_two_anns(() => {
+    write_data("a.csv", failing_ann.replace("ann", "ann2"))
+    write_data("c.csv", real_ann)
+    set_mode("lab/data/b.csv", 0)
+    expect tally_a_minute_later().contains("data/b.csv: can't be read")
+      and listed()[0] == failed_ann
+
+    set_mode("lab/data/b.csv", 0o644)
+    _ = tally_a_minute_later()
+    expect listed()[0] == "ann,A,complete,2,0,1970-01-01T00:15:00Z,spare"
+  })
+}
+
+test "a mend doesn't clear someone's own failed check while their file is briefly away" {
+  with_two_anns(() => {
+    write_data("b.csv", real_ann.replace("ann", "ann2"))
+    remove_file("lab/data/a.csv")
+    _ = once()
+    expect listed()[0] == failed_ann
+
+    write_data("a.csv", failing_ann)
+    _ = tally_a_minute_later()
+    expect listed()[0] == failed_ann
+  })
+}
+
+// The program wrote this when two people were `ann`, and before it remembered tickets.
+const ticketless_ledger = `{"sessions":{"ann":{"record":{"stet_version":2,"versions":["A"],"booth":"b1","trial_count":2,"first_missing_trial":3,"failed_checks":[{"in_trial":1}],"newest_row":"1970-01-01T00:15:02.000Z","last_heard":"2027-01-09T14:16:37.285635Z","files":["data/a.csv","data/b.csv"],"is_excluded":false,"is_missing":false,"started":"1970-01-01T00:01:40.000Z"},"status":"failed","was_resumed":false}},"reserved":[{"ticket":"b1-5d24471133093f0a","booth":"b1","version":"B","drawn":"2027-01-09T14:16:37.295530Z","totals":{"A":0,"B":0}},{"ticket":"b2-3a3a32143e8dbcb7","booth":"b2","version":"A","drawn":"2027-01-09T14:16:37.295530Z","totals":{"A":0,"B":1}}],"closed":[]}`
+
+test "a ledger from before tickets were remembered keeps its failed checks and starts" {
+  in_two_trial_lab(plan: "1", () => {
+    write_file("lab/status/ledger.json", ticketless_ledger)
+    write_data("b.csv", real_ann)
+    _ = tally_a_minute_later()
+    expect listed() == [failed_ann]
+    expect offers().map(offer => offer?.ticket else "")
+      == ["b1-5d24471133093f0a", "b2-3a3a32143e8dbcb7", ""]
   })
 }

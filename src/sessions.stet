@@ -26,8 +26,9 @@ pub data Record {
   files: List<Text>,
   is_excluded: Bool,
   is_missing: Bool = false,
-  started: Moment? = none,  // An older ledger has none, until the session's rows are seen again.
-  end_mark: Int? = none,    // the lowest trial that its booth marked as the last
+  started: Moment? = none,     // An older ledger has none, until the session's rows are seen again.
+  end_mark: Int? = none,       // the lowest trial that its booth marked as the last
+  tickets: Set<Text> = Set(),  // all that it has shown, since its ID was last mended
 }
 
 pub Record is Json {
@@ -74,7 +75,7 @@ pub fn Record.of(seen: Evidence) -> Record {
 
   claim result.versions.size == seen.facts.versions.size
   claim result.failed_checks == seen.facts.failed_checks and result.is_excluded == seen.is_excluded
-  claim result.started == seen.started
+  claim result.started == seen.started and result.tickets == seen.facts.tickets
   claim if result.end_mark is some(end) {
     seen.facts.end_marks.has(end) and every mark in seen.facts.end_marks { end <= mark }
   } else {
@@ -94,6 +95,7 @@ pub fn Record.of(seen: Evidence) -> Record {
     is_excluded: seen.is_excluded,
     started: seen.started,
     end_mark: seen.facts.end_marks.keys().min(),
+    tickets: seen.facts.tickets,
   }
 }
 
@@ -172,13 +174,20 @@ pub fn Session.is_complete_in(self, version: Str) -> Bool {
 }
 
 // What a pass over the files found of a session that's already known.
-pub data Sighting { record: Record?, unreadable_files: List<Text> = [] }
+pub data Sighting {
+  record: Record?,
+  unreadable_files: List<Text> = [],
+  is_mended: Bool = false,  // Someone who shared its ID has been given another.
+}
 
 pub fn Session.follow(edit self, sighting: Sighting, design: Study, now: Moment) {
   claim @status == @record.judge(design, now)
 
-  // A failed check is recorded at once, and starting over in a new file doesn't undo it.
-  claim every check: Check {
+  // A failed check is recorded at once, and starting over in a new file doesn't undo it. Only a
+  // mend does, and only while every file can be read.
+  spec may_forget = sighting.is_mended and sighting.unreadable_files.is_empty()
+  spec shown_checks = sighting.record?.failed_checks else Set()
+  claim (may_forget and @record.failed_checks == shown_checks) or every check: Check {
     @record.failed_checks.has(check)
       == ((old @record.failed_checks).has(check)
         or (sighting.record is some(seen) and seen.failed_checks.has(check)))
@@ -213,9 +222,13 @@ pub fn Session.follow(edit self, sighting: Sighting, design: Study, now: Moment)
   is_all_read = sighting.unreadable_files.is_empty()
   if sighting.record is some(seen) and seen.has_more_than(@record) {
     if @status == :abandoned { @was_resumed = true }
+    if sighting.is_mended and is_all_read { @record.forget() }
     @adopt(seen)
     if was_excluded and not is_all_read { @record.is_excluded = true }
   } else if is_all_read and not @awaits_lost_rows(sighting.record, now) {
+    // A mend waits for lost rows too, or a file that's half rewritten would clear a true failure.
+    if sighting.is_mended { @record.forget() }
+
     // Nothing is new, so the files' dates are ignored. A copy or a `touch` revives or moves nobody.
     match sighting.record {
       some(seen) => @adopt(Record { ..seen, booth: @record.booth, last_heard: @record.last_heard })
@@ -224,8 +237,7 @@ pub fn Session.follow(edit self, sighting: Sighting, design: Study, now: Moment)
   } else if sighting.record is some(seen) {
     // The old record stands, but neither what counts against the session nor a new mark waits.
     if seen.is_excluded { @record.is_excluded = true }
-    @record.failed_checks.add_all(seen.failed_checks)
-    @record.started = earlier(@record.started, seen.started)
+    @record.remember(seen)
     if seen.ends_before(@record) { @record.end_mark = seen.end_mark }
     @record.add_files(seen.files)
   }
@@ -241,6 +253,15 @@ pub fn Session.follow(edit self, sighting: Sighting, design: Study, now: Moment)
 fn Record.add_files(edit self, names: [Text]) {
   for name in names { @files.push_unique(name) }
 }
+
+// These outlast the rows that showed them.
+fn Record.remember(edit self, other: Record) {
+  @failed_checks.add_all(other.failed_checks)
+  @tickets.add_all(other.tickets)
+  @started = earlier(@started, other.started)
+}
+
+fn Record.forget(edit self) { (@failed_checks, @tickets, @started) = (Set(), Set(), none) }
 
 fn earlier(a: Moment?, b: Moment?) -> Moment? {
   if a is some(first) and b is some(second) { min(first, second) } else { a else b }
@@ -268,7 +289,7 @@ fn Session.awaits_lost_rows(edit self, seen: Record?, now: Moment) -> Bool {
 }
 
 fn Session.adopt(edit self, seen: Record) {
-  failed_checks = @record.failed_checks.union(seen.failed_checks)
-  @record = Record { ..seen, failed_checks, started: earlier(@record.started, seen.started) }
+  before = replace(edit @record, seen)
+  @record.remember(before)
   @doubted_since = none
 }
