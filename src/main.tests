@@ -1193,3 +1193,20 @@ test "a ledger from before tickets were remembered keeps its failed checks and s
       == ["b1-5d24471133093f0a", "b2-3a3a32143e8dbcb7", ""]
   })
 }
+
+test "moving an old file doesn't put someone back in the booth that she left" {
+  in_five_trial_lab(() => {
+    first_try = file_after(3, "ann", "A", 100.0, ticket: "t1")
+    write_data("a.csv", first_try)
+    _ = once()
+    wait(5s)
+    write_data("b.csv", "H\nann,b2,t1,A,900,,\nann,b2,t1,A,901,1,\n")
+    wait(5s)
+    write_data("c.csv", first_try)
+    remove_file("lab/data/a.csv")
+
+    tally = once()
+    expect tally.contains("ann (A, b2): running, counted: 3 of 5 trials;")
+    expect tally.contains("b1: free, next is") and tally.contains("b2: in use by ann")
+  })
+}
