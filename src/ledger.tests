@@ -63,3 +63,58 @@ test "a session is timed from its own last row, however files are shared" (turns
     expect if layout is :all_in_one { heard >= written } else { heard == written }
   }
 }
+
+// Ann writes one row, and before the next pass the staff may move files that she has left.
+data Beat { row: NextRow, chores: List<Chore>, is_after_a_pause: Bool }
+type NextRow = trial | resume | start_over    // The last two are in the other booth.
+data Chore { file: u8, takes_it_away: Bool }  // If not, it's moved or put back, and is dated anew.
+data Stay { booth: Text, lines: Text = "", date: Moment, is_away: Bool = false }
+
+// Returns her booth after each pass, as the ledger has it and as it really is.
+fn booths_after(beats: [Beat], error_of_b2: Duration) -> List<(Text, Text)> {
+  design = Study { ..small_study(), trials: 1000 }
+  var ledger = Ledger {}, now = at(100h), trial = 0, booths = List<(Text, Text)>()
+  var stays: List<Stay> = [Stay { booth: "b1", date: now }]
+  for Beat { row, chores, is_after_a_pause } in beats {
+    now += if is_after_a_pause { 2m } else { 1s }
+    if row is not :trial {
+      stays.push(Stay { booth: "b{stays.size % 2 + 1}", date: now })
+    }
+
+    if row is :start_over { trial = 0 }
+    if row is :trial { trial += 1 }
+
+    current = stays.size - 1
+    booth = copy stays[current].booth
+    time = if booth == "b2" { now + error_of_b2 } else { now }
+    stays[current].lines.add(
+      "ann,{booth},t1,A,{time},{if row is :trial { "{trial}" } else { "" }},\n"
+    )
+    stays[current].date = now
+
+    now += 1s
+    for chore in chores.first_items(if current > 0 { 2 } else { 0 }) {
+      edit left = stays[Int(chore.file) % current]
+      (left.date, left.is_away) = (now, chore.takes_it_away)
+    }
+
+    files = stays.filter(stay => not stay.is_away).map(stay => file_of("a", stay.lines, stay.date))
+    ledger.update(Findings.of(files, []), design, now)
+    booths.push((ledger.sessions["ann"].record.booth, booth))
+  }
+
+  booths
+}
+
+test "however her old files are moved, someone is in the booth of her last row" (
+  beats: List<Beat>,
+) {
+  for (believed, actual) in booths_after(beats, 0s) { expect believed == actual }
+}
+
+test "moving old files makes no difference in a booth whose clock is slow" (beats: List<Beat>) {
+  moved =
+    beats.map(beat => Beat { ..beat, chores: beat.chores.filter(one => not one.takes_it_away) })
+  unmoved = beats.map(beat => Beat { ..beat, chores: [] })
+  expect booths_after(moved, -5h) == booths_after(unmoved, -5h)
+}
