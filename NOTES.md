@@ -47,7 +47,9 @@
   other sessions' rows from the same booth follow in that file, the time that they took is added.
 - The newest row is the one with the latest time, or the one with the highest trial if its file is
   newer. So in a booth whose clock is behind, a resumed session is noticed at its first further trial.
-  Only a new row changes a session's booth.
+- Only a new row changes a session's booth. If just one of those two rows is new, it decides the booth and
+  the quiet spell, unless it's the highest trial and its file is dated before the session was last heard
+  from. If neither is, as when a gap is filled or a file comes back, the booth stays.
 - A row counts only once its line has ended. A file may have several headers, and a row is read only by
   the last one above it, even if an earlier one would fit.
 - A line that isn't a valid row is taken for a header if it names four of the seven required columns. A

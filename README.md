@@ -179,6 +179,9 @@ complete session is `yes`. A spare still counts in the totals, and the tally not
   Someone who resumes in a booth whose clock is behind can stay abandoned, and that booth free, until
   they pass their furthest trial. If files are dated too far in the past, nobody is running. The sample goes
   by the booths' clocks too, so a slow one puts its people ahead.
+- **Moving a file by copy and delete gives it a new date.** That doesn't change anyone's booth if a pass has
+  seen its rows. If none has, as while the watcher is stopped, it looks like a resumption in a slow booth,
+  and can put the person back there until their next row.
 - **Put `session` first.** If a crash cuts a row within its first cell, and the booth goes on in the
   same file, the next row runs on from it and may look valid. With `trial` first, a row that's cut
   after `2` turns the next starting row into trial 2, so a session can be complete that never recorded
@@ -264,8 +267,10 @@ the rules below:
 - An exclusion isn't lifted while one of the session's files can't be read. A pass that lifts one puts
   its time in the ledger, and nothing else changes that time.
 - Unless a session's files show a later time or more trials than its record, it stays in the same
-  booth, and its quiet spell doesn't start again. Finding its newest row is only tested, and so is how
-  long a record outlasts rows that are gone.
+  booth, and its quiet spell doesn't start again. It moves only to the booth of a row whose time or trial
+  is beyond its record, and a later time alone always moves it, whatever the files' dates. Finding its
+  newest row is only tested, and so is how long a record outlasts rows that are gone, and that it still
+  knows them when they come back.
 
 ## What's only tested, or checked at run time
 

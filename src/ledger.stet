@@ -1,6 +1,7 @@
 // All that the watcher knows, and how one pass over the trial files changes it.
 import json { Json }
 import ./balance { Assignment }
+import ./digest { Leader }
 import ./evidence { Evidence, Findings }
 import ./sessions { Record, Session, Sighting }
 import ./study { Study }
@@ -100,6 +101,26 @@ spec fn is_earned(session: Session, before: Session?, seen: Evidence?, design: S
     }
 }
 
+spec fn has_unseen_time(record: Record, shown: Evidence) -> Bool {
+  Leader { rank, booth } = shown.newest.row
+  rank > record.newest_row and (record.latest_times.get(booth) is not some(time) or rank > time)
+}
+
+spec fn has_unseen_trial(record: Record, shown: Evidence) -> Bool {
+  shown.furthest.row.rank > max(record.highest_trial, record.first_missing_trial - 1)
+}
+
+// If only one of the two leading rows is new, the date of the other's file doesn't count.
+spec fn date_of_news(before: Session?, shown: Evidence) -> Moment {
+  if before is some(Session { record, .. }) {
+    (is_later, is_further) = (has_unseen_time(record, shown), has_unseen_trial(record, shown))
+    if is_later and not is_further { return shown.newest.written }
+    if is_further and not is_later { return max(shown.furthest.written, record.last_heard) }
+  }
+
+  max(shown.newest.written, shown.furthest.written)
+}
+
 // Nobody is left out of the count, either. When a session's files bring new rows and nothing is
 // against it, it counts for its version if it owes no trial or those rows are recent.
 spec fn is_credited(
@@ -127,7 +148,7 @@ spec fn is_credited(
     and failed.size <= design.allowed_failed_checks
   if not (has_new_rows and is_sound) { return true }
 
-  quiet_for = now - max(shown.newest.written, shown.furthest.written)
+  quiet_for = now - date_of_news(before, shown)
   version = session.record.versions.first() else return false
   facts.versions.has(version)
     and if shows_all_owed(shown, design) {
@@ -284,8 +305,19 @@ pub fn followed(id: Str, known: Session, found: Findings, design: Study, now: Mo
       and result.record.last_heard <= known.record.last_heard
   }
 
+  // Only a row that hasn't been seen takes a session to another booth, whatever the files' dates.
+  // A later time does so at once, unless a further trial comes with it.
+  claim if found.sessions.get(id) is some(seen) {
+    booth = result.record.booth
+    (is_later, is_further) =
+      (has_unseen_time(known.record, seen), has_unseen_trial(known.record, seen))
+    (is_later and booth == seen.newest.row.booth)
+      or (is_further and booth == seen.furthest.row.booth)
+      or (not is_later and booth == known.record.booth)
+  }
+
   sighting = Sighting {
-    record: found.sessions.get(id).map(seen => Record.of(seen)),
+    record: found.sessions.get(id).map(seen => known.record.next(seen)),
     unreadable_files: known.record.files.filter(name => found.is_unreadable(name)),
     is_mended: is_mended(id, known.record, found),
   }

@@ -1012,7 +1012,7 @@ test "an end mark counts under a header that runs on from half a row" {
   })
 }
 
-fn rename_folder(from: Path, to: Path) { main_host().run_function(() => io.rename(from, to)) }
+fn rename(from: Path, to: Path) { main_host().run_function(() => io.rename(from, to)) }
 fn exists(path: Path) -> Bool { main_host().run_function(() => io.exists(path)) }
 
 fn make_new_lab() {
@@ -1027,7 +1027,7 @@ test "a new study under the pilot's name doesn't inherit its ledger" {
   in_two_trial_lab(() => {
     write_data("1.csv", failed_pilot)
     process = start_watching()
-    rename_folder("lab", "pilot")
+    rename("lab", "pilot")
     wait(5s)
     expect process.exit_code() is none and not exists("lab")
 
@@ -1045,11 +1045,11 @@ test "a watcher goes on if its folder is renamed back" {
     write_data("1.csv", failed_pilot)
     process = start_watching()
     before = offers()
-    rename_folder("lab", "pilot")
+    rename("lab", "pilot")
     wait(5s)
     expect not exists("lab")
 
-    rename_folder("pilot", "lab")
+    rename("pilot", "lab")
     finish("ann", "A", 200.0)
     expect becomes_true(5s, () => tally_has("ann (A, b1): complete"))
     expect offers() == before and process.exit_code() is none
@@ -1069,7 +1069,7 @@ test "whenever in a pass the folder is taken away or replaced, the two labs stay
       1m,
       () => run_command("lab --once"),
       _ => {
-        rename_folder("lab", "pilot")
+        rename("lab", "pilot")
         if is_replaced {
           make_new_lab()
           finish("newcomer", "B", 900.0)
@@ -1208,5 +1208,16 @@ test "moving an old file doesn't put someone back in the booth that she left" {
     tally = once()
     expect tally.contains("ann (A, b2): running, counted: 3 of 5 trials;")
     expect tally.contains("b1: free, next is") and tally.contains("b2: in use by ann")
+  })
+}
+
+test "an old file that turns up late doesn't put someone back in the booth that she left" {
+  in_five_trial_lab(() => {
+    write_file("lab/elsewhere.csv", file_after(3, "ann", "A", 100.0))
+    wait(1h)
+    write_data("b.csv", "H\nann,b2,,A,900,,\nann,b2,,A,901,1,\n")
+    _ = once()
+    rename("lab/elsewhere.csv", "lab/data/a.csv")
+    expect once().contains("ann (A, b2): running, counted: 3 of 5 trials;")
   })
 }

@@ -1,6 +1,6 @@
 // Judges each session, and follows it as its files change.
 import json { Json }
-import ./digest { Check }
+import ./digest { Check, Leader }
 import ./evidence { Evidence }
 import ./study { Positive, Study }
 
@@ -29,6 +29,10 @@ pub data Record {
   started: Moment? = none,     // An older ledger has none, until the session's rows are seen again.
   end_mark: Int? = none,       // the lowest trial that its booth marked as the last
   tickets: Set<Text> = Set(),  // all that it has shown, since its ID was last mended
+  // How far its rows had got whenever they brought news, so that old ones are known if they leave
+  // and come back. The times are by booth, since the clocks may differ.
+  highest_trial: Int = 0,
+  latest_times: Map<Text, Moment> = Map(),
 }
 
 pub Record is Json {
@@ -96,7 +100,36 @@ pub fn Record.of(seen: Evidence) -> Record {
     started: seen.started,
     end_mark: seen.facts.end_marks.keys().min(),
     tickets: seen.facts.tickets,
+    highest_trial: seen.furthest.row.rank,
+    latest_times: Map.of_pairs([(seen.newest.row.booth, seen.newest.row.rank)]),
   }
+}
+
+// Returns the record that would take this one's place if the files bring news. A row that's been
+// seen before doesn't decide the booth, since its file's date may be that of a move.
+pub fn Record.next(self, seen: Evidence) -> Record {
+  Evidence { newest, furthest, .. } = seen
+  (booth, last_heard) = match (@is_later(newest.row), @is_further(furthest.row)) {
+    (true, true) => seen.last_activity()
+    (true, false) => (copy newest.row.booth, newest.written)
+    (false, true) if furthest.written >= @last_heard => (copy furthest.row.booth, furthest.written)
+    (false, true) => (copy @booth, @last_heard)  // It's an older row by both clocks.
+    (false, false) => (copy @booth, seen.last_activity().1)
+  }
+
+  var latest_times = copy @latest_times
+  edit latest = latest_times.get_or_insert(newest.row.booth, newest.row.rank)
+  latest = max(latest, newest.row.rank)
+  highest_trial = max(@highest_trial, furthest.row.rank)
+  Record { ..Record.of(seen), booth, last_heard, highest_trial, latest_times }
+}
+
+fn Record.is_later(self, row: Leader<Moment>) -> Bool {
+  row.rank > max(@newest_row, @latest_times.get(row.booth) else @newest_row)
+}
+
+fn Record.is_further(self, row: Leader<Int>) -> Bool {
+  row.rank > @highest_trial and row.rank >= @first_missing_trial
 }
 
 pub fn Record.did_every_trial(self, design: Study) -> Bool { @first_missing_trial > design.trials }
@@ -222,18 +255,21 @@ pub fn Session.follow(edit self, sighting: Sighting, design: Study, now: Moment)
   is_all_read = sighting.unreadable_files.is_empty()
   if sighting.record is some(seen) and seen.has_more_than(@record) {
     if @status == :abandoned { @was_resumed = true }
-    if sighting.is_mended and is_all_read { @record.forget() }
     @adopt(seen)
+    if sighting.is_mended and is_all_read { @record.start_afresh(seen) }
     if was_excluded and not is_all_read { @record.is_excluded = true }
   } else if is_all_read and not @awaits_lost_rows(sighting.record, now) {
-    // A mend waits for lost rows too, or a file that's half rewritten would clear a true failure.
-    if sighting.is_mended { @record.forget() }
-
     // Nothing is new, so the files' dates are ignored. A copy or a `touch` revives or moves nobody.
     match sighting.record {
-      some(seen) => @adopt(Record { ..seen, booth: @record.booth, last_heard: @record.last_heard })
+      some(seen) => {
+        Record { booth, last_heard, highest_trial, latest_times, .. } = @record
+        @adopt(Record { ..seen, booth, last_heard, highest_trial, latest_times })
+      }
       none => @record.is_missing = true
     }
+
+    // A mend waits for lost rows too, or a file that's half rewritten would clear a true failure.
+    if sighting.is_mended { @record.start_afresh(sighting.record) }
   } else if sighting.record is some(seen) {
     // The old record stands, but neither what counts against the session nor a new mark waits.
     if seen.is_excluded { @record.is_excluded = true }
@@ -261,7 +297,12 @@ fn Record.remember(edit self, other: Record) {
   @started = earlier(@started, other.started)
 }
 
-fn Record.forget(edit self) { (@failed_checks, @tickets, @started) = (Set(), Set(), none) }
+fn Record.start_afresh(edit self, seen: Record?) {
+  @failed_checks = seen?.failed_checks else Set()
+  @tickets = seen?.tickets else Set()
+  @started = seen?.started
+  (@highest_trial, @latest_times) = (0, Map())
+}
 
 fn earlier(a: Moment?, b: Moment?) -> Moment? {
   if a is some(first) and b is some(second) { min(first, second) } else { a else b }

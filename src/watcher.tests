@@ -65,6 +65,8 @@ type Person {
   times: Set<Moment> = Set(),        // likewise
   tickets: Set<Text> = Set(),        // likewise
   exclusion_ended: Moment? = none,
+  newest_rows: List<Row> = [],  // one for each pass that brought news
+  highest_trial: Int = 0,       // at any such pass
 }
 
 // What the watcher should believe about a person.
@@ -348,11 +350,39 @@ fn goes_beyond(rows: [Row], others: [Row]) -> Bool {
     or trials_in(rows).size > trials_in(others).size
 }
 
-// Returns the date of the oldest file that has a row of the highest rank, and that row's booth.
-fn first_written(files: [File], rank: fn(Row) -> Int) -> (Moment, Text) {
-  all = files.flat_map(file => file.rows.map(row => (-rank(row), file.date, copy row.booth)))
-  (_, date, booth) = all.min() else panic("there's a row")
-  (date, booth)
+// Returns the date of the oldest file that has a row of the highest rank, and that row.
+fn first_written(files: [File], rank: fn(Row) -> Int) -> (Moment, Row) {
+  all = files.flat_map(file => file.rows.map(row => (file.date, copy row)))
+  copy (all.min_by(((date, row)) => (-rank(row), date, row.booth[..])) else panic("there's a row"))
+}
+
+// Returns when and where they were last at work, by files that have brought news.
+fn Person.locate(edit self, files: [File]) -> (Moment, Text) {
+  (time_date, newest) = first_written(files, row => row.time.ms())
+  (trial_date, furthest) = first_written(files, row => row.trial else 0)
+  by_dates = if trial_date > time_date {
+    (trial_date, furthest.booth)
+  } else {
+    (time_date, newest.booth)
+  }
+
+  trial = furthest.trial else 0
+  rivals = (@known?.rows else []) + @newest_rows.filter(row => row.booth == newest.booth)
+  is_later = rivals.all(row => row.time < newest.time)
+  is_further =
+    trial > @highest_trial and trials_in(@known?.rows else []).count(done => done <= trial) < trial
+  @newest_rows.push(newest)
+  @highest_trial = max(@highest_trial, trial)
+
+  known = @known else return by_dates
+  if is_later and is_further { return by_dates }
+  if is_later { return (time_date, newest.booth) }
+  if not is_further { return (by_dates.0, known.booth) }
+  if trial_date < known.last_heard {
+    (known.last_heard, known.booth)
+  } else {
+    (trial_date, furthest.booth)
+  }
 }
 
 fn File.shows_rows(self) -> Bool { not @is_locked and not @is_spoiled and @rows.size > 0 }
@@ -373,9 +403,7 @@ fn Person.notice(edit self, files: [File], in_use: [Text], locked: Set<Text>, no
     and @tickets.any(ticket => in_use.has(ticket) and not tickets_in(files).has(ticket))
 
   if goes_beyond(rows, @known?.rows else []) {
-    by_time = first_written(files, row => row.time.ms())
-    by_trial = first_written(files, row => row.trial else 0)
-    (last_heard, booth) = if by_trial.0 > by_time.0 { by_trial } else { by_time }
+    (last_heard, booth) = @locate(files)
     stays_excluded = @known?.is_excluded == true and not unreadable.is_empty()
     @known = Known {
       rows,
@@ -426,6 +454,7 @@ fn Person.remember(edit self, files: [File]) {
 
 fn Person.start_afresh(edit self, files: [File]) {
   (@failed_checks, @times, @tickets) = (Set(), Set(), Set())
+  (@newest_rows, @highest_trial) = ([], 0)
   @remember(files)
 }
 
