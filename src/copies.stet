@@ -5,7 +5,7 @@ import ./digest { Check }
 import ./evidence { Evidence, Findings, TrialFile }
 import ./ledger { Ledger }
 import ./sample
-import ./sessions { Record, Session }
+import ./sessions { Record, Session, Sighting }
 import ./study { Study }
 
 part proofs/copies

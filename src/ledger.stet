@@ -1,9 +1,9 @@
 // All that the watcher knows, and how one pass over the trial files changes it.
 import json { Json }
 import ./balance { Assignment }
-import ./digest { Leader }
+import ./digest { Check }
 import ./evidence { Evidence, Findings }
-import ./sessions { Record, Session, Sighting }
+import ./sessions { Record, Session, Sighting, has_unseen_time, has_unseen_trial }
 import ./study { Study }
 
 // An assignment that's no longer waiting. If nobody used it, its booth or version left the study.
@@ -31,18 +31,20 @@ spec fn shows_ticket(seen: Evidence?, ticket: Text) -> Bool {
   seen is some(shown) and shown.facts.tickets.has(ticket)
 }
 
-// The session has shown two tickets, and one of them has left its files for another ID's. And none
-// of its files is unreadable.
-spec fn may_start_afresh(id: Str, before: Session?, found: Findings) -> Bool {
-  known = before else return false
+// The session has shown two tickets, and one of them has left its files for another ID's.
+pub spec fn has_lost_a_ticket(id: Str, known: Record, found: Findings) -> Bool {
   seen = found.sessions.get(id)
-  (every name in known.record.files { not found.is_unreadable(name) })
-    and any moved in known.record.tickets {
+  (known.tickets.size > 1 or (seen is some(shown) and shown.facts.tickets.size > 0))
+    and any moved in known.tickets {
       not shows_ticket(seen, moved)
-        and (any _, other in found.sessions { other.facts.tickets.has(moved) })
-        and (known.record.tickets.size > 1
-          or (seen is some(shown) and shown.facts.tickets.size > 0))
+        and any _, other in found.sessions { other.facts.tickets.has(moved) }
     }
+}
+
+spec fn may_start_afresh(id: Str, before: Session?, found: Findings) -> Bool {
+  before is some(Session { record, .. })
+    and has_lost_a_ticket(id, record, found)
+    and every name in record.files { not found.is_unreadable(name) }
 }
 
 // The session remembers nothing but what its files show, not even the ticket that left.
@@ -54,14 +56,19 @@ spec fn is_afresh(session: Session, seen: Evidence?) -> Bool {
     and started == shown.started
 }
 
-// No failed check or ticket that its files have ever shown is lost, and its start is the earliest.
+// It has just the failed checks and tickets that it had or its files show, and the earliest start.
 spec fn remembers(session: Session, before: Session?, seen: Evidence?) -> Bool {
-  Record { failed_checks, tickets, .. } = session.record
   has_earliest_start(session, before, seen)
-    and (before is not some(known)
-      or (failed_checks.has_all(known.record.failed_checks)
-        and tickets.has_all(known.record.tickets)))
-    and (seen is not some(shown) or tickets.has_all(shown.facts.tickets))
+    and (every check: Check {
+      session.record.failed_checks.has(check)
+        == ((before is some(known) and known.record.failed_checks.has(check))
+          or (seen is some(shown) and shown.facts.failed_checks.has(check)))
+    })
+    and every ticket: Text {
+      session.record.tickets.has(ticket)
+        == ((before is some(known) and known.record.tickets.has(ticket))
+          or shows_ticket(seen, ticket))
+    }
 }
 
 // Only a mend makes a session forget, and a mend waits less than a minute for lost rows.
@@ -101,15 +108,6 @@ spec fn is_earned(session: Session, before: Session?, seen: Evidence?, design: S
     }
 }
 
-spec fn has_unseen_time(record: Record, shown: Evidence) -> Bool {
-  Leader { rank, booth } = shown.newest.row
-  rank > record.newest_row and (record.latest_times.get(booth) is not some(time) or rank > time)
-}
-
-spec fn has_unseen_trial(record: Record, shown: Evidence) -> Bool {
-  shown.furthest.row.rank > max(record.highest_trial, record.first_missing_trial - 1)
-}
-
 // If only one of the two leading rows is new, the date of the other's file doesn't count.
 spec fn date_of_news(before: Session?, shown: Evidence) -> Moment {
   if before is some(Session { record, .. }) {
@@ -136,16 +134,10 @@ spec fn is_credited(
   has_new_rows = before is not some(known)
     or shown.newest.row.rank > known.record.newest_row
     or facts.trials.size > known.record.trial_count
-  failed = if before is some(known) {
-    known.record.failed_checks.union(facts.failed_checks)
-  } else {
-    facts.failed_checks
-  }
-
   is_sound = not shown.is_excluded
     and facts.versions.size == 1
     and (every name in facts.versions { design.versions.has(name) })
-    and failed.size <= design.allowed_failed_checks
+    and session.record.failed_checks.size <= design.allowed_failed_checks
   if not (has_new_rows and is_sound) { return true }
 
   quiet_for = now - date_of_news(before, shown)
@@ -316,19 +308,25 @@ pub fn followed(id: Str, known: Session, found: Findings, design: Study, now: Mo
       or (not is_later and booth == known.record.booth)
   }
 
-  sighting = Sighting {
-    record: found.sessions.get(id).map(seen => known.record.next(seen)),
-    unreadable_files: known.record.files.filter(name => found.is_unreadable(name)),
-    is_mended: is_mended(id, known.record, found),
-  }
+  sighting = sighting_of(id, known.record, found)
+  prove may_start_afresh(id, known, found)
+    == (sighting.is_mended and sighting.unreadable_files.is_empty())
 
-  var session = copy known
-  session.follow(sighting, design, now)
-  session
+  known.after(sighting, design, now)
+}
+
+pub fn sighting_of(id: Str, known: Record, found: Findings) -> Sighting {
+  Sighting {
+    record: found.sessions.get(id).map(seen => known.next(seen)),
+    unreadable_files: known.files.filter(name => found.is_unreadable(name)),
+    is_mended: is_mended(id, known, found),
+  }
 }
 
 // Returns true if a session has shown two tickets, and one of them is now only under other IDs.
 fn is_mended(id: Str, known: Record, found: Findings) -> Bool {
+  claim result == has_lost_a_ticket(id, known, found)
+
   shown = found.sessions.get(id)?.facts.tickets else Set()
   (known.tickets.size > 1 or not shown.is_empty())
     and known.tickets.any(ticket => not shown.has(ticket) and user_of(ticket, found) is not none)

@@ -105,6 +105,15 @@ pub fn Record.of(seen: Evidence) -> Record {
   }
 }
 
+pub spec fn has_unseen_time(record: Record, shown: Evidence) -> Bool {
+  Leader { rank, booth } = shown.newest.row
+  rank > record.newest_row and (record.latest_times.get(booth) is not some(time) or rank > time)
+}
+
+pub spec fn has_unseen_trial(record: Record, shown: Evidence) -> Bool {
+  shown.furthest.row.rank > max(record.highest_trial, record.first_missing_trial - 1)
+}
+
 // Returns the record that would take this one's place if the files bring news. A row that's been
 // seen before doesn't decide the booth, since its file's date may be that of a move.
 pub fn Record.next(self, seen: Evidence) -> Record {
@@ -213,18 +222,44 @@ pub data Sighting {
   is_mended: Bool = false,  // Someone who shared its ID has been given another.
 }
 
+spec fn Record.is_ahead_of(self, seen: Record?) -> Bool {
+  shown = seen else return true
+  not shown.has_more_than(self) and (@has_more_than(shown) or @ends_before(shown))
+}
+
+spec fn Record.has_only(self, seen: Record?) -> Bool {
+  shown = seen else return @failed_checks.is_empty() and @tickets.is_empty() and @started is none
+  @failed_checks == shown.failed_checks and @tickets == shown.tickets and @started == shown.started
+}
+
+spec fn Record.adds_up(self, before: Record, seen: Record?) -> Bool {
+  @started == earlier(before.started, seen?.started)
+    and (every check: Check {
+      @failed_checks.has(check)
+        == (before.failed_checks.has(check)
+          or (seen is some(shown) and shown.failed_checks.has(check)))
+    })
+    and every ticket: Text {
+      @tickets.has(ticket)
+        == (before.tickets.has(ticket) or (seen is some(shown) and shown.tickets.has(ticket)))
+    }
+}
+
 pub fn Session.follow(edit self, sighting: Sighting, design: Study, now: Moment) {
   claim @status == @record.judge(design, now)
 
   // A failed check is recorded at once, and starting over in a new file doesn't undo it. Only a
   // mend does, and only while every file can be read.
   spec may_forget = sighting.is_mended and sighting.unreadable_files.is_empty()
-  spec shown_checks = sighting.record?.failed_checks else Set()
-  claim (may_forget and @record.failed_checks == shown_checks) or every check: Check {
-    @record.failed_checks.has(check)
-      == ((old @record.failed_checks).has(check)
-        or (sighting.record is some(seen) and seen.failed_checks.has(check)))
+  spec since = min(old @doubted_since else now, now)
+  spec is_waiting = now - since < 1m and (old @record).is_ahead_of(sighting.record)
+  claim if may_forget and not is_waiting {
+    @record.has_only(sighting.record)
+  } else {
+    @record.adds_up(old @record, sighting.record)
   }
+
+  claim if may_forget and is_waiting { @doubted_since == since }
 
   // An exclusion takes effect at once.
   claim if sighting.record is some(seen) and seen.is_excluded { @status == :excluded }
@@ -250,6 +285,19 @@ pub fn Session.follow(edit self, sighting: Sighting, design: Study, now: Moment)
   claim if not (sighting.record is some(seen) and seen.has_more_than(old @record)) {
     @record.last_heard <= old @record.last_heard and @record.booth == old @record.booth
   }
+
+  // New rows replace the record at once, and a mark never waits.
+  claim if sighting.record is some(seen) and seen.has_more_than(old @record) {
+    @record.booth == seen.booth
+      and @record.last_heard == min(seen.last_heard, now)
+      and @record.versions == seen.versions
+      and @record.first_missing_trial == seen.first_missing_trial
+      and @record.end_mark == seen.end_mark
+      and @record.is_missing == seen.is_missing
+      and (@record.is_excluded == seen.is_excluded or not sighting.unreadable_files.is_empty())
+  }
+
+  claim if sighting.record?.end_mark is some(mark) { @record.end_mark is some(end) and end <= mark }
 
   was_excluded = @record.is_excluded
   is_all_read = sighting.unreadable_files.is_empty()
@@ -284,6 +332,12 @@ pub fn Session.follow(edit self, sighting: Sighting, design: Study, now: Moment)
   // A date in the future mustn't keep a session running until then.
   @record.last_heard = min(@record.last_heard, now)
   @status = @record.judge(design, now)
+}
+
+pub fn Session.after(self, sighting: Sighting, design: Study, now: Moment) -> Session {
+  var session = copy self
+  session.follow(sighting, design, now)
+  session
 }
 
 fn Record.add_files(edit self, names: [Text]) {

@@ -107,11 +107,76 @@ proof fn records_agree(a: Evidence, b: Evidence) {
   prove x.first_missing_trial == y.first_missing_trial
 }
 
+proof fn mends_agree(id: Text, x: Record, y: Record, a: Findings, b: Findings) {
+  require x.tickets == y.tickets, same_findings(a, b)
+  claim ledger.has_lost_a_ticket(id, x, a) == ledger.has_lost_a_ticket(id, y, b)
+
+  prove every other, seen in a.sessions {
+    b.sessions.has(other) and b.sessions[other].facts.tickets == seen.facts.tickets
+  }
+
+  prove every other, seen in b.sessions {
+    a.sessions.has(other) and a.sessions[other].facts.tickets == seen.facts.tickets
+  }
+}
+
 proof fn new_sessions_agree(a: Evidence, b: Evidence, design: Study, now: Moment) {
   require same_evidence(a, b)
   claim same_session(ledger.first_seen(a, design, now), ledger.first_seen(b, design, now))
 
   records_agree(a, b)
+}
+
+proof fn next_records_agree(x: Record, y: Record, a: Evidence, b: Evidence) {
+  require same_record(x, y), same_evidence(a, b)
+  claim same_record(x.next(a), y.next(b))
+
+  records_agree(a, b)
+  prove x.next(a).latest_times == y.next(b).latest_times
+}
+
+spec fn same_sighting(s: Sighting, t: Sighting) -> Bool {
+  s.is_mended == t.is_mended
+    and s.unreadable_files.is_empty()
+    and t.unreadable_files.is_empty()
+    and match (s.record, t.record) {
+      (some(one), some(other)) => same_record(one, other)
+      (none, none) => true
+      else => false
+    }
+}
+
+proof fn sightings_agree(id: Text, x: Record, y: Record, a: Findings, b: Findings) {
+  require same_record(x, y), same_findings(a, b), a.unreadable.is_empty(), b.unreadable.is_empty()
+  claim same_sighting(ledger.sighting_of(id, x, a), ledger.sighting_of(id, y, b))
+
+  prove x.files.filter(name => a.is_unreadable(name)).is_empty()
+  prove y.files.filter(name => b.is_unreadable(name)).is_empty()
+
+  if a.sessions.has(id) { next_records_agree(x, y, a.sessions[id], b.sessions[id]) }
+  mends_agree(id, x, y, a, b)
+}
+
+proof fn steps_agree(x: Session, y: Session, s: Sighting, t: Sighting, design: Study, now: Moment) {
+  require same_session(x, y), same_sighting(s, t)
+  claim same_session(x.after(s, design, now), y.after(t, design, now))
+
+  (p, q) = (x.after(s, design, now), y.after(t, design, now))
+  prove p.was_resumed == q.was_resumed
+  prove p.doubted_since == q.doubted_since
+  prove p.record.trial_count == q.record.trial_count
+  prove p.record.versions == q.record.versions
+  prove every check: Check {
+    p.record.failed_checks.has(check) == q.record.failed_checks.has(check)
+  }
+
+  prove every ticket: Text { p.record.tickets.has(ticket) == q.record.tickets.has(ticket) }
+  prove p.record.failed_checks == q.record.failed_checks
+  prove p.record.tickets == q.record.tickets
+  prove p.record.started == q.record.started
+  prove p.record.latest_times == q.record.latest_times
+  prove same_record(p.record, q.record)
+  prove p.status == q.status
 }
 
 proof fn sessions_agree(
@@ -126,17 +191,9 @@ proof fn sessions_agree(
   require same_session(x, y), same_findings(a, b), a.unreadable.is_empty(), b.unreadable.is_empty()
   claim same_session(ledger.followed(id, x, a, design, now), ledger.followed(id, y, b, design, now))
 
-  (p, q) = (ledger.followed(id, x, a, design, now), ledger.followed(id, y, b, design, now))
-  prove x.record.files.filter(name => a.is_unreadable(name)).is_empty()
-  prove y.record.files.filter(name => b.is_unreadable(name)).is_empty()
-  if a.sessions.has(id) { records_agree(a.sessions[id], b.sessions[id]) }
-  prove p.was_resumed == q.was_resumed
-  prove p.doubted_since == q.doubted_since
-  prove p.record.trial_count == q.record.trial_count
-  prove p.record.versions == q.record.versions
-  prove p.record.failed_checks == q.record.failed_checks
-  prove same_record(p.record, q.record)
-  prove p.status == q.status
+  sightings_agree(id, x.record, y.record, a, b)
+  (s, t) = (ledger.sighting_of(id, x.record, a), ledger.sighting_of(id, y.record, b))
+  steps_agree(x, y, s, t, design, now)
 }
 
 proof fn second_sight_is_idle(
@@ -151,10 +208,61 @@ proof fn second_sight_is_idle(
   require identical(y, ledger.first_seen(a.sessions[id], design, now))
   claim same_session(y, ledger.followed(id, y, b, design, now))
 
-  z = ledger.followed(id, y, b, design, now)
+  t = ledger.sighting_of(id, y.record, b)
   prove y.record.files.filter(name => b.is_unreadable(name)).is_empty()
   records_agree(a.sessions[id], b.sessions[id])
+  prove not t.is_mended
+  prove t.record is some(seen) and same_rows(y.record, seen)
+  unchanged_rows_are_idle(y, t, design, now)
+}
+
+proof fn unchanged_rows_are_idle(y: Session, t: Sighting, design: Study, now: Moment) {
+  require t.record is some(seen) and same_rows(y.record, seen)
+  require not t.is_mended, t.unreadable_files.is_empty(), y.doubted_since is none
+  require y.record.last_heard <= now, y.status == y.record.judge(design, now)
+  claim same_session(y, y.after(t, design, now))
+
+  z = y.after(t, design, now)
   prove y.record.failed_checks == z.record.failed_checks
+  prove y.record.tickets == z.record.tickets
+  prove same_record(y.record, z.record)
+}
+
+// The second sighting may differ in what only counts when the files bring news.
+spec fn is_seen_again(s: Sighting, t: Sighting) -> Bool {
+  s.unreadable_files.is_empty()
+    and t.unreadable_files.is_empty()
+    and (s.is_mended or not t.is_mended)
+    and match (s.record, t.record) {
+      (some(one), some(other)) => same_rows(one, other)
+      (none, none) => true
+      else => false
+    }
+}
+
+spec fn same_rows(a: Record, b: Record) -> Bool {
+  Record { booth, last_heard, highest_trial, latest_times, .. } = b
+  same_record(Record { ..a, booth, last_heard, highest_trial, latest_times }, b)
+}
+
+proof fn second_step_is_idle(
+  x: Session,
+  y: Session,
+  s: Sighting,
+  t: Sighting,
+  design: Study,
+  now: Moment,
+) {
+  require is_seen_again(s, t), identical(y, x.after(s, design, now))
+  claim same_session(y, y.after(t, design, now))
+
+  z = y.after(t, design, now)
+  prove y.was_resumed == z.was_resumed
+  prove y.doubted_since == z.doubted_since
+  prove y.record.failed_checks == z.record.failed_checks
+  prove y.record.tickets == z.record.tickets
+  prove y.record.started == z.record.started
+  prove y.record.latest_times == z.record.latest_times
   prove same_record(y.record, z.record)
 }
 
@@ -171,14 +279,13 @@ proof fn second_pass_is_idle(
   require identical(y, ledger.followed(id, x, a, design, now))
   claim same_session(y, ledger.followed(id, y, b, design, now))
 
-  z = ledger.followed(id, y, b, design, now)
+  (s, t) = (ledger.sighting_of(id, x.record, a), ledger.sighting_of(id, y.record, b))
   prove x.record.files.filter(name => a.is_unreadable(name)).is_empty()
   prove y.record.files.filter(name => b.is_unreadable(name)).is_empty()
   if a.sessions.has(id) { records_agree(a.sessions[id], b.sessions[id]) }
-  prove y.was_resumed == z.was_resumed
-  prove y.doubted_since == z.doubted_since
-  prove y.record.failed_checks == z.record.failed_checks
-  prove same_record(y.record, z.record)
+  mends_agree(id, y.record, y.record, a, b)
+  prove if ledger.has_lost_a_ticket(id, y.record, a) { ledger.has_lost_a_ticket(id, x.record, a) }
+  second_step_is_idle(x, y, s, t, design, now)
 }
 
 // Adding up. The two ledgers may list their sessions in different orders.
