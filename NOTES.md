@@ -4,7 +4,9 @@
 - Should an answer that holds a header be trusted? If a file is cut inside quotes and joined to another, a
   later quote may close the cut row into a valid one, with the second header in its answer. Later rows are
   then read by the first header, against rule 14. But a participant could type those very bytes, and
-  rule 2 forbids acting on them. So rule 2 stands.
+  rule 2 forbids acting on them. So rule 2 stands. README.md's Limits have two more joins that can't be seen.
+- Is a lab that's copied along with its status/ a new study? The program takes it for the same one, as a
+  backup or a move to another disk must be. So README.md says not to copy status/ into a new study.
 
 ## Rules that must always hold
 1. Each new assignment goes to a version with the fewest completed, running and reserved sessions,
@@ -53,7 +55,7 @@
 - A row counts only once its line has ended. A file may have several headers, and a row is read only by
   the last one above it, even if an earlier one would fit.
 - A line that isn't a valid row is taken for a header if it names four of the seven required columns. A
-  valid row is if six of its cells do.
+  valid row is only if six of its cells do, and the next line has another number of cells.
 - A file whose first header is cut or misspelled is read from the next header that can be made out, if
   its first line begins with `session` and names four of those columns. Otherwise the file is refused.
 - A row whose quotes are broken costs only its first line. The lines that it took in are read as rows,

@@ -44,7 +44,7 @@ default) and `abandoned_after_seconds` (600). Make that longer than any break in
 
 **To start a new study,** stop the watcher, make a new folder with study.json and an empty `data/` and
 `excluded/`, and start a watcher there. To reuse the name, rename the old folder first. Don't copy
-`status/`, or just empty the old `data/`, since the ledger remembers the old sessions by their IDs.
+`status/`, and don't just empty the old `data/`, since the ledger remembers the old sessions by their IDs.
 
 A watcher serves only the folder that it started in. While nothing is at that path, it keeps trying and
 creates nothing. If another folder is there, it writes nothing in it, says why and exits with 1.
@@ -277,10 +277,10 @@ the rules below:
 - A model lab runs the real watcher on a fake disk. At random, people sit down, share an ID, take
   checks between trials, skip trials, end early, tear rows, start over and resume in the other booth, whose
   clock is slow. Files are copied, renamed, touched, excluded, locked, spoiled, written over, taken away
-  and deleted, marks and IDs are edited, and the watcher is stopped and restarted, with another plan or none.
-  After each pass the verdicts, the reasons for being complete, the numbers of failed checks, the warnings about
-  IDs, the times of lifted exclusions, the totals, the booths' files, plan.json and sessions.csv have to
-  match the model's, and the scanner has to agree with one that remembers nothing.
+  and deleted, marks and IDs are edited, and the watcher is stopped and restarted, with another plan or
+  none. After each pass the verdicts, the reasons for being complete, the numbers of failed checks, the
+  warnings about IDs, the times of lifted exclusions, the totals, the booths' files, plan.json and
+  sessions.csv have to match the model's, and the scanner has to agree with one that remembers nothing.
 - Splitting a file into cells, whatever its answers hold, and what those cells mean.
 - Within the Limits above, a row that's cut off anywhere costs no later line, whatever the answers hold,
   and invents no session if the ID is its first cell, quoted or not. Files that are joined end to end keep

@@ -1,5 +1,8 @@
 # Reviews
 
+The three bugs below have since been fixed, and so have the second review's gaps 1 and 2, and its gap 7
+in part.
+
 ## 2027-01-09, at 1d38f9e
 
 One bug was found. All of this was run through the built program:

@@ -70,7 +70,10 @@ fn Reader.read_cells(edit self, handle: fn(Row)) {
   line = @splitter.line_number()
   name_count = count_names(cells)
   match @known.read(cells) {
-    :row(row) if name_count < names_in_a_valid_row => handle(row)
+    // Answers may be any words, so only a change of width after it shows that this was a header.
+    :row(row)
+      if name_count < names_in_a_valid_row
+        or (@splitter.next_line_width() else cells.size) == cells.size => handle(row)
     :flawed(flaw) if name_count < names_in_a_header and @is_in_table() => {
       may_be_cut = @known.may_be_cut(cells)
       @report(line, flaw.message)
@@ -115,14 +118,23 @@ type Splitter {
   cells_to_come: List<Int?> = [],
 }
 
-fn Splitter.new(text: Str) -> Splitter {
-  reader = csv.line_reader_with(csv.Options {
+fn new_reader(max_row_bytes: Size) -> csv.LineReader {
+  csv.line_reader_with(csv.Options {
     leniency: csv.Leniency { quotes: :allow_stray },
-    max_row_bytes: text.size + 1,
+    max_row_bytes,
   })
+}
 
+fn Splitter.new(text: Str) -> Splitter {
   // A header in the middle of a file may have a byte order mark too.
-  Splitter { lines: text.split('\n').map(line => line.trim_prefix("\u{feff}")), reader }
+  lines = text.split('\n').map(line => line.trim_prefix("\u{feff}"))
+  Splitter { lines, reader: new_reader(text.size + 1) }
+}
+
+fn Splitter.next_line_width(self) -> Int? {
+  line = try @lines.get(@end)
+  var reader = new_reader(@reader.max_row_bytes)
+  measure(edit reader, line).0
 }
 
 // Leaves a valid row's cells in the reader. Returns none after the last line.

@@ -373,6 +373,12 @@ test "a header is found even if it makes the row before it valid" {
   expect problems_of(contents) == ["line 2: {spoiled_header}"]
 }
 
+test "answers that are the names of columns don't make their row a header" {
+  wide = header.replace("answer", "a,b,c,d,e,f,g,h")
+  later = each("", "ann,b1,t1,A,2,2,,1,2,3,4,5,6,7,8\n")
+  expect trials_of("{wide}ann,b1,t1,A,1,1,,{header}{later}") == [1, 2][..later.count("\n") + 1]
+}
+
 test "rows are reported and left out if nothing shows where their header begins" {
   (name, cell) = each(("rt", "412"), ("friends_session", "yes"), ("ends_session", "yes"))
   contents = "{header}ann,b1,10{name},{header}{cell},bob,b1,t2,B,2,1,,yes\n"
