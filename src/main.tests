@@ -8,12 +8,49 @@ import server/scenarios {
 
 with scenarios
 
-const study_json = `{"versions": ["A", "B"], "booths": ["b1", "b2"], "trials": 3}`
 const header = "session,booth,ticket,version,time,trial,attention,score\n"
 
-fn in_lab(scene: fn()) {
-  files = [("lab/study.json", study_json), ("lab/data/.keep", ""), ("lab/excluded/.keep", "")]
-  scenarios.run(main, autostart: false, files: files.map(x => (x.0, x.1.bytes)), scene)
+// What study.json says. The plan is JSON, so that a test can give a bad one.
+data Design {
+  versions: List<Text> = ["A", "B"],
+  booths: List<Text> = ["b1", "b2"],
+  trials: Int = 2,
+  allowed_failed_checks: Int? = none,
+  plan: Text? = none,
+}
+
+const two_trials = Design {}
+const three_trials = Design { trials: 3 }
+const five_trials = Design { trials: 5 }
+const one_booth = Design { booths: ["b1"] }
+const one_check_allowed = Design { ..one_booth, allowed_failed_checks: 1 }
+const plan_of_one = Design { booths: ["b1", "b2", "b3"], plan: "1" }
+
+fn set_study(design: Design) {
+  var fields: List<Text> = [
+    "\"versions\": {json.encode(design.versions)}",
+    "\"booths\": {json.encode(design.booths)}",
+    "\"trials\": {design.trials}",
+  ]
+  if design.allowed_failed_checks is some(count) {
+    fields.push("\"allowed_failed_checks\": {count}")
+  }
+
+  if design.plan is some(size) { fields.push("\"planned_per_version\": {size}") }
+  write_file("lab/study.json", "\{{fields.join(", ")}}")
+}
+
+fn make_lab(design: Design) {
+  set_study(design)
+  for area in ["data", "excluded"] { write_file("lab/{area}/.keep", "") }
+}
+
+// Plays a scene on a new machine, whose folder lab/ has this study and no trial files.
+fn in_lab(design: Design, scene: fn()) {
+  scenarios.run(main, autostart: false, () => {
+    make_lab(design)
+    scene()
+  })
 }
 
 data Offer is json.Json { ticket: Text, version: Text }
@@ -41,7 +78,7 @@ fn once() -> Text {
 }
 
 test "assignments outlast a restart, and each is replaced only once it's used" {
-  in_lab(() => {
+  in_lab(three_trials, () => {
     _ = once()
     first = offer_at("b1") else panic("no offer")
     second = offer_at("b2") else panic("no offer")
@@ -71,7 +108,7 @@ fn start_watching() -> HostProcess {
 }
 
 test "a session is followed as it runs, stalls, resumes and is excluded" {
-  in_lab(() => {
+  in_lab(three_trials, () => {
     process = start_watching()
     version = copy (offer_at("b1") else panic("no offer")).version
     whole = trials_for("ann", "b1", 3)
@@ -95,7 +132,7 @@ test "a session is followed as it runs, stalls, resumes and is excluded" {
 }
 
 test "a second watcher is turned away" {
-  in_lab(() => {
+  in_lab(three_trials, () => {
     _ = start_watching()
     expect run_command(each("lab", "lab --once")) == CommandResult {
       exit_code: 1,
@@ -105,7 +142,7 @@ test "a second watcher is turned away" {
 }
 
 test "while the disk is full, a used ticket is withdrawn and no new one is offered" {
-  in_lab(() => {
+  in_lab(three_trials, () => {
     process = start_watching()
     write_file("lab/data/ann.csv", trials_for("ann", "b1", 3))
     set_disk_fault(:full)
@@ -118,7 +155,7 @@ test "while the disk is full, a used ticket is withdrawn and no new one is offer
 }
 
 test "the files are polled if the system has run out of watches" {
-  in_lab(() => {
+  in_lab(three_trials, () => {
     main_host().edit_disk(disk => disk.max_watches = 0)
     process = start_watching()
     write_file("lab/data/ann.csv", trials_for("ann", "b1", 3))
@@ -128,7 +165,12 @@ test "the files are polled if the system has run out of watches" {
 }
 
 test "a lab with no data folder is refused at the start" {
-  scenarios.run(main, autostart: false, files: [("lab/study.json", study_json)], () => {
+  in_lab(three_trials, () => {
+    main_host().run_function(() => io.remove_tree("lab/data"))
+    if each(false, true) {
+      main_host().run_function(() => io.remove_tree("lab/excluded"))
+    }
+
     expect run_command("lab") == CommandResult {
       exit_code: 1,
       stderr: "next-condition: \"lab/data\": no such file or folder\n",
@@ -137,7 +179,7 @@ test "a lab with no data folder is refused at the start" {
 }
 
 test "two people who share a ticket while the watcher is stopped both count" {
-  in_lab(() => {
+  in_lab(three_trials, () => {
     _ = once()
     for id in ["ann", "bob"] { write_file("lab/data/{id}.csv", trials_for(id, "b1", 3)) }
     expect once().count("complete, counted") == 2
@@ -146,15 +188,15 @@ test "two people who share a ticket while the watcher is stopped both count" {
 }
 
 test "a booth that leaves the study loses its assignment" {
-  in_lab(() => {
+  in_lab(three_trials, () => {
     _ = once()
-    write_file("lab/study.json", study_json.replace(`, "b2"`, ""))
+    set_study(Design { ..three_trials, booths: ["b1"] })
     expect once().contains("withdrawn") and offer_at("b2") is none
   })
 }
 
 test "a damaged ledger is left for someone to look at" {
-  in_lab(() => {
+  in_lab(three_trials, () => {
     write_file("lab/status/ledger.json", "\{")
     result = run_command("lab --once")
     expect result.exit_code == 1 and result.stderr.contains("status/ledger.json is damaged")
@@ -163,13 +205,13 @@ test "a damaged ledger is left for someone to look at" {
 }
 
 test "a study that's missing or wrong is refused, with the reason" {
-  in_lab(() => {
+  in_lab(three_trials, () => {
     expect run_command("elsewhere") == CommandResult {
       exit_code: 2,
       stderr: "next-condition: \"elsewhere/study.json\": no such file or folder\n",
     }
 
-    write_file("lab/study.json", study_json.replace("B", "A"))
+    set_study(Design { versions: ["A", "A"] })
     expect run_command("lab") == CommandResult {
       exit_code: 2,
       stderr: "next-condition: study.json: \"versions\": must be one or more different names, made of letters, digits, - and _\n",
@@ -178,7 +220,7 @@ test "a study that's missing or wrong is refused, with the reason" {
 }
 
 test "whatever fails, an assignment that a booth could have read is never changed" {
-  in_lab(() => {
+  in_lab(three_trials, () => {
     _ = once()
     waiting = offer_at("b2") else panic("no offer")
     used = offer_at("b1") else panic("no offer")
@@ -199,7 +241,7 @@ test "whatever fails, an assignment that a booth could have read is never change
 }
 
 test "booths that work at the same time end up with equal numbers" {
-  in_lab(() => {
+  in_lab(three_trials, () => {
     _ = start_watching()
     simulate(only: [], () => {
       // One second is less than the polling interval, so a missed change fails this test.
@@ -225,7 +267,7 @@ test "booths that work at the same time end up with equal numbers" {
 }
 
 test "a note at the top of an excluded file doesn't lift the exclusion" {
-  in_lab(() => {
+  in_lab(three_trials, () => {
     _ = once()
     contents = trials_for("ann", "b1", 3)
     write_file("lab/data/backup.csv", contents)
@@ -239,7 +281,7 @@ test "a note at the top of an excluded file doesn't lift the exclusion" {
 }
 
 test "a second watcher is turned away after the lock file has been deleted" {
-  in_lab(() => {
+  in_lab(three_trials, () => {
     _ = start_watching()
     remove_file("lab/status/lock")
     wait(5s)
@@ -248,7 +290,7 @@ test "a second watcher is turned away after the lock file has been deleted" {
 }
 
 test "however status/ is cleared and whenever another watcher starts, only one goes on" {
-  in_lab(() => {
+  in_lab(three_trials, () => {
     first = start_watching()
     remove_file("lab/status/lock")
     for name in ["ledger.json", "next/b1.json", "next/b2.json"].first_items(each(0..=3)) {
@@ -272,24 +314,13 @@ test "however status/ is cleared and whenever another watcher starts, only one g
   })
 }
 
-// The rest begin in a lab with one booth and two trials, both of which Ann has done.
-
 const short_header = "session,booth,ticket,version,time,trial,attention\n"
 const anns_file = short_header + "ann,b1,t1,A,100,,\nann,b1,t1,A,101,1,\nann,b1,t1,A,102,2,\n"
-
-fn in_anns_lab(allowed_failed_checks: Int, scene: fn()) {
-  in_lab(() => {
-    design = `"versions": ["A", "B"], "booths": ["b1"], "trials": 2`
-    write_file("lab/study.json", "\{{design}, \"allowed_failed_checks\": {allowed_failed_checks}}")
-    write_file("lab/data/a.csv", anns_file)
-    scene()
-  })
-}
 
 fn complete_in_a(tally: Str) -> Int? { (try tally.lines()[1].words().get(1)).to_int() }
 
 test "a failed check outside the trials counts, and stays on the record" {
-  in_anns_lab(0, () => {
+  in_lab(one_booth, () => {
     for contents in [anns_file + "ann,b1,t1,A,103,,fail\n", anns_file, anns_file] {
       write_file("lab/data/a.csv", contents)
       tally = once()
@@ -301,7 +332,7 @@ test "a failed check outside the trials counts, and stays on the record" {
 }
 
 test "failed checks outside the trials are one if they have the same time" {
-  in_anns_lab(1, () => {
+  in_lab(one_check_allowed, () => {
     contents = anns_file + "ann,b1,t1,A,103,,fail\n"
     write_file("lab/data/a.csv", contents)
     write_file("lab/data/b.csv", contents)
@@ -314,14 +345,15 @@ test "failed checks outside the trials are one if they have the same time" {
 }
 
 test "a failed check outside the trials is added to one in a trial, even at the same time" {
-  in_anns_lab(1, () => {
+  in_lab(one_check_allowed, () => {
     write_file("lab/data/a.csv", anns_file + "ann,b1,t1,A,103,2,fail\nann,b1,t1,A,103,,fail\n")
     expect once().contains("failed 2 attention checks (trial 2, 1970-01-01T00:01:43Z)")
   })
 }
 
 test "a check outside the trials shows life and uses its ticket, but adds no trial" {
-  in_anns_lab(0, () => {
+  in_lab(one_booth, () => {
+    write_file("lab/data/a.csv", anns_file)
     _ = once()
     Offer { ticket, version } = offer_at("b1") else panic("no offer")
     write_file("lab/data/b.csv", short_header + "bob,b1,{ticket},{version},200,,pass\n")
@@ -332,7 +364,7 @@ test "a check outside the trials shows life and uses its ticket, but adds no tri
 }
 
 test "a failed check in trial 0 is reported and left out" {
-  in_anns_lab(0, () => {
+  in_lab(one_booth, () => {
     write_file("lab/data/a.csv", anns_file + "ann,b1,t1,A,103,0,fail\n")
     tally = once()
     expect tally.contains("data/a.csv: line 5: trial must be empty or a whole number from 1")
@@ -341,7 +373,7 @@ test "a failed check in trial 0 is reported and left out" {
 }
 
 test "a failed check is still one check after a restart, however finely it's timed" {
-  in_anns_lab(1, () => {
+  in_lab(one_check_allowed, () => {
     time = each("1800000000.123456789", "2027-01-15T08:00:00.000001Z", "0000-01-01T00:00:00Z")
     write_file("lab/data/a.csv", anns_file + "ann,b1,t1,A,{time},,fail\n")
     for _ in 0..2 { expect once().contains("ann (A, b1): complete, counted") }
@@ -352,7 +384,7 @@ test "a failed check is still one check after a restart, however finely it's tim
 const first_version_ledger = `{"sessions":{"ann":{"record":{"versions":["A"],"booth":"b1","trial_count":2,"first_missing_trial":3,"failed_checks":[2],"newest_row":"1970-01-01T00:01:42.000Z","last_heard":"2027-01-09T11:46:30.413934Z","files":["data/a.csv"],"is_excluded":false,"is_missing":false},"status":"complete","was_resumed":false}},"reserved":[{"ticket":"b1-ea72019fd5aaa291","booth":"b1","version":"B","drawn":"2027-01-09T11:46:30.422787Z","totals":{"A":1,"B":0}}],"closed":[]}`
 
 test "an older ledger keeps its waiting assignments and its failed checks" {
-  in_anns_lab(1, () => {
+  in_lab(one_check_allowed, () => {
     write_file("lab/status/ledger.json", first_version_ledger)
     write_file("lab/data/a.csv", anns_file + each("", "ann,b1,t1,A,102,2,fail\n"))
     expect once().contains("ann (A, b1): complete, counted")
@@ -364,7 +396,8 @@ test "an older ledger keeps its waiting assignments and its failed checks" {
 }
 
 test "two people with one ID are reported, until one of them is given another" {
-  in_anns_lab(0, () => {
+  in_lab(one_booth, () => {
+    write_file("lab/data/a.csv", anns_file)
     second = short_header + "ann,b1,t2,A,900,,\nann,b1,t2,A,901,1,\nann,b1,t2,A,902,2,\n"
     write_file("lab/data/b.csv", second)
     shared = once()
@@ -380,7 +413,8 @@ test "two people with one ID are reported, until one of them is given another" {
 }
 
 test "an empty ticket isn't a second one, and an excluded session's tickets aren't reported" {
-  in_anns_lab(0, () => {
+  in_lab(one_booth, () => {
+    write_file("lab/data/a.csv", anns_file)
     write_file("lab/data/b.csv", short_header + "ann,b1,,A,900,,\n")
     expect not once().contains("Problems")
 
@@ -397,9 +431,8 @@ test "an empty ticket isn't a second one, and an excluded session's tickets aren
 }
 
 test "a lifted exclusion stays in the tally, except while the session is excluded again" {
-  in_anns_lab(0, () => {
+  in_lab(one_booth, () => {
     write_file("lab/data/backup.csv", anns_file)
-    remove_file("lab/data/a.csv")
     write_file("lab/excluded/a.csv", anns_file)
     expect once().contains("ann (A, b1): excluded, not counted")
 
@@ -424,27 +457,14 @@ test "a lifted exclusion stays in the tally, except while the session is exclude
 }
 
 test "a failed check in a shared questionnaire file isn't taken for a torn row" {
-  in_anns_lab(0, () => {
+  in_lab(one_booth, () => {
+    write_file("lab/data/a.csv", anns_file)
+
     // They share a ticket, as people do while the watcher is stopped.
     write_file("lab/data/b.csv", anns_file.replace("ann", "joann"))
     write_file("lab/data/c.csv", short_header + "ann,b1,t1,A,103,,pass\njoann,b1,t1,A,200,,fail\n")
     tally = once()
     expect tally.contains("joann (A, b1): failed, not counted") and not tally.contains("Problems")
-  })
-}
-
-// The rest begin in an empty lab with three booths, two trials and a plan of one for each version.
-
-fn set_study(plan: Str?, booths: Str = `["b1", "b2", "b3"]`) {
-  planned = plan.map(size => ", \"planned_per_version\": {size}") else ""
-  design = "\"versions\": [\"A\", \"B\"], \"booths\": {booths}, \"trials\": 2{planned}"
-  write_file("lab/study.json", "\{{design}}")
-}
-
-fn in_planned_lab(scene: fn()) {
-  in_lab(() => {
-    set_study(plan: "1")
-    scene()
   })
 }
 
@@ -492,14 +512,14 @@ fn listed() -> List<Text> {
 fn sample_column() -> Text { listed().map(row => row.cut_last(',').1 else "").join(" ") }
 
 test "the booths that are listed first get the places" {
-  in_planned_lab(() => {
+  in_lab(plan_of_one, () => {
     tally = once()
     expect offered() is "AB-" | "BA-" and tally.contains("\n  b3: free, no place left\n")
     expect tally.lines()[3] == "Plan: 1 per version, open, 2 more to seat (A 1, B 1)"
     expect plan_file() == `{"state":"open","to_seat":2}` and listed().is_empty()
 
     before = offers()
-    set_study(plan: "1", booths: `["b2", "b3"]`)
+    set_study(Design { ..plan_of_one, booths: ["b2", "b3"] })
     _ = once()
     expect offer_at("b1") is none and offer_at("b2") == before[1]
     expect offer_at("b3")?.version == before[0]?.version
@@ -507,7 +527,7 @@ test "the booths that are listed first get the places" {
 }
 
 test "the place of someone who fails is offered at once, in another booth" {
-  in_planned_lab(() => {
+  in_lab(plan_of_one, () => {
     finish("ann", "A", 100.0)
     write_file("lab/data/bob.csv", file_after(0, "bob", "B", 200.0))
     full = once()
@@ -527,7 +547,7 @@ test "the place of someone who fails is offered at once, in another booth" {
 }
 
 test "an exclusion opens a place, whose assignment stays when that's undone" {
-  in_planned_lab(() => {
+  in_lab(plan_of_one, () => {
     finish("ann", "A", 100.0)
     finish("bob", "B", 200.0)
     _ = once()
@@ -547,22 +567,22 @@ test "an exclusion opens a place, whose assignment stays when that's undone" {
 }
 
 test "the plan can be raised, lowered and dropped, and waiting assignments stay" {
-  in_planned_lab(() => {
+  in_lab(plan_of_one, () => {
     finish("ann", "A", 100.0)
     finish("bob", "B", 200.0)
     _ = once()
 
-    set_study(plan: "2")
+    set_study(Design { ..plan_of_one, plan: "2" })
     _ = once()
     expect offered() is "AB-" | "BA-"
     expect plan_line() == "Plan: 2 per version, open, 2 more to seat (A 1, B 1)"
 
     before = offers()
-    set_study(plan: "1")
+    set_study(plan_of_one)
     _ = once()
     expect offers() == before and plan_file() == `{"state":"done","to_seat":0}`
 
-    set_study(plan: none)
+    set_study(Design { ..plan_of_one, plan: none })
     _ = once()
     expect offers()[..2] == before[..2] and offer_at("b3") is not none
     expect plan_line() is none and plan_file() is none
@@ -570,23 +590,22 @@ test "the plan can be raised, lowered and dropped, and waiting assignments stay"
 }
 
 test "a plan that isn't a whole number from 1 is refused" {
-  in_planned_lab(() => {
-    set_study(plan: each("0", "1.5", "-1", "null", "true", `"2"`, "[1]"))
+  plan = each("0", "1.5", "-1", "null", "true", `"2"`, "[1]")
+  in_lab(Design { ..plan_of_one, plan }, () => {
     result = run_command("lab --once")
     expect result.exit_code == 2 and result.stderr.contains("planned_per_version")
   })
 }
 
 test "the largest plan is added up exactly" {
-  in_planned_lab(() => {
-    set_study(plan: "{Int.max_value()}")
+  in_lab(Design { ..plan_of_one, plan: "{Int.max_value()}" }, () => {
     _ = once()
     expect plan_file() == `{"state":"open","to_seat":18446744073709551614}`
   })
 }
 
 test "a running watcher logs each change of state, and no other progress" {
-  in_planned_lab(() => {
+  in_lab(plan_of_one, () => {
     process = start_watching()
     finish("ann", "A", 100.0)
     wait(5s)
@@ -608,8 +627,7 @@ test "a running watcher logs each change of state, and no other progress" {
 }
 
 test "booths that work at the same time stop at the plan" {
-  in_lab(() => {
-    set_study(plan: "4")
+  in_lab(Design { ..plan_of_one, plan: "4" }, () => {
     _ = start_watching()
     simulate(only: [], () => {
       sim.set_max_delay(5ms)
@@ -631,7 +649,7 @@ test "booths that work at the same time stop at the plan" {
 }
 
 test "someone who resumes takes back their place in the sample, and leaves a spare" {
-  in_planned_lab(() => {
+  in_lab(plan_of_one, () => {
     write_file("lab/data/ann.csv", file_after(1, "ann", "A", 100.0))
     wait(1h)
     finish("bob", "B", 200.0)
@@ -653,7 +671,7 @@ test "someone who resumes takes back their place in the sample, and leaves a spa
 }
 
 test "starts are ranked finely, and outlast a copy, a lost row and a restart" {
-  in_planned_lab(() => {
+  in_lab(plan_of_one, () => {
     finish("amy", "A", 100.0)
     finish("ann", "A", 100.0)
     finish("abe", "A", each(100.5, 100.000001))
@@ -681,8 +699,7 @@ test "starts are ranked finely, and outlast a copy, a lost row and a restart" {
 }
 
 test "with no plan everyone complete is in the sample, and cells are quoted" {
-  in_planned_lab(() => {
-    set_study(plan: none)
+  in_lab(Design { ..plan_of_one, plan: none }, () => {
     finish("ann", "A", 100.0)
     write_file("lab/data/o.csv", file_after(2, `"o""neil, jr"`, "A", 200.0))
     _ = once()
@@ -695,7 +712,7 @@ test "with no plan everyone complete is in the sample, and cells are quoted" {
 }
 
 test "an ID is listed as its file has it, whatever bytes it holds" {
-  in_planned_lab(() => {
+  in_lab(plan_of_one, () => {
     id = each(
       concat(["zo", [0xeb]]),
       concat(["zoë"]),
@@ -714,7 +731,7 @@ test "an ID is listed as its file has it, whatever bytes it holds" {
 const planless_ledger = `{"sessions":{"ann":{"record":{"stet_version":2,"versions":["A"],"booth":"b1","trial_count":2,"first_missing_trial":3,"failed_checks":[],"newest_row":"1970-01-01T00:01:42.000Z","last_heard":"2027-01-09T12:16:33.658431Z","files":["data/ann.csv"],"is_excluded":false,"is_missing":false},"status":"complete","was_resumed":false},"cat":{"record":{"stet_version":2,"versions":["A"],"booth":"b1","trial_count":2,"first_missing_trial":3,"failed_checks":[],"newest_row":"1970-01-01T00:05:02.000Z","last_heard":"2027-01-09T12:16:33.658431Z","files":["data/cat.csv"],"is_excluded":false,"is_missing":false},"status":"complete","was_resumed":false}},"reserved":[{"ticket":"b1-c211b697365154e6","booth":"b1","version":"B","drawn":"2027-01-09T12:16:33.660676Z","totals":{"A":2,"B":0}},{"ticket":"b2-bc9526fde69192d8","booth":"b2","version":"B","drawn":"2027-01-09T12:16:33.660676Z","totals":{"A":2,"B":1}},{"ticket":"b3-e2af59b2fd34317f","booth":"b3","version":"B","drawn":"2027-01-09T12:16:33.660676Z","totals":{"A":2,"B":2}}],"closed":[]}`
 
 test "an older ledger's sessions rank last until their files show when they started" {
-  in_planned_lab(() => {
+  in_lab(plan_of_one, () => {
     write_file("lab/status/ledger.json", planless_ledger)
     finish("cat", "A", 300.0)
     _ = once()
@@ -732,7 +749,7 @@ test "an older ledger's sessions rank last until their files show when they star
 }
 
 test "whatever fails, the plan's file and the list are whole, and never behind the tally" {
-  in_planned_lab(() => {
+  in_lab(plan_of_one, () => {
     finish("ann", "A", 100.0)
     _ = once()
     finish("bob", "B", 200.0)
@@ -746,20 +763,10 @@ test "whatever fails, the plan's file and the list are whole, and never behind t
   })
 }
 
-// The rest begin in an empty lab with two booths and five trials, where a booth may end a session.
-
-const five_trials = `{"versions": ["A", "B"], "booths": ["b1", "b2"], "trials": 5}`
 const marked_header = "session,booth,ticket,version,time,trial,attention,ends_session\n"
 const ann_goes_on = marked_header + "ann,b1,,A,100,,,\nann,b1,,A,101,1,,\nann,b1,,A,102,2,,no\n"
 const ann_ends = ann_goes_on + "ann,b1,,A,103,3,,yes\n"
 const ann_ended = "ann (A, b1): complete, counted: ended early, at trial 3 of 5"
-
-fn in_five_trial_lab(scene: fn()) {
-  in_lab(() => {
-    write_file("lab/study.json", five_trials)
-    scene()
-  })
-}
 
 // The file of someone in b1 who does a trial each second, and whose last one is marked.
 fn file_ending_at(last: Size, id: Str, version: Str, start: Int) -> Text {
@@ -774,7 +781,7 @@ fn file_ending_at(last: Size, id: Str, version: Str, start: Int) -> Text {
 }
 
 test "a marked trial completes its session and frees its booth, in the same pass" {
-  in_five_trial_lab(() => {
+  in_lab(five_trials, () => {
     write_file("lab/data/ann.csv", ann_goes_on)
     expect once().contains("ann (A, b1): running") and offered() == "-B-"
 
@@ -790,7 +797,7 @@ test "a marked trial completes its session and frees its booth, in the same pass
 }
 
 test "a session may end at its first trial, in an old file" {
-  in_five_trial_lab(() => {
+  in_lab(five_trials, () => {
     columns = "session,Ends_Session,booth,ticket,version,time,trial,attention\n"
     write_file("lab/data/cat.csv", columns + "cat,,b1,,B,100,,\ncat, YES ,b1,,B,101,1,\n")
     wait(1h)
@@ -800,7 +807,7 @@ test "a session may end at its first trial, in an old file" {
 }
 
 test "someone who does all the trials did every trial, marked or not" {
-  in_five_trial_lab(() => {
+  in_lab(five_trials, () => {
     write_file(
       "lab/data/ann.csv",
       each(
@@ -815,7 +822,7 @@ test "someone who does all the trials did every trial, marked or not" {
 }
 
 test "the lowest mark is the end, and later rows don't reopen the session" {
-  in_five_trial_lab(() => {
+  in_lab(five_trials, () => {
     write_file("lab/data/ann.csv", ann_ends)
     _ = once()
     write_file("lab/data/ann.csv", ann_ends + "ann,b1,,A,104,4,,{each("yes", "no")}\n")
@@ -826,7 +833,7 @@ test "the lowest mark is the end, and later rows don't reopen the session" {
 }
 
 test "someone who resumes in a file that has the column can end early, and counts once" {
-  in_five_trial_lab(() => {
+  in_lab(five_trials, () => {
     write_file("lab/data/ann.csv", file_after(2, "ann", "A", 100.0))
     wait(1h)
     expect once().contains("ann (A, b1): abandoned")
@@ -841,8 +848,7 @@ test "someone who resumes in a file that has the column can end early, and count
 }
 
 test "ending early counts toward the plan, and changes nobody's place in the sample" {
-  in_five_trial_lab(() => {
-    write_file("lab/study.json", five_trials.replace("}", `, "planned_per_version": 1}`))
+  in_lab(Design { ..five_trials, plan: "1" }, () => {
     write_file(
       "lab/data/ann.csv",
       each(file_after(4, "ann", "A", 100.0) + "ann,b1,,A,900,5,\n", ann_ends),
@@ -856,7 +862,7 @@ test "ending early counts toward the plan, and changes nobody's place in the sam
 }
 
 test "a mark that can't be read is reported, and ends nothing" {
-  in_five_trial_lab(() => {
+  in_lab(five_trials, () => {
     write_file(
       "lab/data/ann.csv",
       ann_goes_on + each("ann,b1,,A,103,3,,maybe\n", "ann,b1,,A,103,,,yes\n"),
@@ -868,7 +874,7 @@ test "a mark that can't be read is reported, and ends nothing" {
 }
 
 test "a mark that's edited away stops counting after a minute" {
-  in_five_trial_lab(() => {
+  in_lab(five_trials, () => {
     write_file("lab/data/ann.csv", ann_ends)
     expect once().contains(ann_ended)
     before = offers()
@@ -883,7 +889,7 @@ test "a mark that's edited away stops counting after a minute" {
 }
 
 test "a mark doesn't excuse an earlier trial" {
-  in_five_trial_lab(() => {
+  in_lab(five_trials, () => {
     second = "ann,b1,,A,102,2,,no\n"
     write_file("lab/data/ann.csv", ann_ends.replace(second, ""))
     expect once().contains("ann (A, b1): running, counted: 2 of 5 trials [") and offered() == "-B-"
@@ -896,7 +902,7 @@ test "a mark doesn't excuse an earlier trial" {
 }
 
 test "a mark doesn't excuse a failed check, but frees the booth" {
-  in_five_trial_lab(() => {
+  in_lab(five_trials, () => {
     write_file(
       "lab/data/ann.csv",
       each(ann_goes_on + "ann,b1,,A,103,3,fail,yes\n", ann_ends + "ann,b1,,A,104,4,fail,\n"),
@@ -909,22 +915,12 @@ test "a mark doesn't excuse a failed check, but frees the booth" {
 const markless_ledger = `{"sessions":{"ann":{"record":{"stet_version":2,"versions":["A"],"booth":"b1","trial_count":3,"first_missing_trial":4,"failed_checks":[],"newest_row":"1970-01-01T00:01:43.000Z","last_heard":"2027-01-09T11:34:37.989828Z","files":["data/ann.csv"],"is_excluded":false,"is_missing":false,"started":"1970-01-01T00:01:40.000Z"},"status":"abandoned","was_resumed":false}},"reserved":[{"ticket":"b1-bf016aa1258c3ca0","booth":"b1","version":"A","drawn":"2027-01-09T12:34:37.994145Z","totals":{"A":0,"B":0}},{"ticket":"b2-f0da73d8867575e5","booth":"b2","version":"B","drawn":"2027-01-09T12:34:37.994145Z","totals":{"A":1,"B":0}}],"closed":[]}`
 
 test "an older ledger keeps its assignments, and its sessions get their marks from their files" {
-  in_five_trial_lab(() => {
+  in_lab(five_trials, () => {
     write_file("lab/status/ledger.json", markless_ledger)
     write_file("lab/data/ann.csv", ann_ends)
     expect once().contains("{ann_ended} [data/ann.csv]")
     expect offer_at("b1") == Offer { ticket: "b1-bf016aa1258c3ca0", version: "A" }
     expect offer_at("b2") == Offer { ticket: "b2-f0da73d8867575e5", version: "B" }
-  })
-}
-
-// The rest begin in an empty lab with two booths and two trials, where a booth has crashed or the
-// staff tidy up. H stands for the columns that every file needs.
-
-fn in_two_trial_lab(plan: Str? = none, scene: fn()) {
-  in_lab(() => {
-    set_study(plan, booths: `["b1", "b2"]`)
-    scene()
   })
 }
 
@@ -938,7 +934,7 @@ fn problems_in(tally: Str) -> List<Text> {
 }
 
 test "a crash inside quotes doesn't cost the next row, whose answer has a line break" {
-  in_two_trial_lab(() => {
+  in_lab(two_trials, () => {
     (start, extra, verdict) = each(
       ("ann,b1,t1,A,200,1,,", "", "ann,A,complete,2,0,1970-01-01T00:03:20Z,yes"),
       (
@@ -960,7 +956,7 @@ test "a crash inside quotes doesn't cost the next row, whose answer has a line b
 }
 
 test "a crash inside a quoted ID doesn't count one person twice" {
-  in_two_trial_lab(plan: "2", () => {
+  in_lab(Design { plan: "2" }, () => {
     cut = each(`"an`, `"`, `"ann`, `"ann"`)
     write_data(
       "ann.csv",
@@ -975,7 +971,7 @@ test "a crash inside a quoted ID doesn't count one person twice" {
 }
 
 test "joining files after a crash changes no verdict" {
-  in_two_trial_lab(plan: "1", () => {
+  in_lab(Design { plan: "1" }, () => {
     cut = each("ann,b1,t1,A,10", "ann,b1,t1,A,101,1,,", "ann,b1,\"t")
     files: List<(Text, Text)> = [
       ("ann.csv", "H,ends_session\nann,b1,t1,A,100,,,\n{cut}"),
@@ -1000,7 +996,7 @@ test "joining files after a crash changes no verdict" {
 }
 
 test "an end mark counts under a header that runs on from half a row" {
-  in_two_trial_lab(() => {
+  in_lab(two_trials, () => {
     write_data(
       "log.csv",
       "H,answer\nann,b1,t1,A,100,,,\nann,b1,t1,A,10H,ends_session\nbob,b2,t2,B,200,1,,yes\n",
@@ -1015,23 +1011,18 @@ test "an end mark counts under a header that runs on from half a row" {
 fn rename(from: Path, to: Path) { main_host().run_function(() => io.rename(from, to)) }
 fn exists(path: Path) -> Bool { main_host().run_function(() => io.exists(path)) }
 
-fn make_new_lab() {
-  set_study(plan: none, booths: `["b1", "b2"]`)
-  for area in ["data", "excluded"] { write_file("lab/{area}/.keep", "") }
-}
-
 const failed_pilot = "H\n1,b1,t1,A,100,1,fail\n1,b1,t1,A,101,2,\n"
 const replaced = "next-condition: the lab's folder was replaced by another\n"
 
 test "a new study under the pilot's name doesn't inherit its ledger" {
-  in_two_trial_lab(() => {
+  in_lab(two_trials, () => {
     write_data("1.csv", failed_pilot)
     process = start_watching()
     rename("lab", "pilot")
     wait(5s)
     expect process.exit_code() is none and not exists("lab")
 
-    make_new_lab()
+    make_lab(two_trials)
     expect process.wait_for_exit(5s) == 1 and process.stderr().ends_with(replaced)
     expect not exists("lab/status")
 
@@ -1041,7 +1032,7 @@ test "a new study under the pilot's name doesn't inherit its ledger" {
 }
 
 test "a watcher goes on if its folder is renamed back" {
-  in_two_trial_lab(() => {
+  in_lab(two_trials, () => {
     write_data("1.csv", failed_pilot)
     process = start_watching()
     before = offers()
@@ -1057,7 +1048,7 @@ test "a watcher goes on if its folder is renamed back" {
 }
 
 test "whenever in a pass the folder is taken away or replaced, the two labs stay apart" {
-  in_two_trial_lab(() => {
+  in_lab(two_trials, () => {
     write_data("1.csv", failed_pilot)
     _ = once()
     finish("ann", "A", 200.0)
@@ -1071,7 +1062,7 @@ test "whenever in a pass the folder is taken away or replaced, the two labs stay
       _ => {
         rename("lab", "pilot")
         if is_replaced {
-          make_new_lab()
+          make_lab(two_trials)
           finish("newcomer", "B", 900.0)
         }
       },
@@ -1088,14 +1079,12 @@ const failing_ann = "H\nann,b1,t1,A,100,,\nann,b1,t1,A,101,1,fail\nann,b1,t1,A,1
 const real_ann = "H\nann,b1,t2,A,900,,\nann,b1,t2,A,901,1,\nann,b1,t2,A,902,2,\n"
 const failed_ann = "ann,A,failed,2,1,1970-01-01T00:01:40Z,no"
 
-fn with_two_anns(scene: fn()) {
-  in_two_trial_lab(plan: "1", () => {
-    write_data("a.csv", failing_ann)
-    write_data("b.csv", real_ann)
-    finish("cat", "A", 500.0, ticket: "t3")
-    expect once().contains("session ann has 2 tickets") and listed()[0] == failed_ann
-    scene()
-  })
+// Two people have the ID `ann`, and the one who started first has failed a check.
+fn share_an_id() {
+  write_data("a.csv", failing_ann)
+  write_data("b.csv", real_ann)
+  finish("cat", "A", 500.0, ticket: "t3")
+  expect once().contains("session ann has 2 tickets") and listed()[0] == failed_ann
 }
 
 fn tally_a_minute_later() -> Text {
@@ -1105,7 +1094,8 @@ fn tally_a_minute_later() -> Text {
 }
 
 test "mending a shared ID gives each person their own checks and start" {
-  with_two_anns(() => {
+  in_lab(Design { plan: "1" }, () => {
+    share_an_id()
     before = offers()
     is_watching = each(false, true)
     if is_watching { _ = start_watching() }
@@ -1122,7 +1112,8 @@ test "mending a shared ID gives each person their own checks and start" {
 }
 
 test "deleting one of two people's files doesn't clear its failed check" {
-  with_two_anns(() => {
+  in_lab(Design { plan: "1" }, () => {
+    share_an_id()
     remove_file("lab/data/a.csv")
     _ = tally_a_minute_later()
     expect listed()[0] == failed_ann
@@ -1130,7 +1121,8 @@ test "deleting one of two people's files doesn't clear its failed check" {
 }
 
 test "someone who failed stays failed when the other person is given a new ID" {
-  with_two_anns(() => {
+  in_lab(Design { plan: "1" }, () => {
+    share_an_id()
     write_data("b.csv", real_ann.replace("ann", "ann2"))
     _ = tally_a_minute_later()
     expect listed()[..2] == [failed_ann, "ann2,A,complete,2,0,1970-01-01T00:15:00Z,spare"]
@@ -1138,7 +1130,8 @@ test "someone who failed stays failed when the other person is given a new ID" {
 }
 
 test "a mend clears the record once, and later failed checks are remembered" {
-  with_two_anns(() => {
+  in_lab(Design { plan: "1" }, () => {
+    share_an_id()
     write_data("a.csv", failing_ann.replace("ann", "ann2"))
     _ = tally_a_minute_later()
     for contents in [real_ann.replace("902,2,", "902,2,fail"), real_ann] {
@@ -1154,7 +1147,8 @@ fn set_mode(path: Path, mode: u16) {
 }
 
 test "a mend waits while one of the session's files can't be read" {
-  with_two_anns(() => {
+  in_lab(Design { plan: "1" }, () => {
+    share_an_id()
     write_data("a.csv", failing_ann.replace("ann", "ann2"))
     write_data("c.csv", real_ann)
     set_mode("lab/data/b.csv", 0)
@@ -1168,7 +1162,8 @@ test "a mend waits while one of the session's files can't be read" {
 }
 
 test "a mend doesn't clear someone's own failed check while their file is briefly away" {
-  with_two_anns(() => {
+  in_lab(Design { plan: "1" }, () => {
+    share_an_id()
     write_data("b.csv", real_ann.replace("ann", "ann2"))
     remove_file("lab/data/a.csv")
     _ = once()
@@ -1184,7 +1179,7 @@ test "a mend doesn't clear someone's own failed check while their file is briefl
 const ticketless_ledger = `{"sessions":{"ann":{"record":{"stet_version":2,"versions":["A"],"booth":"b1","trial_count":2,"first_missing_trial":3,"failed_checks":[{"in_trial":1}],"newest_row":"1970-01-01T00:15:02.000Z","last_heard":"2027-01-09T14:16:37.285635Z","files":["data/a.csv","data/b.csv"],"is_excluded":false,"is_missing":false,"started":"1970-01-01T00:01:40.000Z"},"status":"failed","was_resumed":false}},"reserved":[{"ticket":"b1-5d24471133093f0a","booth":"b1","version":"B","drawn":"2027-01-09T14:16:37.295530Z","totals":{"A":0,"B":0}},{"ticket":"b2-3a3a32143e8dbcb7","booth":"b2","version":"A","drawn":"2027-01-09T14:16:37.295530Z","totals":{"A":0,"B":1}}],"closed":[]}`
 
 test "a ledger from before tickets were remembered keeps its failed checks and starts" {
-  in_two_trial_lab(plan: "1", () => {
+  in_lab(Design { plan: "1" }, () => {
     write_file("lab/status/ledger.json", ticketless_ledger)
     write_data("b.csv", real_ann)
     _ = tally_a_minute_later()
@@ -1195,7 +1190,7 @@ test "a ledger from before tickets were remembered keeps its failed checks and s
 }
 
 test "moving an old file doesn't put someone back in the booth that she left" {
-  in_five_trial_lab(() => {
+  in_lab(five_trials, () => {
     first_try = file_after(3, "ann", "A", 100.0, ticket: "t1")
     write_data("a.csv", first_try)
     _ = once()
@@ -1212,7 +1207,7 @@ test "moving an old file doesn't put someone back in the booth that she left" {
 }
 
 test "an old file that turns up late doesn't put someone back in the booth that she left" {
-  in_five_trial_lab(() => {
+  in_lab(five_trials, () => {
     write_file("lab/elsewhere.csv", file_after(3, "ann", "A", 100.0))
     wait(1h)
     write_data("b.csv", "H\nann,b2,,A,900,,\nann,b2,,A,901,1,\n")
