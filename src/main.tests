@@ -8,7 +8,8 @@ import server/scenarios {
 
 with scenarios
 
-const header = "session,booth,ticket,version,time,trial,attention,score\n"
+const columns = "session,booth,ticket,version,time,trial,attention"
+const header = "{columns}\n"
 
 // What study.json says. The plan is JSON, so that a test can give a bad one.
 data Design {
@@ -59,15 +60,46 @@ fn offer_at(booth: Str) -> Offer? {
   json.try_decode<Offer>(try read_file("lab/status/next/{booth}.json")) else panic("a torn offer")
 }
 
-// The trial file of someone who takes the offer that's waiting at a booth.
-fn trials_for(session: Str, booth: Str, count: Size) -> Text {
+fn write_data(name: Str, contents: [u8]) { write_file("lab/data/{name}", contents) }
+
+data Person {
+  id: Text,
+  version: Text = "A",
+  start: F64 = 100.0,
+  booth: Text = "b1",
+  ticket: Text = "",
+}
+
+const ann = Person { id: "ann" }
+const bob = Person { id: "bob", version: "B", start: 200.0 }
+const cat = Person { id: "cat", start: 300.0 }
+
+// Someone who takes the offer that's waiting at a booth.
+fn seat(id: Str, booth: Str) -> Person {
   Offer { ticket, version } = offer_at(booth) else panic("no offer at {booth}")
-  var contents = copy header
-  for trial in 1..=count {
-    contents.add("{session},{booth},{ticket},{version},{trial},{trial},,7\n")
+  Person { id, version, booth, ticket }
+}
+
+// A starting row and then a trial each second, with a score after the required columns. In a marked
+// file, ends_session comes after that, and says yes in the last trial.
+fn Person.file(self, trials: Size, is_marked: Bool = false) -> Text {
+  var contents = "{columns},score{if is_marked { ",ends_session" } else { "" }}\n"
+  for trial in 0..=trials {
+    number = if trial == 0 { "" } else { "{trial}" }
+    contents.add("{@id},{@booth},{@ticket},{@version},{@start + F64(trial)},{number},,7")
+    if is_marked {
+      contents.add(if trial == trials { ",yes" } else { ",no" })
+    }
+
+    contents.add("\n")
   }
 
   contents
+}
+
+// Writes that file as data/ID.csv.
+fn Person.does(self, trials: Size, is_marked: Bool = false) {
+  write_data("{@id}.csv", @file(trials, is_marked))
 }
 
 fn once() -> Text {
@@ -89,7 +121,7 @@ test "assignments outlast a restart, and each is replaced only once it's used" {
     _ = once()
     expect offer_at("b1") == first and offer_at("b2") == second
 
-    write_file("lab/data/ann.csv", trials_for("ann", "b1", 1))
+    seat("ann", "b1").does(1)
     expect once().contains("ann ({first.version}, b1): running")
     expect offer_at("b1") is none and offer_at("b2") == second
 
@@ -111,16 +143,16 @@ test "a session is followed as it runs, stalls, resumes and is excluded" {
   in_lab(three_trials, () => {
     process = start_watching()
     version = copy (offer_at("b1") else panic("no offer")).version
-    whole = trials_for("ann", "b1", 3)
+    whole = seat("ann", "b1").file(3)
 
-    write_file("lab/data/ann.csv", trials_for("ann", "b1", 1))
+    seat("ann", "b1").does(1)
     expect becomes_true(3s, () => tally_has("running, counted") and offer_at("b1") is none)
     wait(9m)
     expect offer_at("b1") is none
     wait(2m)
     expect tally_has("abandoned, not counted") and offer_at("b1")?.version == version
 
-    write_file("lab/data/ann-again.csv", whole)
+    write_data("ann-again.csv", whole)
     expect becomes_true(3s, () => tally_has("complete, counted: did every trial; resumed"))
     write_file("lab/excluded/ann.csv", whole)
     expect becomes_true(3s, () => tally_has("excluded, not counted"))
@@ -144,7 +176,7 @@ test "a second watcher is turned away" {
 test "while the disk is full, a used ticket is withdrawn and no new one is offered" {
   in_lab(three_trials, () => {
     process = start_watching()
-    write_file("lab/data/ann.csv", trials_for("ann", "b1", 3))
+    seat("ann", "b1").does(3)
     set_disk_fault(:full)
     wait(20s)
     expect offer_at("b1") is none and process.stderr().count("still trying") == 1
@@ -158,7 +190,7 @@ test "the files are polled if the system has run out of watches" {
   in_lab(three_trials, () => {
     main_host().edit_disk(disk => disk.max_watches = 0)
     process = start_watching()
-    write_file("lab/data/ann.csv", trials_for("ann", "b1", 3))
+    seat("ann", "b1").does(3)
     expect becomes_true(3s, () => tally_has("complete, counted"))
     expect process.stderr().contains("can't watch for changes")
   })
@@ -181,7 +213,7 @@ test "a lab with no data folder is refused at the start" {
 test "two people who share a ticket while the watcher is stopped both count" {
   in_lab(three_trials, () => {
     _ = once()
-    for id in ["ann", "bob"] { write_file("lab/data/{id}.csv", trials_for(id, "b1", 3)) }
+    for id in ["ann", "bob"] { seat(id, "b1").does(3) }
     expect once().count("complete, counted") == 2
     expect offer_at("b1")?.version == offer_at("b2")?.version
   })
@@ -224,7 +256,7 @@ test "whatever fails, an assignment that a booth could have read is never change
     _ = once()
     waiting = offer_at("b2") else panic("no offer")
     used = offer_at("b1") else panic("no offer")
-    write_file("lab/data/ann.csv", trials_for("ann", "b1", 3))
+    seat("ann", "b1").does(3)
 
     var shown: Offer? = none
     simulate(() => {
@@ -248,11 +280,10 @@ test "booths that work at the same time end up with equal numbers" {
       sim.set_max_delay(5ms)
       _ = tasks.map(["b1", "b2"], booth => {
         for turn in 0..3 {
-          id = "{booth}-{turn}"
-          whole = trials_for(id, booth, 3)
-          write_file("lab/data/{id}.csv", trials_for(id, booth, 1))
+          person = seat("{booth}-{turn}", booth)
+          person.does(1)
           expect becomes_true(1s, () => offer_at(booth) is none)
-          write_file("lab/data/{id}.csv", whole)
+          person.does(3)
           expect becomes_true(1s, () => offer_at(booth) is not none)
         }
       })
@@ -269,8 +300,8 @@ test "booths that work at the same time end up with equal numbers" {
 test "a note at the top of an excluded file doesn't lift the exclusion" {
   in_lab(three_trials, () => {
     _ = once()
-    contents = trials_for("ann", "b1", 3)
-    write_file("lab/data/backup.csv", contents)
+    contents = seat("ann", "b1").file(3)
+    write_data("backup.csv", contents)
     write_file("lab/excluded/ann", contents)
     expect once().contains("excluded, not counted")
 
@@ -314,15 +345,14 @@ test "however status/ is cleared and whenever another watcher starts, only one g
   })
 }
 
-const short_header = "session,booth,ticket,version,time,trial,attention\n"
-const anns_file = short_header + "ann,b1,t1,A,100,,\nann,b1,t1,A,101,1,\nann,b1,t1,A,102,2,\n"
+const anns_file = header + "ann,b1,t1,A,100,,\nann,b1,t1,A,101,1,\nann,b1,t1,A,102,2,\n"
 
 fn complete_in_a(tally: Str) -> Int? { (try tally.lines()[1].words().get(1)).to_int() }
 
 test "a failed check outside the trials counts, and stays on the record" {
   in_lab(one_booth, () => {
     for contents in [anns_file + "ann,b1,t1,A,103,,fail\n", anns_file, anns_file] {
-      write_file("lab/data/a.csv", contents)
+      write_data("a.csv", contents)
       tally = once()
       expect tally.contains("failed, not counted: failed 1 attention check (1970-01-01T00:01:43Z),")
       expect complete_in_a(tally) == 0 and not tally.contains("Problems")
@@ -334,29 +364,29 @@ test "a failed check outside the trials counts, and stays on the record" {
 test "failed checks outside the trials are one if they have the same time" {
   in_lab(one_check_allowed, () => {
     contents = anns_file + "ann,b1,t1,A,103,,fail\n"
-    write_file("lab/data/a.csv", contents)
-    write_file("lab/data/b.csv", contents)
-    write_file("lab/data/c.csv", short_header + "ann,b1,t1,A,1970-01-01T00:01:43Z,,fail\n")
+    write_data("a.csv", contents)
+    write_data("b.csv", contents)
+    write_data("c.csv", header + "ann,b1,t1,A,1970-01-01T00:01:43Z,,fail\n")
     expect once().contains("ann (A, b1): complete, counted")
 
-    write_file("lab/data/a.csv", contents + "ann,b1,t1,A,104,,fail\n")
+    write_data("a.csv", contents + "ann,b1,t1,A,104,,fail\n")
     expect once().contains("ann (A, b1): failed, not counted: failed 2 attention checks")
   })
 }
 
 test "a failed check outside the trials is added to one in a trial, even at the same time" {
   in_lab(one_check_allowed, () => {
-    write_file("lab/data/a.csv", anns_file + "ann,b1,t1,A,103,2,fail\nann,b1,t1,A,103,,fail\n")
+    write_data("a.csv", anns_file + "ann,b1,t1,A,103,2,fail\nann,b1,t1,A,103,,fail\n")
     expect once().contains("failed 2 attention checks (trial 2, 1970-01-01T00:01:43Z)")
   })
 }
 
 test "a check outside the trials shows life and uses its ticket, but adds no trial" {
   in_lab(one_booth, () => {
-    write_file("lab/data/a.csv", anns_file)
+    write_data("a.csv", anns_file)
     _ = once()
     Offer { ticket, version } = offer_at("b1") else panic("no offer")
-    write_file("lab/data/b.csv", short_header + "bob,b1,{ticket},{version},200,,pass\n")
+    write_data("b.csv", header + "bob,b1,{ticket},{version},200,,pass\n")
     tally = once()
     expect tally.contains("bob (B, b1): running, counted: 0 of 2 trials")
     expect offer_at("b1") is none and not tally.contains("Problems")
@@ -365,7 +395,7 @@ test "a check outside the trials shows life and uses its ticket, but adds no tri
 
 test "a failed check in trial 0 is reported and left out" {
   in_lab(one_booth, () => {
-    write_file("lab/data/a.csv", anns_file + "ann,b1,t1,A,103,0,fail\n")
+    write_data("a.csv", anns_file + "ann,b1,t1,A,103,0,fail\n")
     tally = once()
     expect tally.contains("data/a.csv: line 5: trial must be empty or a whole number from 1")
     expect tally.contains("ann (A, b1): complete, counted")
@@ -375,7 +405,7 @@ test "a failed check in trial 0 is reported and left out" {
 test "a failed check is still one check after a restart, however finely it's timed" {
   in_lab(one_check_allowed, () => {
     time = each("1800000000.123456789", "2027-01-15T08:00:00.000001Z", "0000-01-01T00:00:00Z")
-    write_file("lab/data/a.csv", anns_file + "ann,b1,t1,A,{time},,fail\n")
+    write_data("a.csv", anns_file + "ann,b1,t1,A,{time},,fail\n")
     for _ in 0..2 { expect once().contains("ann (A, b1): complete, counted") }
   })
 }
@@ -386,27 +416,27 @@ const first_version_ledger = `{"sessions":{"ann":{"record":{"versions":["A"],"bo
 test "an older ledger keeps its waiting assignments and its failed checks" {
   in_lab(one_check_allowed, () => {
     write_file("lab/status/ledger.json", first_version_ledger)
-    write_file("lab/data/a.csv", anns_file + each("", "ann,b1,t1,A,102,2,fail\n"))
+    write_data("a.csv", anns_file + each("", "ann,b1,t1,A,102,2,fail\n"))
     expect once().contains("ann (A, b1): complete, counted")
     expect offer_at("b1") == Offer { ticket: "b1-ea72019fd5aaa291", version: "B" }
 
-    write_file("lab/data/a.csv", anns_file + "ann,b1,t1,A,103,,fail\n")
+    write_data("a.csv", anns_file + "ann,b1,t1,A,103,,fail\n")
     expect once().contains("failed 2 attention checks (trial 2, 1970-01-01T00:01:43Z)")
   })
 }
 
 test "two people with one ID are reported, until one of them is given another" {
   in_lab(one_booth, () => {
-    write_file("lab/data/a.csv", anns_file)
-    second = short_header + "ann,b1,t2,A,900,,\nann,b1,t2,A,901,1,\nann,b1,t2,A,902,2,\n"
-    write_file("lab/data/b.csv", second)
+    write_data("a.csv", anns_file)
+    second = header + "ann,b1,t2,A,900,,\nann,b1,t2,A,901,1,\nann,b1,t2,A,902,2,\n"
+    write_data("b.csv", second)
     shared = once()
     expect shared.contains("ann (A, b1): complete, counted") and complete_in_a(shared) == 1
     expect shared.contains(
       "\nProblems\n  session ann has 2 tickets (t1, t2), so two people may share this ID\n\n"
     )
 
-    write_file("lab/data/b.csv", second.replace("ann", "amy"))
+    write_data("b.csv", second.replace("ann", "amy"))
     mended = once()
     expect not mended.contains("Problems") and complete_in_a(mended) == 2
   })
@@ -414,12 +444,12 @@ test "two people with one ID are reported, until one of them is given another" {
 
 test "an empty ticket isn't a second one, and an excluded session's tickets aren't reported" {
   in_lab(one_booth, () => {
-    write_file("lab/data/a.csv", anns_file)
-    write_file("lab/data/b.csv", short_header + "ann,b1,,A,900,,\n")
+    write_data("a.csv", anns_file)
+    write_data("b.csv", header + "ann,b1,,A,900,,\n")
     expect not once().contains("Problems")
 
-    contents = short_header + "ann,b1,,A,900,,\nann,b1,t0,B,901,,\n"
-    write_file("lab/data/b.csv", contents)
+    contents = header + "ann,b1,,A,900,,\nann,b1,t0,B,901,,\n"
+    write_data("b.csv", contents)
     shared = once()
     expect shared.contains("invalid, not counted") and shared.contains("2 tickets (t0, t1)")
 
@@ -432,7 +462,7 @@ test "an empty ticket isn't a second one, and an excluded session's tickets aren
 
 test "a lifted exclusion stays in the tally, except while the session is excluded again" {
   in_lab(one_booth, () => {
-    write_file("lab/data/backup.csv", anns_file)
+    write_data("backup.csv", anns_file)
     write_file("lab/excluded/a.csv", anns_file)
     expect once().contains("ann (A, b1): excluded, not counted")
 
@@ -451,36 +481,21 @@ test "a lifted exclusion stays in the tally, except while the session is exclude
 
     wait(1h)
     remove_file("lab/excluded/backup.csv")
-    write_file("lab/data/a.csv", anns_file)
+    write_data("a.csv", anns_file)
     expect once().contains("did every trial; was excluded until 2027-03-01T12:00:00Z [")
   })
 }
 
 test "a failed check in a shared questionnaire file isn't taken for a torn row" {
   in_lab(one_booth, () => {
-    write_file("lab/data/a.csv", anns_file)
+    write_data("a.csv", anns_file)
 
     // They share a ticket, as people do while the watcher is stopped.
-    write_file("lab/data/b.csv", anns_file.replace("ann", "joann"))
-    write_file("lab/data/c.csv", short_header + "ann,b1,t1,A,103,,pass\njoann,b1,t1,A,200,,fail\n")
+    write_data("b.csv", anns_file.replace("ann", "joann"))
+    write_data("c.csv", header + "ann,b1,t1,A,103,,pass\njoann,b1,t1,A,200,,fail\n")
     tally = once()
     expect tally.contains("joann (A, b1): failed, not counted") and not tally.contains("Problems")
   })
-}
-
-// The file of someone in b1, with a starting row and then a trial each second.
-fn file_after(trials: Size, id: Str, version: Str, start: F64, ticket: Str = "") -> Text {
-  var contents = copy short_header
-  for trial in 0..=trials {
-    number = if trial == 0 { "" } else { "{trial}" }
-    contents.add("{id},b1,{ticket},{version},{start + F64(trial)},{number},\n")
-  }
-
-  contents
-}
-
-fn finish(id: Str, version: Str, start: F64, ticket: Str = "") {
-  write_file("lab/data/{id}.csv", file_after(2, id, version, start, ticket))
 }
 
 fn move_file(name: Str, from: Str, to: Str) {
@@ -528,14 +543,14 @@ test "the booths that are listed first get the places" {
 
 test "the place of someone who fails is offered at once, in another booth" {
   in_lab(plan_of_one, () => {
-    finish("ann", "A", 100.0)
-    write_file("lab/data/bob.csv", file_after(0, "bob", "B", 200.0))
+    ann.does(2)
+    bob.does(0)
     full = once()
     expect offered() == "---" and full.contains("\n  b1: in use by bob\n")
     expect plan_line() == "Plan: 1 per version, full, 0 more to seat (A 0, B 0)"
     expect plan_file() == `{"state":"full","to_seat":0}`
 
-    write_file("lab/data/bob.csv", file_after(0, "bob", "B", 200.0) + "bob,b1,,B,201,1,fail\n")
+    write_data("bob.csv", bob.file(0) + "bob,b1,,B,201,1,fail,7\n")
     _ = once()
     expect offered() == "-B-"
     expect plan_line() == "Plan: 1 per version, open, 1 more to seat (A 0, B 1)"
@@ -548,8 +563,8 @@ test "the place of someone who fails is offered at once, in another booth" {
 
 test "an exclusion opens a place, whose assignment stays when that's undone" {
   in_lab(plan_of_one, () => {
-    finish("ann", "A", 100.0)
-    finish("bob", "B", 200.0)
+    ann.does(2)
+    bob.does(2)
     _ = once()
     expect offered() == "---" and plan_file() == `{"state":"done","to_seat":0}`
 
@@ -568,8 +583,8 @@ test "an exclusion opens a place, whose assignment stays when that's undone" {
 
 test "the plan can be raised, lowered and dropped, and waiting assignments stay" {
   in_lab(plan_of_one, () => {
-    finish("ann", "A", 100.0)
-    finish("bob", "B", 200.0)
+    ann.does(2)
+    bob.does(2)
     _ = once()
 
     set_study(Design { ..plan_of_one, plan: "2" })
@@ -607,10 +622,10 @@ test "the largest plan is added up exactly" {
 test "a running watcher logs each change of state, and no other progress" {
   in_lab(plan_of_one, () => {
     process = start_watching()
-    finish("ann", "A", 100.0)
+    ann.does(2)
     wait(5s)
     for trials in 0..=2 {
-      write_file("lab/data/bob.csv", file_after(trials, "bob", "B", 200.0))
+      bob.does(trials)
       wait(5s)
     }
 
@@ -634,11 +649,10 @@ test "booths that work at the same time stop at the plan" {
       _ = tasks.map(["b1", "b2", "b3"], booth => {
         for turn in 0..9 {
           if not becomes_true(5s, () => offer_at(booth) is not none) { break }
-          id = "{booth}-{turn}"
-          whole = trials_for(id, booth, 2)
-          write_file("lab/data/{id}.csv", trials_for(id, booth, 1))
+          person = seat("{booth}-{turn}", booth)
+          person.does(1)
           expect becomes_true(1s, () => offer_at(booth) is none)
-          write_file("lab/data/{id}.csv", whole)
+          person.does(2)
         }
       })
     })
@@ -650,16 +664,16 @@ test "booths that work at the same time stop at the plan" {
 
 test "someone who resumes takes back their place in the sample, and leaves a spare" {
   in_lab(plan_of_one, () => {
-    write_file("lab/data/ann.csv", file_after(1, "ann", "A", 100.0))
+    ann.does(1)
     wait(1h)
-    finish("bob", "B", 200.0)
+    bob.does(2)
     expect once().contains("ann (A, b1): abandoned") and offered() == "A--"
 
-    finish("cat", "A", 300.0, ticket: (offer_at("b1") else panic("no offer")).ticket)
+    Person { ..seat("cat", "b1"), start: 300.0 }.does(2)
     expect not once().contains("spare") and sample_column() == "no yes yes"
     expect plan_file() == `{"state":"done","to_seat":0}`
 
-    write_file("lab/data/ann.csv", file_after(1, "ann", "A", 100.0) + "ann,b1,,A,900,2,\n")
+    write_data("ann.csv", ann.file(1) + "ann,b1,,A,900,2,,7\n")
     tally = once()
     expect complete_in_a(tally) == 2 and sample_column() == "yes yes spare"
     expect tally.contains("cat (A, b1): complete, counted: did every trial; spare [data/cat.csv]")
@@ -672,9 +686,9 @@ test "someone who resumes takes back their place in the sample, and leaves a spa
 
 test "starts are ranked finely, and outlast a copy, a lost row and a restart" {
   in_lab(plan_of_one, () => {
-    finish("amy", "A", 100.0)
-    finish("ann", "A", 100.0)
-    finish("abe", "A", each(100.5, 100.000001))
+    Person { id: "amy" }.does(2)
+    ann.does(2)
+    Person { id: "abe", start: each(100.5, 100.000001) }.does(2)
     _ = once()
     rows = listed()
     expect rows == [
@@ -685,11 +699,11 @@ test "starts are ranked finely, and outlast a copy, a lost row and a restart" {
     expect offered() == "B--"
     expect plan_line() == "Plan: 1 per version, open, 1 more to seat (A 0, B 1)"
 
-    write_file("lab/data/0.csv", file_after(2, "ann", "A", 100.0))
+    write_data("0.csv", ann.file(2))
     _ = once()
     expect listed() == rows
 
-    write_file("lab/data/amy.csv", short_header + "amy,b1,,A,101,1,\namy,b1,,A,102,2,\n")
+    write_data("amy.csv", header + "amy,b1,,A,101,1,\namy,b1,,A,102,2,\n")
     for _ in 0..2 {
       _ = once()
       expect listed() == rows
@@ -700,8 +714,8 @@ test "starts are ranked finely, and outlast a copy, a lost row and a restart" {
 
 test "with no plan everyone complete is in the sample, and cells are quoted" {
   in_lab(Design { ..plan_of_one, plan: none }, () => {
-    finish("ann", "A", 100.0)
-    write_file("lab/data/o.csv", file_after(2, `"o""neil, jr"`, "A", 200.0))
+    ann.does(2)
+    write_data("o.csv", Person { id: `"o""neil, jr"`, start: 200.0 }.file(2))
     _ = once()
     expect offered() == "BBA" or offered() == "BBB"
     expect listed() == [
@@ -719,7 +733,7 @@ test "an ID is listed as its file has it, whatever bytes it holds" {
       concat(["\"a\nb\""]),
       concat(["=1\t\u{1b}2"]),
     )
-    write_file("lab/data/a.csv", concat([short_header, id, ",b1,,A,100,,\n", id, ",b1,,B,101,,\n"]))
+    write_data("a.csv", concat([header, id, ",b1,,A,100,,\n", id, ",b1,,B,101,,\n"]))
     _ = once()
     contents = read_file_bytes("lab/status/sessions.csv") else panic("no list")
     expect contents.cut('\n').1
@@ -733,13 +747,13 @@ const planless_ledger = `{"sessions":{"ann":{"record":{"stet_version":2,"version
 test "an older ledger's sessions rank last until their files show when they started" {
   in_lab(plan_of_one, () => {
     write_file("lab/status/ledger.json", planless_ledger)
-    finish("cat", "A", 300.0)
+    cat.does(2)
     _ = once()
     expect offers().map(offer => offer?.ticket else "")
       == ["b1-c211b697365154e6", "b2-bc9526fde69192d8", "b3-e2af59b2fd34317f"]
     expect listed() == ["ann,A,complete,2,0,,spare", "cat,A,complete,2,0,1970-01-01T00:05:00Z,yes"]
 
-    finish("ann", "A", 100.0)
+    ann.does(2)
     _ = once()
     expect listed() == [
       "ann,A,complete,2,0,1970-01-01T00:01:40Z,yes",
@@ -750,9 +764,9 @@ test "an older ledger's sessions rank last until their files show when they star
 
 test "whatever fails, the plan's file and the list are whole, and never behind the tally" {
   in_lab(plan_of_one, () => {
-    finish("ann", "A", 100.0)
+    ann.does(2)
     _ = once()
-    finish("bob", "B", 200.0)
+    bob.does(2)
     simulate(() => { _ = run_command("lab --once") })
 
     is_listed = sample_column() == "yes yes"
@@ -763,29 +777,17 @@ test "whatever fails, the plan's file and the list are whole, and never behind t
   })
 }
 
-const marked_header = "session,booth,ticket,version,time,trial,attention,ends_session\n"
+const marked_header = "{columns},ends_session\n"
 const ann_goes_on = marked_header + "ann,b1,,A,100,,,\nann,b1,,A,101,1,,\nann,b1,,A,102,2,,no\n"
 const ann_ends = ann_goes_on + "ann,b1,,A,103,3,,yes\n"
 const ann_ended = "ann (A, b1): complete, counted: ended early, at trial 3 of 5"
 
-// The file of someone in b1 who does a trial each second, and whose last one is marked.
-fn file_ending_at(last: Size, id: Str, version: Str, start: Int) -> Text {
-  var contents = "{marked_header}{id},b1,,{version},{start},,,\n"
-  for trial in 1..=last {
-    contents.add(
-      "{id},b1,,{version},{start + trial},{trial},,{if trial == last { "yes" } else { "no" }}\n"
-    )
-  }
-
-  contents
-}
-
 test "a marked trial completes its session and frees its booth, in the same pass" {
   in_lab(five_trials, () => {
-    write_file("lab/data/ann.csv", ann_goes_on)
+    write_data("ann.csv", ann_goes_on)
     expect once().contains("ann (A, b1): running") and offered() == "-B-"
 
-    write_file("lab/data/ann.csv", ann_ends)
+    write_data("ann.csv", ann_ends)
     tally = once()
     before = offers()
     expect tally.contains("\n  {ann_ended} [data/ann.csv]\n") and offer_at("b1") is not none
@@ -798,8 +800,8 @@ test "a marked trial completes its session and frees its booth, in the same pass
 
 test "a session may end at its first trial, in an old file" {
   in_lab(five_trials, () => {
-    columns = "session,Ends_Session,booth,ticket,version,time,trial,attention\n"
-    write_file("lab/data/cat.csv", columns + "cat,,b1,,B,100,,\ncat, YES ,b1,,B,101,1,\n")
+    reordered = "session,Ends_Session,booth,ticket,version,time,trial,attention\n"
+    write_data("cat.csv", reordered + "cat,,b1,,B,100,,\ncat, YES ,b1,,B,101,1,\n")
     wait(1h)
     expect once().contains("cat (B, b1): complete, counted: ended early, at trial 1 of 5 [")
     expect offered() is "AA-" | "AB-"
@@ -808,24 +810,24 @@ test "a session may end at its first trial, in an old file" {
 
 test "someone who does all the trials did every trial, marked or not" {
   in_lab(five_trials, () => {
-    write_file(
-      "lab/data/ann.csv",
+    write_data(
+      "ann.csv",
       each(
-        file_ending_at(5, "ann", "A", 100),
-        file_ending_at(6, "ann", "A", 100),
+        ann.file(5, is_marked: true),
+        ann.file(6, is_marked: true),
         ann_ends + "ann,b1,,A,104,4,,\nann,b1,,A,105,5,,\n",
       ),
     )
-    write_file("lab/data/bob.csv", file_after(5, "bob", "B", 200.0))
+    bob.does(5)
     expect once().count("complete, counted: did every trial [") == 2
   })
 }
 
 test "the lowest mark is the end, and later rows don't reopen the session" {
   in_lab(five_trials, () => {
-    write_file("lab/data/ann.csv", ann_ends)
+    write_data("ann.csv", ann_ends)
     _ = once()
-    write_file("lab/data/ann.csv", ann_ends + "ann,b1,,A,104,4,,{each("yes", "no")}\n")
+    write_data("ann.csv", ann_ends + "ann,b1,,A,104,4,,{each("yes", "no")}\n")
     tally = once()
     expect tally.contains("{ann_ended} [") and tally.contains("b1: free")
     expect listed() == ["ann,A,complete,4,0,1970-01-01T00:01:40Z,yes"]
@@ -834,12 +836,12 @@ test "the lowest mark is the end, and later rows don't reopen the session" {
 
 test "someone who resumes in a file that has the column can end early, and counts once" {
   in_lab(five_trials, () => {
-    write_file("lab/data/ann.csv", file_after(2, "ann", "A", 100.0))
+    ann.does(2)
     wait(1h)
     expect once().contains("ann (A, b1): abandoned")
 
     for name in ["ann2.csv", "0.csv"] {
-      write_file("lab/data/{name}", marked_header + "ann,b2,,A,900,3,,yes\n")
+      write_data("{name}", marked_header + "ann,b2,,A,900,3,,yes\n")
       tally = once()
       expect tally.contains("ann (A, b2): complete, counted: ended early, at trial 3 of 5;")
       expect complete_in_a(tally) == 1
@@ -849,12 +851,9 @@ test "someone who resumes in a file that has the column can end early, and count
 
 test "ending early counts toward the plan, and changes nobody's place in the sample" {
   in_lab(Design { ..five_trials, plan: "1" }, () => {
-    write_file(
-      "lab/data/ann.csv",
-      each(file_after(4, "ann", "A", 100.0) + "ann,b1,,A,900,5,\n", ann_ends),
-    )
-    write_file("lab/data/cat.csv", file_ending_at(each(2, 5), "cat", "A", 200))
-    write_file("lab/data/bob.csv", file_ending_at(1, "bob", "B", 300))
+    write_data("ann.csv", each(ann.file(4) + "ann,b1,,A,900,5,,7\n", ann_ends))
+    Person { ..cat, start: 200.0 }.does(each(2, 5), is_marked: true)
+    Person { ..bob, start: 300.0 }.does(1, is_marked: true)
     _ = once()
     expect sample_column() == "yes yes spare" and offered() == "---"
     expect plan_file() == `{"state":"done","to_seat":0}`
@@ -863,10 +862,7 @@ test "ending early counts toward the plan, and changes nobody's place in the sam
 
 test "a mark that can't be read is reported, and ends nothing" {
   in_lab(five_trials, () => {
-    write_file(
-      "lab/data/ann.csv",
-      ann_goes_on + each("ann,b1,,A,103,3,,maybe\n", "ann,b1,,A,103,,,yes\n"),
-    )
+    write_data("ann.csv", ann_goes_on + each("ann,b1,,A,103,3,,maybe\n", "ann,b1,,A,103,,,yes\n"))
     tally = once()
     expect tally.contains("\nProblems\n  data/ann.csv: line 5: ends_session ")
     expect tally.contains("ann (A, b1): running, counted: 2 of 5 trials [")
@@ -875,10 +871,10 @@ test "a mark that can't be read is reported, and ends nothing" {
 
 test "a mark that's edited away stops counting after a minute" {
   in_lab(five_trials, () => {
-    write_file("lab/data/ann.csv", ann_ends)
+    write_data("ann.csv", ann_ends)
     expect once().contains(ann_ended)
     before = offers()
-    write_file("lab/data/ann.csv", ann_ends.replace("yes", "no"))
+    write_data("ann.csv", ann_ends.replace("yes", "no"))
     expect once().contains(ann_ended)
 
     wait(61s)
@@ -891,20 +887,20 @@ test "a mark that's edited away stops counting after a minute" {
 test "a mark doesn't excuse an earlier trial" {
   in_lab(five_trials, () => {
     second = "ann,b1,,A,102,2,,no\n"
-    write_file("lab/data/ann.csv", ann_ends.replace(second, ""))
+    write_data("ann.csv", ann_ends.replace(second, ""))
     expect once().contains("ann (A, b1): running, counted: 2 of 5 trials [") and offered() == "-B-"
     wait(11m)
     expect once().contains("ann (A, b1): abandoned, not counted: 2 of 5 trials, no trial 2,")
 
-    write_file("lab/data/found.csv", marked_header + second)
+    write_data("found.csv", marked_header + second)
     expect once().contains(ann_ended)
   })
 }
 
 test "a mark doesn't excuse a failed check, but frees the booth" {
   in_lab(five_trials, () => {
-    write_file(
-      "lab/data/ann.csv",
+    write_data(
+      "ann.csv",
       each(ann_goes_on + "ann,b1,,A,103,3,fail,yes\n", ann_ends + "ann,b1,,A,104,4,fail,\n"),
     )
     expect once().contains("ann (A, b1): failed, not counted") and offered() is "AB-" | "BA-"
@@ -917,15 +913,11 @@ const markless_ledger = `{"sessions":{"ann":{"record":{"stet_version":2,"version
 test "an older ledger keeps its assignments, and its sessions get their marks from their files" {
   in_lab(five_trials, () => {
     write_file("lab/status/ledger.json", markless_ledger)
-    write_file("lab/data/ann.csv", ann_ends)
+    write_data("ann.csv", ann_ends)
     expect once().contains("{ann_ended} [data/ann.csv]")
     expect offer_at("b1") == Offer { ticket: "b1-bf016aa1258c3ca0", version: "A" }
     expect offer_at("b2") == Offer { ticket: "b2-f0da73d8867575e5", version: "B" }
   })
-}
-
-fn write_data(name: Str, contents: Str) {
-  write_file("lab/data/{name}", contents.replace("H", short_header.trim()))
 }
 
 fn problems_in(tally: Str) -> List<Text> {
@@ -945,7 +937,7 @@ test "a crash inside quotes doesn't cost the next row, whose answer has a line b
     )
     write_data(
       "ann.csv",
-      "H,stimulus,answer\nann,b1,t1,A,101,1,,\"red, ro\n{start}\"red, round\",\"one\ntwo\"\n"
+      "{columns},stimulus,answer\nann,b1,t1,A,101,1,,\"red, ro\n{start}\"red, round\",\"one\ntwo\"\n"
         + "{extra}ann,b1,t1,A,202,2,,blue,ok\n",
     )
     wait(1h)
@@ -960,7 +952,7 @@ test "a crash inside a quoted ID doesn't count one person twice" {
     cut = each(`"an`, `"`, `"ann`, `"ann"`)
     write_data(
       "ann.csv",
-      "H\n\"ann\",b1,t1,A,100,,\n\"ann\",b1,t1,A,101,1,\n"
+      "{columns}\n\"ann\",b1,t1,A,100,,\n\"ann\",b1,t1,A,101,1,\n"
         + "{cut}\"ann\",b1,t1,A,200,,\n\"ann\",b1,t1,A,201,2,\n",
     )
     tally = once()
@@ -974,9 +966,9 @@ test "joining files after a crash changes no verdict" {
   in_lab(Design { plan: "1" }, () => {
     cut = each("ann,b1,t1,A,10", "ann,b1,t1,A,101,1,,", "ann,b1,\"t")
     files: List<(Text, Text)> = [
-      ("ann.csv", "H,ends_session\nann,b1,t1,A,100,,,\n{cut}"),
-      ("bob.csv", "H,answer\nbob,b2,t2,B,200,1,,yes\n"),
-      ("cat.csv", "H,answer\ncat,b2,t3,B,300,1,,no\ncat,b2,t3,B,301,2,,no\n"),
+      ("ann.csv", "{columns},ends_session\nann,b1,t1,A,100,,,\n{cut}"),
+      ("bob.csv", "{columns},answer\nbob,b2,t2,B,200,1,,yes\n"),
+      ("cat.csv", "{columns},answer\ncat,b2,t3,B,300,1,,no\ncat,b2,t3,B,301,2,,no\n"),
     ]
     for (name, contents) in files { write_data(name, contents) }
     wait(1h)
@@ -999,7 +991,7 @@ test "an end mark counts under a header that runs on from half a row" {
   in_lab(two_trials, () => {
     write_data(
       "log.csv",
-      "H,answer\nann,b1,t1,A,100,,,\nann,b1,t1,A,10H,ends_session\nbob,b2,t2,B,200,1,,yes\n",
+      "{columns},answer\nann,b1,t1,A,100,,,\nann,b1,t1,A,10{columns},ends_session\nbob,b2,t2,B,200,1,,yes\n",
     )
     tally = once()
     expect tally.contains("bob (B, b2): complete, counted: ended early, at trial 1 of 2 [")
@@ -1011,7 +1003,7 @@ test "an end mark counts under a header that runs on from half a row" {
 fn rename(from: Path, to: Path) { main_host().run_function(() => io.rename(from, to)) }
 fn exists(path: Path) -> Bool { main_host().run_function(() => io.exists(path)) }
 
-const failed_pilot = "H\n1,b1,t1,A,100,1,fail\n1,b1,t1,A,101,2,\n"
+const failed_pilot = "{columns}\n1,b1,t1,A,100,1,fail\n1,b1,t1,A,101,2,\n"
 const replaced = "next-condition: the lab's folder was replaced by another\n"
 
 test "a new study under the pilot's name doesn't inherit its ledger" {
@@ -1026,7 +1018,7 @@ test "a new study under the pilot's name doesn't inherit its ledger" {
     expect process.wait_for_exit(5s) == 1 and process.stderr().ends_with(replaced)
     expect not exists("lab/status")
 
-    write_data("1.csv", "H\n1,b1,t9,A,900,1,pass\n1,b1,t9,A,901,2,\n")
+    write_data("1.csv", "{columns}\n1,b1,t9,A,900,1,pass\n1,b1,t9,A,901,2,\n")
     expect once().contains("1 (A, b1): complete")
   })
 }
@@ -1041,7 +1033,7 @@ test "a watcher goes on if its folder is renamed back" {
     expect not exists("lab")
 
     rename("pilot", "lab")
-    finish("ann", "A", 200.0)
+    Person { ..ann, start: 200.0 }.does(2)
     expect becomes_true(5s, () => tally_has("ann (A, b1): complete"))
     expect offers() == before and process.exit_code() is none
   })
@@ -1051,7 +1043,7 @@ test "whenever in a pass the folder is taken away or replaced, the two labs stay
   in_lab(two_trials, () => {
     write_data("1.csv", failed_pilot)
     _ = once()
-    finish("ann", "A", 200.0)
+    Person { ..ann, start: 200.0 }.does(2)
 
     // Before its first operation, the watcher hasn't started in any folder.
     (operation, is_replaced) = (each(2..=160), each(false, true))
@@ -1063,7 +1055,7 @@ test "whenever in a pass the folder is taken away or replaced, the two labs stay
         rename("lab", "pilot")
         if is_replaced {
           make_lab(two_trials)
-          finish("newcomer", "B", 900.0)
+          Person { id: "newcomer", version: "B", start: 900.0 }.does(2)
         }
       },
     )
@@ -1075,15 +1067,15 @@ test "whenever in a pass the folder is taken away or replaced, the two labs stay
   })
 }
 
-const failing_ann = "H\nann,b1,t1,A,100,,\nann,b1,t1,A,101,1,fail\nann,b1,t1,A,102,2,\n"
-const real_ann = "H\nann,b1,t2,A,900,,\nann,b1,t2,A,901,1,\nann,b1,t2,A,902,2,\n"
+const failing_ann = "{columns}\nann,b1,t1,A,100,,\nann,b1,t1,A,101,1,fail\nann,b1,t1,A,102,2,\n"
+const real_ann = "{columns}\nann,b1,t2,A,900,,\nann,b1,t2,A,901,1,\nann,b1,t2,A,902,2,\n"
 const failed_ann = "ann,A,failed,2,1,1970-01-01T00:01:40Z,no"
 
 // Two people have the ID `ann`, and the one who started first has failed a check.
 fn share_an_id() {
   write_data("a.csv", failing_ann)
   write_data("b.csv", real_ann)
-  finish("cat", "A", 500.0, ticket: "t3")
+  Person { ..cat, start: 500.0, ticket: "t3" }.does(2)
   expect once().contains("session ann has 2 tickets") and listed()[0] == failed_ann
 }
 
@@ -1191,11 +1183,11 @@ test "a ledger from before tickets were remembered keeps its failed checks and s
 
 test "moving an old file doesn't put someone back in the booth that she left" {
   in_lab(five_trials, () => {
-    first_try = file_after(3, "ann", "A", 100.0, ticket: "t1")
+    first_try = Person { ..ann, ticket: "t1" }.file(3)
     write_data("a.csv", first_try)
     _ = once()
     wait(5s)
-    write_data("b.csv", "H\nann,b2,t1,A,900,,\nann,b2,t1,A,901,1,\n")
+    write_data("b.csv", "{columns}\nann,b2,t1,A,900,,\nann,b2,t1,A,901,1,\n")
     wait(5s)
     write_data("c.csv", first_try)
     remove_file("lab/data/a.csv")
@@ -1208,9 +1200,9 @@ test "moving an old file doesn't put someone back in the booth that she left" {
 
 test "an old file that turns up late doesn't put someone back in the booth that she left" {
   in_lab(five_trials, () => {
-    write_file("lab/elsewhere.csv", file_after(3, "ann", "A", 100.0))
+    write_file("lab/elsewhere.csv", ann.file(3))
     wait(1h)
-    write_data("b.csv", "H\nann,b2,,A,900,,\nann,b2,,A,901,1,\n")
+    write_data("b.csv", "{columns}\nann,b2,,A,900,,\nann,b2,,A,901,1,\n")
     _ = once()
     rename("lab/elsewhere.csv", "lab/data/a.csv")
     expect once().contains("ann (A, b2): running, counted: 3 of 5 trials;")
