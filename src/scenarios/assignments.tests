@@ -5,7 +5,8 @@ import server/scenarios {
   becomes_true, read_file, remove_file, run_command, set_disk_fault, wait, write_file,
 }
 import ../main {
-  Design, Offer, in_lab, offer_at, once, seat, set_study, start_watching, tally_has, three_trials,
+  Design, Offer, Person, in_lab, listed, offer_at, once, problems_in, seat, set_study,
+  start_watching, tally_has, three_trials,
 }
 
 with scenarios
@@ -105,5 +106,21 @@ test "booths that work at the same time end up with equal numbers" {
     tally = read_file("lab/status/tally.txt") else panic("no tally")
     expect tally.count("complete, counted") == 6
     expect tally.lines()[1..3].all(line => line.ends_with(" 4"))
+  })
+}
+
+test "someone counts for the version in her rows, even if her ticket was for another" {
+  in_lab(Design { plan: "1" }, () => {
+    _ = once()
+    used = offer_at("b1") else panic("no offer")
+    other = offer_at("b2") else panic("no offer")
+    expect used.version != other.version
+
+    Person { ..seat("ann", "b1"), version: other.version }.does(2)
+    tally = once()
+    expect listed() == ["ann,{other.version},complete,2,0,1970-01-01T00:01:40Z,yes"]
+    expect tally.lines().any(line => line.contains(used.ticket) and line.ends_with("used by ann"))
+    expect problems_in(tally).is_empty() and offer_at("b2") == other
+    expect offer_at("b1") is some(new) and new.version == used.version and new.ticket != used.ticket
   })
 }

@@ -6,8 +6,8 @@ import server/scenarios {
   write_file,
 }
 import ../main {
-  Person, ann, columns, in_lab, make_lab, offer_at, offers, once, rename, start_watching, tally_has,
-  three_trials, two_trials, write_data,
+  Person, ann, columns, header, in_lab, make_lab, offer_at, offers, once, rename, start_watching,
+  tally_has, three_trials, two_trials, write_data,
 }
 
 with scenarios
@@ -119,5 +119,46 @@ test "whenever in a pass the folder is taken away or replaced, the two labs stay
     if swap is none { return }
     expect not exists(if is_replaced { "lab/status" } else { "lab" })
     expect read_file("pilot/status/ledger.json")?.contains("newcomer") == false
+  })
+}
+
+test "a watcher waits out a plain file at its folder's path" {
+  in_lab(two_trials, () => {
+    process = start_watching()
+    before = offers()
+    rename("lab", "pilot")
+    write_file("lab", "a note")
+    wait(5s)
+    expect process.exit_code() is none and read_file("lab") == "a note"
+
+    remove_file("lab")
+    rename("pilot", "lab")
+    write_data("a.csv", header + "ann,b1,t1,A,100,1,\nann,b1,t1,A,101,2,\n")
+    expect becomes_true(5s, () => tally_has("ann (A, b1): complete")) and offers() == before
+  })
+}
+
+fn copy_lab(to: Str) {
+  for entry in main_host().run_function(() => io.walk("lab", _ => true)) {
+    if entry.stat.kind is not :file { continue }
+    write_file("{to}/{entry.name}", read_file("lab/{entry.name}") else panic("it was listed"))
+  }
+}
+
+test "a lab that's copied with its status/ is the same study" {
+  in_lab(two_trials, () => {
+    failing = header + "ann,b1,t1,A,100,1,fail\nann,b1,t1,A,101,2,\n"
+    write_data("a.csv", failing)
+    expect once().contains("ann (A, b1): failed")
+
+    copy_lab("backup")
+    write_file("backup/data/a.csv", failing.replace("fail", ""))
+    remove_file("backup/status/sessions.csv")
+    expect run_command("backup --once").exit_code == 0
+    expect read_file("backup/status/sessions.csv")?.cut('\n').1
+      == "ann,A,failed,2,1,1970-01-01T00:01:40Z,no\n"
+    for name in ["status/next/b1.json", "status/next/b2.json"] {
+      expect read_file("backup/{name}") is some(offer) and offer == read_file("lab/{name}")
+    }
   })
 }

@@ -1,8 +1,8 @@
 // Following a session as its files grow, move and are excluded.
 import server/scenarios { becomes_true, main_host, remove_file, wait, write_file }
 import ../main {
-  Person, ann, anns_file, columns, five_trials, in_lab, offer_at, once, one_booth, rename, seat,
-  start_watching, tally_has, three_trials, write_data,
+  Person, ann, anns_file, columns, five_trials, header, in_lab, listed, offer_at, once, one_booth,
+  problems_in, rename, seat, start_watching, tally_has, three_trials, two_trials, write_data,
 }
 
 with scenarios
@@ -106,5 +106,36 @@ test "an old file that turns up late doesn't put someone back in the booth that 
     _ = once()
     rename("lab/elsewhere.csv", "lab/data/a.csv")
     expect once().contains("ann (A, b2): running, counted: 3 of 5 trials;")
+  })
+}
+
+test "IDs and versions are compared exactly, apart from the spaces around them" {
+  in_lab(two_trials, () => {
+    lower = "ann,b1,t1,A,100,1,\n ann ,b1,t1, A ,101,2,\n"
+    upper = "Ann,b1,t2,a,200,1,\nAnn,b1,t2,a,201,2,\n"
+    write_data("a.csv", header + lower + upper)
+    expect problems_in(once()).is_empty()
+    expect listed() == [
+      "Ann,a,invalid,2,0,1970-01-01T00:03:20Z,no",
+      "ann,A,complete,2,0,1970-01-01T00:01:40Z,yes",
+    ]
+  })
+}
+
+test "mending an old line makes its session running again" {
+  in_lab(five_trials, () => {
+    misspelled = header + "ann,b1,t1,A,101,1,\nann,b1,t1,A,102,2,pas\n"
+    write_data("a.csv", misspelled)
+    wait(1h)
+    before = once()
+    expect problems_in(before) == ["data/a.csv: line 3: attention must be empty, pass or fail"]
+    expect before.contains("ann (A, b1): abandoned")
+    waiting = offer_at("b1") else panic("no offer")
+
+    write_data("a.csv", misspelled.replace("pas", "pass"))
+    after = once()
+    expect problems_in(after).is_empty() and after.contains("b1: in use by ann")
+    expect after.contains("running, counted: 2 of 5 trials; resumed after it had been abandoned")
+    expect offer_at("b1") == waiting
   })
 }

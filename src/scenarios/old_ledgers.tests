@@ -2,10 +2,10 @@
 import server/scenarios { write_file }
 import ../main {
   Design, Offer, ann, anns_file, cat, five_trials, in_lab, listed, offer_at, offers, once,
-  one_check_allowed, plan_of_one, tally_a_minute_later, write_data,
+  one_check_allowed, plan_of_one, tally_a_minute_later, two_trials, write_data,
 }
 import ./end_marks { ann_ended, ann_ends }
-import ./shared_ids { failed_ann, real_ann }
+import ./shared_ids { failed_ann, failing_ann, real_ann }
 
 with scenarios
 
@@ -69,5 +69,20 @@ test "a ledger from before tickets were remembered keeps its failed checks and s
     expect listed() == [failed_ann]
     expect offers().map(offer => offer?.ticket else "")
       == ["b1-5d24471133093f0a", "b2-3a3a32143e8dbcb7", ""]
+  })
+}
+
+// The program wrote this when two people were `ann`, once it remembered their tickets.
+const shared_id_ledger = `{"sessions":{"ann":{"record":{"stet_version":2,"versions":["A"],"booth":"b1","trial_count":2,"first_missing_trial":3,"failed_checks":[{"in_trial":1}],"newest_row":"1970-01-01T00:15:02.000Z","last_heard":"2027-01-09T14:57:59.623015Z","files":["data/a.csv","data/b.csv"],"is_excluded":false,"is_missing":false,"started":"1970-01-01T00:01:40.000Z","tickets":["t1","t2"],"highest_trial":2,"latest_times":{"b1":"1970-01-01T00:15:02.000Z"}},"status":"failed","was_resumed":false}},"reserved":[{"ticket":"b1-ee35b8a1b51f0bad","booth":"b1","version":"B","drawn":"2027-01-09T14:57:59.631356Z","totals":{"A":0,"B":0}},{"ticket":"b2-c65f92d911ce58b0","booth":"b2","version":"A","drawn":"2027-01-09T14:57:59.631356Z","totals":{"A":0,"B":1}}],"closed":[]}`
+
+test "a ledger that remembers tickets keeps its assignments, and knows a mend when it sees one" {
+  in_lab(two_trials, () => {
+    write_file("lab/status/ledger.json", shared_id_ledger)
+    write_data("a.csv", failing_ann.replace("ann", "ann2"))
+    write_data("b.csv", real_ann)
+    _ = once()
+    expect listed()[0] == "ann,A,complete,2,0,1970-01-01T00:15:00Z,yes"
+    expect offers().map(offer => offer?.ticket else "")
+      == ["b1-ee35b8a1b51f0bad", "b2-c65f92d911ce58b0", ""]
   })
 }

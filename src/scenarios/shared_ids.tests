@@ -3,7 +3,7 @@ import file_details
 import server/scenarios { main_host, remove_file, wait, write_file }
 import ../main {
   Design, Person, anns_file, cat, columns, complete_in_a, header, in_lab, listed, offers, once,
-  one_booth, start_watching, tally_a_minute_later, tally_has, write_data,
+  one_booth, problems_in, start_watching, tally_a_minute_later, tally_has, two_trials, write_data,
 }
 
 with scenarios
@@ -43,7 +43,7 @@ test "an empty ticket isn't a second one, and an excluded session's tickets aren
   })
 }
 
-const failing_ann = "{columns}\nann,b1,t1,A,100,,\nann,b1,t1,A,101,1,fail\nann,b1,t1,A,102,2,\n"
+pub const failing_ann = "{columns}\nann,b1,t1,A,100,,\nann,b1,t1,A,101,1,fail\nann,b1,t1,A,102,2,\n"
 pub const real_ann = "{columns}\nann,b1,t2,A,900,,\nann,b1,t2,A,901,1,\nann,b1,t2,A,902,2,\n"
 pub const failed_ann = "ann,A,failed,2,1,1970-01-01T00:01:40Z,no"
 
@@ -134,5 +134,51 @@ test "a mend doesn't clear someone's own failed check while their file is briefl
     write_data("a.csv", failing_ann)
     _ = tally_a_minute_later()
     expect listed()[0] == failed_ann
+  })
+}
+
+// Someone does both trials without a starting row.
+fn two_rows(id: Str, ticket: Str, start: Int, attention: Str = "") -> Text {
+  "{header}{id},b1,{ticket},A,{start},1,{attention}\n{id},b1,{ticket},A,{start + 1},2,\n"
+}
+
+test "if both people are given new IDs, the old one is missing, and has nothing on its record" {
+  in_lab(two_trials, () => {
+    write_data("a.csv", two_rows("ann", "t1", 100, "fail"))
+    write_data("b.csv", two_rows("ann", "t2", 900))
+    _ = once()
+
+    write_data("a.csv", two_rows("ann1", "t1", 100, "fail"))
+    write_data("b.csv", two_rows("ann2", "t2", 900))
+    _ = tally_a_minute_later()
+    expect listed() == [
+      "ann,A,missing,2,0,,no",
+      "ann1,A,failed,2,1,1970-01-01T00:01:40Z,no",
+      "ann2,A,complete,2,0,1970-01-01T00:15:00Z,yes",
+    ]
+  })
+}
+
+test "if the two people share a ticket too, a mend needs a rescore" {
+  in_lab(two_trials, () => {
+    write_data("a.csv", two_rows("ann", "t1", 100, "fail"))
+    write_data("b.csv", two_rows("ann", "t1", 900))
+    expect problems_in(once()).is_empty()
+
+    write_data("a.csv", two_rows("ann2", "t1", 100, "fail"))
+    _ = tally_a_minute_later()
+    expect listed()[0] == failed_ann
+
+    before = offers()
+    remove_file("lab/status/ledger.json")
+    _ = once()
+    for at in 0..2 {
+      expect offers()[at] is some(new) and new.ticket != before[at]?.ticket
+    }
+
+    expect listed() == [
+      "ann,A,complete,2,0,1970-01-01T00:15:00Z,yes",
+      "ann2,A,failed,2,1,1970-01-01T00:01:40Z,no",
+    ]
   })
 }

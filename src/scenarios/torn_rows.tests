@@ -1,6 +1,8 @@
 // Files that a booth's crash has left with half a row.
 import server/scenarios { wait }
-import ../main { Design, columns, in_lab, listed, once, problems_in, two_trials, write_data }
+import ../main {
+  Design, columns, header, in_lab, listed, once, problems_in, two_trials, write_data,
+}
 
 with scenarios
 
@@ -76,5 +78,24 @@ test "an end mark counts under a header that runs on from half a row" {
     expect tally.contains("bob (B, b2): complete, counted: ended early, at trial 1 of 2 [")
     expect tally.contains("ann (A, b1): running, counted: 0 of 2 trials [")
     expect tally.contains("b2: free")
+  })
+}
+
+test "a file whose first header is cut is read from the next, if the cut one names four columns" {
+  in_lab(two_trials, () => {
+    rest = header + "ann,b1,t1,A,100,1,\nann,b1,t1,A,101,2,\n"
+    write_data("a.csv", "session,booth,ticket,version,ti\n" + rest)
+    expect problems_in(once())
+      == ["data/a.csv: line 1: a header is misspelled, or runs on from half a row"]
+    expect listed() == ["ann,A,complete,2,0,1970-01-01T00:01:40Z,yes"]
+  })
+}
+
+test "a file whose first header is cut sooner is refused" {
+  in_lab(two_trials, () => {
+    rest = header + "ann,b1,t1,A,100,1,\nann,b1,t1,A,101,2,\n"
+    write_data("a.csv", "session,booth,ticket,ver\n" + rest)
+    expect problems_in(once()) == ["data/a.csv: the header needs exactly one column named version"]
+    expect listed().is_empty()
   })
 }
