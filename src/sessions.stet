@@ -14,7 +14,15 @@ pub table Status | is_counted: Bool {
   missing        | false  // Its files are gone.
 }
 
-// The facts that a session is judged by.
+// The facts that a session is judged by. Most are those of its rows as they now stand, but its
+// failed checks, tickets and start outlast the rows that showed them.
+//
+// It says how far the session has got in two ways, which differ once rows have been lost:
+// - `newest_row` and `trial_count` go by the rows that it has now, and fall when lost ones are
+//   given up. They show whether the files have gained or lost rows, so a file that comes back is a
+//   gain.
+// - `latest_times` and `highest_trial` don't fall. They show whether a row has been seen before, so
+//   that file doesn't put its session back in a booth that it has left.
 pub data Record {
   versions: List<Text>,
   booth: Text,
@@ -29,10 +37,8 @@ pub data Record {
   started: Moment? = none,     // An older ledger has none, until the session's rows are seen again.
   end_mark: Int? = none,       // the lowest trial that its booth marked as the last
   tickets: Set<Text> = Set(),  // all that it has shown, since its ID was last mended
-  // How far its rows had got whenever they brought news, so that old ones are known if they leave
-  // and come back. The times are by booth, since the clocks may differ.
   highest_trial: Int = 0,
-  latest_times: Map<Text, Moment> = Map(),
+  latest_times: Map<Text, Moment> = Map(),  // by booth, since their clocks may differ
 }
 
 pub Record is Json {
@@ -222,6 +228,8 @@ pub data Sighting {
   is_mended: Bool = false,  // Someone who shared its ID has been given another.
 }
 
+fn Sighting.is_all_read(self) -> Bool { @unreadable_files.is_empty() }
+
 spec fn Record.is_ahead_of(self, seen: Record?) -> Bool {
   shown = seen else return true
   not shown.has_more_than(self) and (@has_more_than(shown) or @ends_before(shown))
@@ -252,14 +260,14 @@ pub fn Session.follow(edit self, sighting: Sighting, design: Study, now: Moment)
   // mend does, and only while every file can be read.
   spec may_forget = sighting.is_mended and sighting.unreadable_files.is_empty()
   spec since = min(old @doubted_since else now, now)
-  spec is_waiting = now - since < 1m and (old @record).is_ahead_of(sighting.record)
-  claim if may_forget and not is_waiting {
+  spec is_in_grace = now - since < 1m and (old @record).is_ahead_of(sighting.record)
+  claim if may_forget and not is_in_grace {
     @record.has_only(sighting.record)
   } else {
     @record.adds_up(old @record, sighting.record)
   }
 
-  claim if may_forget and is_waiting { @doubted_since == since }
+  claim if may_forget and is_in_grace { @doubted_since == since }
 
   // An exclusion takes effect at once.
   claim if sighting.record is some(seen) and seen.is_excluded { @status == :excluded }
@@ -299,35 +307,19 @@ pub fn Session.follow(edit self, sighting: Sighting, design: Study, now: Moment)
 
   claim if sighting.record?.end_mark is some(mark) { @record.end_mark is some(end) and end <= mark }
 
+  // The files have the last word only if they can all be read, and no lost row may still come back.
+  // Until then, no exclusion is lifted, and no mend counts. If one did, a file that's half
+  // rewritten would clear a true failure.
+  lost_since = @rows_lost_since(sighting, now)
+  may_come_back = lost_since is some(time) and now - time < grace
+  is_final = sighting.is_all_read() and not may_come_back
+
   was_excluded = @record.is_excluded
-  is_all_read = sighting.unreadable_files.is_empty()
-  if sighting.record is some(seen) and seen.has_more_than(@record) {
-    if @status == :abandoned { @was_resumed = true }
-    @adopt(seen)
-    if sighting.is_mended and is_all_read { @record.start_afresh(seen) }
-    if was_excluded and not is_all_read { @record.is_excluded = true }
-  } else if is_all_read and not @awaits_lost_rows(sighting.record, now) {
-    // Nothing is new, so the files' dates are ignored. A copy or a `touch` revives or moves nobody.
-    match sighting.record {
-      some(seen) => {
-        Record { booth, last_heard, highest_trial, latest_times, .. } = @record
-        @adopt(Record { ..seen, booth, last_heard, highest_trial, latest_times })
-      }
-      none => @record.is_missing = true
-    }
-
-    // A mend waits for lost rows too, or a file that's half rewritten would clear a true failure.
-    if sighting.is_mended { @record.start_afresh(sighting.record) }
-  } else if sighting.record is some(seen) {
-    // The old record stands, but neither what counts against the session nor a new mark waits.
-    if seen.is_excluded { @record.is_excluded = true }
-    @record.remember(seen)
-    if seen.ends_before(@record) { @record.end_mark = seen.end_mark }
-    @record.add_files(seen.files)
-  }
-
+  if lost_since is not none { @doubted_since = lost_since }
+  @follow_rows(sighting.record, is_final)
+  @follow_exclusion(was_excluded, sighting.record, is_final, now)
+  if sighting.is_mended and is_final { @record.start_afresh(sighting.record) }
   @record.add_files(sighting.unreadable_files)
-  if was_excluded and not @record.is_excluded { @exclusion_lifted = now }
 
   // A date in the future mustn't keep a session running until then.
   @record.last_heard = min(@record.last_heard, now)
@@ -340,8 +332,70 @@ pub fn Session.after(self, sighting: Sighting, design: Study, now: Moment) -> Se
   session
 }
 
-fn Record.add_files(edit self, names: [Text]) {
-  for name in names { @files.push_unique(name) }
+// Returns when the files began to lack rows or an end mark that the record has. They aren't taken
+// to lack any if they have new rows, or if one of them can't be read.
+fn Session.rows_lost_since(self, sighting: Sighting, now: Moment) -> Moment? {
+  has_lost_rows = match sighting.record {
+    some(seen) =>
+      not seen.has_more_than(@record) and (@record.has_more_than(seen) or @record.ends_before(seen))
+    none => true
+  }
+
+  if has_lost_rows and sighting.is_all_read() { min(@doubted_since else now, now) } else { none }
+}
+
+// New rows replace the record at once. Without any, it stands until the files are final.
+fn Session.follow_rows(edit self, seen: Record?, is_final: Bool) {
+  shown = seen else {
+    if is_final { @record.is_missing = true }
+    return
+  }
+
+  if shown.has_more_than(@record) {
+    if @status == :abandoned { @was_resumed = true }
+    @adopt(shown)
+  } else if is_final {
+    // Nothing is new, so the files' dates are ignored. A copy or a `touch` revives or moves nobody.
+    Record { booth, last_heard, highest_trial, latest_times, .. } = @record
+    @adopt(Record { ..shown, booth, last_heard, highest_trial, latest_times })
+  } else {
+    // The old record stands, but neither a failed check nor a new end mark waits.
+    @record.remember(shown)
+    if shown.ends_before(@record) { @record.end_mark = shown.end_mark }
+    @record.add_files(shown.files)
+  }
+}
+
+// An exclusion begins at once. It's lifted only when the files are final, and have the session's
+// rows in data/ alone.
+fn Session.follow_exclusion(
+  edit self,
+  was_excluded: Bool,
+  seen: Record?,
+  is_final: Bool,
+  now: Moment,
+) {
+  is_lifted = was_excluded and is_final and seen?.is_excluded == false
+  @record.is_excluded = seen?.is_excluded == true or (was_excluded and not is_lifted)
+  if is_lifted { @exclusion_lifted = now }
+}
+
+// After a mend, the record keeps only what the session's files show, since the rest may have been
+// the other person's.
+fn Record.start_afresh(edit self, seen: Record?) {
+  @failed_checks = seen?.failed_checks else Set()
+  @tickets = seen?.tickets else Set()
+  @started = seen?.started
+
+  // If the other person had got further, this one's next rows would pass for old ones, and wouldn't
+  // take them to another booth.
+  (@highest_trial, @latest_times) = (0, Map())
+}
+
+fn Session.adopt(edit self, seen: Record) {
+  before = replace(edit @record, seen)
+  @record.remember(before)
+  @doubted_since = none
 }
 
 // These outlast the rows that showed them.
@@ -351,11 +405,8 @@ fn Record.remember(edit self, other: Record) {
   @started = earlier(@started, other.started)
 }
 
-fn Record.start_afresh(edit self, seen: Record?) {
-  @failed_checks = seen?.failed_checks else Set()
-  @tickets = seen?.tickets else Set()
-  @started = seen?.started
-  (@highest_trial, @latest_times) = (0, Map())
+fn Record.add_files(edit self, names: [Text]) {
+  for name in names { @files.push_unique(name) }
 }
 
 fn earlier(a: Moment?, b: Moment?) -> Moment? {
@@ -368,23 +419,4 @@ fn Record.has_more_than(self, other: Record) -> Bool {
 
 fn Record.ends_before(self, other: Record) -> Bool {
   @end_mark is some(end) and (other.end_mark is not some(other_end) or end < other_end)
-}
-
-// Returns true if rows or a mark have disappeared so recently that they may come back.
-fn Session.awaits_lost_rows(edit self, seen: Record?, now: Moment) -> Bool {
-  if seen is some(record)
-      and not @record.has_more_than(record)
-      and not @record.ends_before(record) {
-    return false
-  }
-
-  since = min(@doubted_since else now, now)
-  @doubted_since = since
-  now - since < grace
-}
-
-fn Session.adopt(edit self, seen: Record) {
-  before = replace(edit @record, seen)
-  @record.remember(before)
-  @doubted_since = none
 }
