@@ -1,7 +1,9 @@
 // Reads a trial file, which a booth may still be writing, or may have left torn in a crash.
+// splitter.stet splits it into cells, and headers.stet says what each row is. This passes on the
+// valid ones, and reports the rest.
 import csv
 import system
-import ./headers { Headers, count_names, is_name, names_in_a_header, names_in_a_valid_row }
+import ./headers { Headers }
 import ./rows { BadHeader, Row }
 import ./splitter { Splitter }
 
@@ -27,7 +29,7 @@ pub fn read(contents: [u8], handle: fn(Row)) -> Report {
     match split {
       :need_input => {}
       :invalid(kind) => file.read_invalid(kind)
-      :row => file.read_cells(handle)
+      :row => file.read_row(handle)
     }
   }
 
@@ -53,46 +55,39 @@ type Reader {
   header_line: Int? = none,  // the last header's, unless that line has been reported
 }
 
-// Until there's a header, the file may not be CSV at all.
-fn Reader.is_in_table(self) -> Bool { not @known.is_empty() or has_header(@splitter.first_line()) }
-
 fn Reader.read_invalid(edit self, kind: csv.ErrorKind) {
-  if kind is :unclosed_quote and (not @is_in_table() or @splitter.is_on_last_line()) {
+  is_in_table = @known.is_in_table(@splitter.first_line())
+  if kind is :unclosed_quote and (not is_in_table or @splitter.is_on_last_line()) {
     @is_unfinished = true
     return
   }
 
   @report(@splitter.line_number(), "{kind.message()}")
-  if @is_in_table() { @give_up_row() }
+  if is_in_table { @give_up_row() }
 }
 
-fn Reader.read_cells(edit self, handle: fn(Row)) {
+fn Reader.read_row(edit self, handle: fn(Row)) {
   cells = @splitter.cells()
   line = @splitter.line_number()
-  name_count = count_names(cells)
-  match @known.read(cells) {
-    // Answers may be any words, so only a change of width after it shows that this was a header.
-    :row(row)
-      if name_count < names_in_a_valid_row
-        or (@splitter.next_line_width() else cells.size) == cells.size => handle(row)
-    :flawed(flaw) if name_count < names_in_a_header and @is_in_table() => {
+  match @known.classify(@splitter.first_line(), cells, () => @splitter.next_line_width()) {
+    :row(row) => handle(row)
+    :flawed(flaw) => {
       may_be_cut = @known.may_be_cut(cells)
       @report(line, flaw.message)
       if may_be_cut { @give_up_row() }
     }
-    // A header that was cut inside quotes has taken in another.
-    _ if cells.any(has_header) => {
-      @report(line, spoiled_header)
-      @give_up_row()
-    }
-    // A program that's resumed may write a header again, and it may be a different one.
-    else => {
+    :header => {
       @known.add(cells)
       @header_line = line
     }
+    :cut_header => {
+      @report(line, spoiled_header)
+      @give_up_row()
+    }
   }
 
-  if not @known.is_whole and @header_line.take() is some(spoiled) {
+  // It may take a later row to show this.
+  if @known.is_spoiled() and @header_line.take() is some(spoiled) {
     @report(spoiled, spoiled_header)
   }
 }
@@ -102,16 +97,9 @@ fn Reader.report(edit self, line: Int, problem: Str) { @problems.push("line {lin
 // Leaves out a broken row's first line, apart from any header that runs on from it.
 fn Reader.give_up_row(edit self) {
   @splitter.give_up_row()
-  if not has_header(@splitter.first_line()) { return }
+  last_name = headers.find_in_broken_line(@splitter.first_line()) else return
 
   // Only the header's own quotes are sound.
-  last_name =
-    pieces_of(@splitter.first_line()).find_last_where(is_name) else panic("it has a header")
   @known.add(@splitter.split_outward(last_name))
   @header_line = none
 }
-
-// Splits at every comma, for text whose quotes can't be trusted.
-fn pieces_of(text: Str) -> List<Text> { text.split(',').map(piece => piece.replace(`"`, "")) }
-
-fn has_header(text: Str) -> Bool { count_names(pieces_of(text)) >= names_in_a_header }
