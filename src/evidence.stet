@@ -11,11 +11,11 @@ pub data Source {
 pub data TrialFile { source: Source, digest: Frozen<Digest> }
 
 // A leading row, and when its session last wrote to that file.
-pub data Mark<Rank> { row: Leader<Rank>, written: Moment }
+pub data DatedRow<Rank> { row: Leader<Rank>, written: Moment }
 
 // Of two copies of a row, the older file's is the one that says when it was written. The booth only
 // breaks a tie, which the order of the files' names would do otherwise.
-fn Mark.is_replaced_by<Rank: Ordered>(self, other: Mark<Rank>) -> Bool {
+fn DatedRow.is_replaced_by<Rank: Ordered>(self, other: DatedRow<Rank>) -> Bool {
   if other.row.rank != @row.rank { return other.row.rank > @row.rank }
   if other.written != @written { return other.written < @written }
   other.row.booth < @row.booth
@@ -24,8 +24,8 @@ fn Mark.is_replaced_by<Rank: Ordered>(self, other: Mark<Rank>) -> Bool {
 pub data Evidence {
   facts: Facts,
   started: Moment,
-  newest: Mark<Moment>,
-  furthest: Mark<Int>,
+  newest: DatedRow<Moment>,
+  furthest: DatedRow<Int>,
   files: List<Text>,
   is_excluded: Bool,
 }
@@ -41,8 +41,8 @@ fn Evidence.of(summary: Summary, file: TrialFile) -> Evidence {
   Evidence {
     facts: summary.facts,
     started: summary.started,
-    newest: Mark { row: summary.newest, written },
-    furthest: Mark { row: summary.furthest, written },
+    newest: DatedRow { row: summary.newest, written },
+    furthest: DatedRow { row: summary.furthest, written },
     files: [file.source.name],
     is_excluded: file.source.is_excluded,
   }

@@ -1,8 +1,10 @@
 #!/bin/sh
-# Runs the built program, $PROGRAM, on a study far larger than most: 2,000 sessions of 500 trials,
-# every tenth of them copied, beside two recordings of 8 GB.
+# Runs the built program, $PROGRAM, four times on studies far larger than most. The first three runs
+# have a million valid rows: with no plan, with a plan, and with end marks. The last has a million
+# broken ones.
 set -eu
 
+# There are 2,000 sessions of 500 trials, every tenth of them copied, beside two recordings of 8 GB.
 mkdir -p lab/data lab/excluded
 echo '{"versions": ["A", "B"], "booths": ["b1"], "trials": 500}' > lab/study.json
 echo t,x,y > lab/data/gaze.csv
