@@ -6,6 +6,8 @@ import ./evidence { Evidence, Findings }
 import ./sessions { Record, Session, Sighting, has_unseen_time, has_unseen_trial }
 import ./study { Study }
 
+part specs/ledger
+
 // An assignment that's no longer waiting. If nobody used it, its booth or version left the study.
 pub data Closed { assignment: Assignment, used_by: Text? }
 
@@ -17,151 +19,6 @@ pub data Ledger {
 
 pub Ledger is Json { is_saved = true }
 
-spec fn is_after_a_mark(trial: Int, shown: Evidence) -> Bool {
-  any mark in shown.facts.end_marks { mark < trial }
-}
-
-spec fn shows_all_owed(shown: Evidence, design: Study) -> Bool {
-  every trial in 1..=design.trials {
-    shown.facts.trials.has(trial) or is_after_a_mark(trial, shown)
-  }
-}
-
-spec fn shows_ticket(seen: Evidence?, ticket: Text) -> Bool {
-  seen is some(shown) and shown.facts.tickets.has(ticket)
-}
-
-// The session has shown two tickets, and one of them has left its files for another ID's.
-pub spec fn has_lost_a_ticket(id: Str, known: Record, found: Findings) -> Bool {
-  seen = found.sessions.get(id)
-  (known.tickets.size > 1 or (seen is some(shown) and shown.facts.tickets.size > 0))
-    and any moved in known.tickets {
-      not shows_ticket(seen, moved)
-        and any _, other in found.sessions { other.facts.tickets.has(moved) }
-    }
-}
-
-spec fn may_start_afresh(id: Str, before: Session?, found: Findings) -> Bool {
-  before is some(Session { record, .. })
-    and has_lost_a_ticket(id, record, found)
-    and every name in record.files { not found.is_unreadable(name) }
-}
-
-// The session remembers nothing but what its files show, not even the ticket that left.
-spec fn is_afresh(session: Session, seen: Evidence?) -> Bool {
-  Record { failed_checks, tickets, started, .. } = session.record
-  shown = seen else return failed_checks.is_empty() and tickets.is_empty() and started is none
-  failed_checks == shown.facts.failed_checks
-    and tickets == shown.facts.tickets
-    and started == shown.started
-}
-
-// It has just the failed checks and tickets that it had or its files show, and the earliest start.
-spec fn remembers(session: Session, before: Session?, seen: Evidence?) -> Bool {
-  has_earliest_start(session, before, seen)
-    and (every check: Check {
-      session.record.failed_checks.has(check)
-        == ((before is some(known) and known.record.failed_checks.has(check))
-          or (seen is some(shown) and shown.facts.failed_checks.has(check)))
-    })
-    and every ticket: Text {
-      session.record.tickets.has(ticket)
-        == ((before is some(known) and known.record.tickets.has(ticket))
-          or shows_ticket(seen, ticket))
-    }
-}
-
-// Only a mend makes a session forget, and a mend waits less than a minute for lost rows.
-spec fn is_own_record(
-  session: Session,
-  id: Str,
-  before: Session?,
-  found: Findings,
-  now: Moment,
-) -> Bool {
-  opaque
-
-  seen = found.sessions.get(id)
-  if not may_start_afresh(id, before, found) { return remembers(session, before, seen) }
-  since = min(before?.doubted_since else now, now)
-  is_afresh(session, seen)
-    or (remembers(session, before, seen) and session.doubted_since == since and now - since < 1m)
-}
-
-// Nobody is complete whose files show an exclusion, or whose files and record have too many failed
-// checks. And either the files have every trial that's owed, or the earlier record did.
-spec fn is_earned(session: Session, before: Session?, seen: Evidence?, design: Study) -> Bool {
-  opaque
-
-  failed = session.record.failed_checks
-  if seen is some(shown) and not failed.has_all(shown.facts.failed_checks) { return false }
-  if session.status != :complete { return true }
-
-  had_finished = before is some(Session { record, .. })
-    and (record.first_missing_trial > min(record.end_mark else design.trials, design.trials)
-      or (seen is some(shown) and is_after_a_mark(record.first_missing_trial, shown)))
-  failed.size <= design.allowed_failed_checks
-    and if seen is some(shown) {
-      not shown.is_excluded and (had_finished or shows_all_owed(shown, design))
-    } else {
-      had_finished
-    }
-}
-
-// If only one of the two leading rows is new, the date of the other's file doesn't count.
-spec fn date_of_news(before: Session?, shown: Evidence) -> Moment {
-  if before is some(Session { record, .. }) {
-    (is_later, is_further) = (has_unseen_time(record, shown), has_unseen_trial(record, shown))
-    if is_later and not is_further { return shown.newest.written }
-    if is_further and not is_later { return max(shown.furthest.written, record.last_heard) }
-  }
-
-  max(shown.newest.written, shown.furthest.written)
-}
-
-// Nobody is left out of the count, either. When a session's files bring new rows and nothing is
-// against it, it counts for its version if it owes no trial or those rows are recent.
-spec fn is_credited(
-  session: Session,
-  before: Session?,
-  shown: Evidence,
-  design: Study,
-  now: Moment,
-) -> Bool {
-  opaque
-
-  facts = shown.facts
-  has_new_rows = before is not some(known)
-    or shown.newest.row.rank > known.record.newest_row
-    or facts.trials.size > known.record.trial_count
-  is_sound = not shown.is_excluded
-    and facts.versions.size == 1
-    and (every name in facts.versions { design.versions.has(name) })
-    and session.record.failed_checks.size <= design.allowed_failed_checks
-  if not (has_new_rows and is_sound) { return true }
-
-  quiet_for = now - date_of_news(before, shown)
-  version = session.record.versions.first() else return false
-  facts.versions.has(version)
-    and if shows_all_owed(shown, design) {
-      session.status == :complete
-    } else if quiet_for < Duration.from_seconds(design.abandoned_after_seconds) {
-      session.status == :running
-    } else {
-      session.status == :abandoned
-    }
-}
-
-spec fn is_let_off(session: Session, shown: Evidence) -> Bool {
-  every mark in shown.facts.end_marks { session.record.end_mark is some(end) and end <= mark }
-}
-
-spec fn has_earliest_start(session: Session, before: Session?, seen: Evidence?) -> Bool {
-  known = before?.record.started
-  shown = seen else return session.record.started == known
-  session.record.started == min(known else shown.started, shown.started)
-}
-
 pub fn Ledger.update(edit self, found: Findings, design: Study, now: Moment) {
   // Every session that was ever found has one entry, and a verdict that's up to date.
   claim every id: Text {
@@ -171,21 +28,21 @@ pub fn Ledger.update(edit self, found: Findings, design: Study, now: Moment) {
   claim every _, session in @sessions { session.status == session.record.judge(design, now) }
 
   claim every id, session in @sessions {
-    is_earned(session, (old @sessions).get(id), found.sessions.get(id), design)
+    is_complete_only_if_usable(session, (old @sessions).get(id), found.sessions.get(id), design)
   }
 
   claim every id, seen in found.sessions {
     if found.unreadable.is_empty() {
-      is_credited(@sessions[id], (old @sessions).get(id), seen, design, now)
+      counts_if_new_rows_are_sound(@sessions[id], (old @sessions).get(id), seen, design, now)
     }
   }
 
   claim every id, session in @sessions {
-    is_own_record(session, id, (old @sessions).get(id), found, now)
+    forgets_only_in_a_mend(session, id, (old @sessions).get(id), found, now)
   }
 
   // A mark counts in the pass that finds it, even if it was added to an old row.
-  claim every id, seen in found.sessions { is_let_off(@sessions[id], seen) }
+  claim every id, seen in found.sessions { ends_by_its_lowest_mark(@sessions[id], seen) }
 
   // No exclusion ends without a trace, and no trace is made up or lost.
   claim every id, session in @sessions {
@@ -254,7 +111,7 @@ fn follow_sessions(edit all: Map<Text, Session>, found: Findings, design: Study,
   claim every id: Text { all.has(id) == ((old all).has(id) or found.sessions.has(id)) }
   claim every _, session in all { session.status == session.record.judge(design, now) }
   claim every id, session in all {
-    is_earned(session, (old all).get(id), found.sessions.get(id), design)
+    is_complete_only_if_usable(session, (old all).get(id), found.sessions.get(id), design)
   }
 
   claim every id, known in old all {
@@ -277,11 +134,11 @@ fn follow_sessions(edit all: Map<Text, Session>, found: Findings, design: Study,
 
 pub fn followed(id: Str, known: Session, found: Findings, design: Study, now: Moment) -> Session {
   claim result.status == result.record.judge(design, now)
-  claim is_earned(result, known, found.sessions.get(id), design)
-  claim is_own_record(result, id, known, found, now)
-  claim if found.sessions.get(id) is some(seen) { is_let_off(result, seen) }
+  claim is_complete_only_if_usable(result, known, found.sessions.get(id), design)
+  claim forgets_only_in_a_mend(result, id, known, found, now)
+  claim if found.sessions.get(id) is some(seen) { ends_by_its_lowest_mark(result, seen) }
   claim if found.sessions.get(id) is some(seen) and found.unreadable.is_empty() {
-    is_credited(result, known, seen, design, now)
+    counts_if_new_rows_are_sound(result, known, seen, design, now)
   }
 
   claim if known.record.is_excluded
@@ -334,10 +191,10 @@ fn is_mended(id: Str, known: Record, found: Findings) -> Bool {
 
 pub fn first_seen(seen: Evidence, design: Study, now: Moment) -> Session {
   claim result.status == result.record.judge(design, now)
-  claim is_earned(result, none, seen, design)
+  claim is_complete_only_if_usable(result, none, seen, design)
   claim remembers(result, none, seen)
-  claim is_let_off(result, seen)
-  claim is_credited(result, none, seen, design, now)
+  claim ends_by_its_lowest_mark(result, seen)
+  claim counts_if_new_rows_are_sound(result, none, seen, design, now)
 
   Session.new(Record.of(seen), design, now)
 }

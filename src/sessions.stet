@@ -4,6 +4,8 @@ import ./digest { Check, Leader }
 import ./evidence { Evidence }
 import ./study { Positive, Study }
 
+part specs/sessions
+
 pub table Status | is_counted: Bool {
   complete       | true
   running        | true
@@ -109,15 +111,6 @@ pub fn Record.of(seen: Evidence) -> Record {
     highest_trial: seen.furthest.row.rank,
     latest_times: Map.of_pairs([(seen.newest.row.booth, seen.newest.row.rank)]),
   }
-}
-
-pub spec fn has_unseen_time(record: Record, shown: Evidence) -> Bool {
-  Leader { rank, booth } = shown.newest.row
-  rank > record.newest_row and (record.latest_times.get(booth) is not some(time) or rank > time)
-}
-
-pub spec fn has_unseen_trial(record: Record, shown: Evidence) -> Bool {
-  shown.furthest.row.rank > max(record.highest_trial, record.first_missing_trial - 1)
 }
 
 // Returns the record that would take this one's place if the files bring news. A row that's been
@@ -229,29 +222,6 @@ pub data Sighting {
 }
 
 fn Sighting.is_all_read(self) -> Bool { @unreadable_files.is_empty() }
-
-spec fn Record.is_ahead_of(self, seen: Record?) -> Bool {
-  shown = seen else return true
-  not shown.has_more_than(self) and (@has_more_than(shown) or @ends_before(shown))
-}
-
-spec fn Record.has_only(self, seen: Record?) -> Bool {
-  shown = seen else return @failed_checks.is_empty() and @tickets.is_empty() and @started is none
-  @failed_checks == shown.failed_checks and @tickets == shown.tickets and @started == shown.started
-}
-
-spec fn Record.adds_up(self, before: Record, seen: Record?) -> Bool {
-  @started == earlier(before.started, seen?.started)
-    and (every check: Check {
-      @failed_checks.has(check)
-        == (before.failed_checks.has(check)
-          or (seen is some(shown) and shown.failed_checks.has(check)))
-    })
-    and every ticket: Text {
-      @tickets.has(ticket)
-        == (before.tickets.has(ticket) or (seen is some(shown) and shown.tickets.has(ticket)))
-    }
-}
 
 pub fn Session.follow(edit self, sighting: Sighting, design: Study, now: Moment) {
   claim @status == @record.judge(design, now)
