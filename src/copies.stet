@@ -6,6 +6,7 @@ import ./evidence { Evidence, Findings, TrialFile }
 import ./ledger { Ledger }
 import ./sample
 import ./sessions { Record, Session, Sighting }
+import ./shared_ids
 import ./study { Study }
 
 part proofs/copies
@@ -89,7 +90,8 @@ pub fn copies_change_nothing(
       and same_sample(design, before, state.sessions)
       and (every version: Text { same_total(version, before, state.sessions) })
       and every id: Text {
-        earlier.may_be_shared(id, found_a) == state.may_be_shared(id, found_b)
+        shared_ids.may_be_shared(id, earlier.sessions, found_a)
+          == shared_ids.may_be_shared(id, state.sessions, found_b)
       }
   )
 }
@@ -145,7 +147,10 @@ pub fn copies_make_no_difference(
     same_sessions(a.sessions, b.sessions)
       and same_sample(design, a.sessions, b.sessions)
       and (every version: Text { same_total(version, a.sessions, b.sessions) })
-      and (every id: Text { a.may_be_shared(id, found_a) == b.may_be_shared(id, found_b) })
+      and (every id: Text {
+        shared_ids.may_be_shared(id, a.sessions, found_a)
+          == shared_ids.may_be_shared(id, b.sessions, found_b)
+      })
       and (every booth: Text {
         balance.is_busy(booth, design, a.sessions, now)
           == balance.is_busy(booth, design, b.sessions, now)

@@ -104,6 +104,15 @@ pub fn Findings.is_unreadable(self, file: Str) -> Bool {
   @unreadable.any(name => file.starts_with(name) and file.get(name.size) is none | some('/'))
 }
 
+// Returns the first session whose rows name this ticket.
+pub fn Findings.user_of(self, ticket: Str) -> Text? {
+  for id, seen in @sessions {
+    if seen.facts.tickets.has(ticket) { return id }
+  }
+
+  none
+}
+
 // What a file would show of a session if it were the only one.
 pub spec fn TrialFile.evidence_of(self, id: Str) -> Evidence? {
   Evidence.of(try @digest.sessions.get(id), self)

@@ -4,6 +4,7 @@ import ./balance { Assignment }
 import ./digest { Check }
 import ./evidence { Evidence, Findings }
 import ./sessions { Record, Session, Sighting, has_unseen_time, has_unseen_trial }
+import ./shared_ids
 import ./study { Study }
 
 part specs/ledger
@@ -99,7 +100,7 @@ pub fn Ledger.update(edit self, found: Findings, design: Study, now: Moment) {
 
   for assignment in @reserved {
     if not is_waiting(assignment, found, design) {
-      @closed.push(Closed { assignment, used_by: user_of(assignment.ticket, found) })
+      @closed.push(Closed { assignment, used_by: found.user_of(assignment.ticket) })
     }
   }
 
@@ -176,17 +177,8 @@ pub fn sighting_of(id: Str, known: Record, found: Findings) -> Sighting {
   Sighting {
     record: found.sessions.get(id).map(seen => known.next(seen)),
     unreadable_files: known.files.filter(name => found.is_unreadable(name)),
-    is_mended: is_mended(id, known, found),
+    is_mended: shared_ids.is_mended(id, known, found),
   }
-}
-
-// Returns true if a session has shown two tickets, and one of them is now only under other IDs.
-fn is_mended(id: Str, known: Record, found: Findings) -> Bool {
-  claim result == has_lost_a_ticket(id, known, found)
-
-  shown = found.sessions.get(id)?.facts.tickets else Set()
-  (known.tickets.size > 1 or not shown.is_empty())
-    and known.tickets.any(ticket => not shown.has(ticket) and user_of(ticket, found) is not none)
 }
 
 pub fn first_seen(seen: Evidence, design: Study, now: Moment) -> Session {
@@ -199,14 +191,6 @@ pub fn first_seen(seen: Evidence, design: Study, now: Moment) -> Session {
   Session.new(Record.of(seen), design, now)
 }
 
-fn user_of(ticket: Str, found: Findings) -> Text? {
-  for id, seen in found.sessions {
-    if seen.facts.tickets.has(ticket) { return id }
-  }
-
-  none
-}
-
 pub fn is_waiting(assignment: Assignment, found: Findings, design: Study) -> Bool {
   // An assignment waits until it's used, for as long as the study has its booth and its version.
   claim result
@@ -214,24 +198,11 @@ pub fn is_waiting(assignment: Assignment, found: Findings, design: Study) -> Boo
       and design.versions.has(assignment.version)
       and every _, seen in found.sessions { not seen.facts.tickets.has(assignment.ticket) })
 
-  not found.sessions.any((_, seen) => seen.facts.tickets.has(assignment.ticket))
+  found.user_of(assignment.ticket) is none
     and design.booths.has(assignment.booth)
     and design.versions.has(assignment.version)
 }
 
 pub fn Ledger.assignment_of(self, booth: Str) -> read Assignment? {
   @reserved.first_where(assignment => assignment.booth == booth)
-}
-
-// Two people who are given one ID become one session, and only their tickets show it. Those come
-// from the files and not the record, which outlasts them.
-pub fn Ledger.may_be_shared(self, id: Str, found: Findings) -> Bool {
-  spec has_two_tickets = found.sessions.get(id) is some(seen) and any first in seen.facts.tickets {
-    any second in seen.facts.tickets { first != second }
-  }
-
-  claim result == (has_two_tickets and @sessions.get(id)?.status != :excluded)
-
-  seen = found.sessions.get(id) else return false
-  seen.facts.tickets.size > 1 and @sessions.get(id)?.status != :excluded
 }

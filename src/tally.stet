@@ -10,6 +10,7 @@ import ./ledger { Ledger }
 import ./plan { Progress }
 import ./sample { Standing }
 import ./sessions { Record, Session }
+import ./shared_ids
 import ./study { Study }
 
 pub fn text(state: Ledger, problems: [Text], design: Study, now: Moment) -> Text {
@@ -61,11 +62,14 @@ pub fn news(before: Ledger, after: Ledger, design: Study) -> List<Text> {
 }
 
 pub fn shared_id_warnings(state: Ledger, found: Findings) -> List<Text> {
-  found.sessions.keys().filter(id => state.may_be_shared(id, found)).sorted().map(id => {
-    tickets = found.sessions[id].facts.tickets.keys().sorted()
-    listed = "{tickets.size} tickets ({tickets.join(", ")})"
-    "session {id} has {listed}, so two people may share this ID"
-  })
+  found.sessions.keys()
+    .filter(id => shared_ids.may_be_shared(id, state.sessions, found))
+    .sorted()
+    .map(id => {
+      tickets = found.sessions[id].facts.tickets.keys().sorted()
+      listed = "{tickets.size} tickets ({tickets.join(", ")})"
+      "session {id} has {listed}, so two people may share this ID"
+    })
 }
 
 fn section(title: Str, lines: [Text]) -> Text {

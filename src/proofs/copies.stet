@@ -109,7 +109,7 @@ proof fn records_agree(a: Evidence, b: Evidence) {
 
 proof fn mends_agree(id: Text, x: Record, y: Record, a: Findings, b: Findings) {
   require x.tickets == y.tickets, same_findings(a, b)
-  claim ledger.has_lost_a_ticket(id, x, a) == ledger.has_lost_a_ticket(id, y, b)
+  claim shared_ids.has_lost_a_ticket(id, x, a) == shared_ids.has_lost_a_ticket(id, y, b)
 
   prove every other, seen in a.sessions {
     b.sessions.has(other) and b.sessions[other].facts.tickets == seen.facts.tickets
@@ -284,7 +284,10 @@ proof fn second_pass_is_idle(
   prove y.record.files.filter(name => b.is_unreadable(name)).is_empty()
   if a.sessions.has(id) { records_agree(a.sessions[id], b.sessions[id]) }
   mends_agree(id, y.record, y.record, a, b)
-  prove if ledger.has_lost_a_ticket(id, y.record, a) { ledger.has_lost_a_ticket(id, x.record, a) }
+  prove if shared_ids.has_lost_a_ticket(id, y.record, a) {
+    shared_ids.has_lost_a_ticket(id, x.record, a)
+  }
+
   second_step_is_idle(x, y, s, t, design, now)
 }
 

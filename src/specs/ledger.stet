@@ -117,7 +117,7 @@ spec fn remembers(session: Session, before: Session?, seen: Evidence?) -> Bool {
     and every ticket: Text {
       session.record.tickets.has(ticket)
         == ((before is some(known) and known.record.tickets.has(ticket))
-          or shows_ticket(seen, ticket))
+          or shared_ids.shows_ticket(seen, ticket))
     }
 }
 
@@ -138,20 +138,6 @@ spec fn is_afresh(session: Session, seen: Evidence?) -> Bool {
 
 spec fn may_start_afresh(id: Str, before: Session?, found: Findings) -> Bool {
   before is some(Session { record, .. })
-    and has_lost_a_ticket(id, record, found)
+    and shared_ids.has_lost_a_ticket(id, record, found)
     and every name in record.files { not found.is_unreadable(name) }
-}
-
-// The session has shown two tickets, and one of them has left its files for another ID's.
-pub spec fn has_lost_a_ticket(id: Str, known: Record, found: Findings) -> Bool {
-  seen = found.sessions.get(id)
-  (known.tickets.size > 1 or (seen is some(shown) and shown.facts.tickets.size > 0))
-    and any moved in known.tickets {
-      not shows_ticket(seen, moved)
-        and any _, other in found.sessions { other.facts.tickets.has(moved) }
-    }
-}
-
-spec fn shows_ticket(seen: Evidence?, ticket: Text) -> Bool {
-  seen is some(shown) and shown.facts.tickets.has(ticket)
 }
