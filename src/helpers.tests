@@ -1,3 +1,5 @@
+import ./digest { Digest }
+import ./evidence { Source, TrialFile }
 import ./sessions { Record }
 import ./study { Study }
 
@@ -20,4 +22,12 @@ pub fn record_after(trials: Size, time: Duration) -> Record {
     files: ["data/a.csv"],
     is_excluded: false,
   }
+}
+
+// A trial file that has the required columns, and these rows.
+pub fn file_of(name: Str, modified: Moment, lines: [Text]) -> TrialFile {
+  source = Source { name, modified, is_excluded: name.starts_with("excluded/") }
+  header = "session,booth,ticket,version,time,trial,attention\n"
+  contents = header + lines.map(line => "{line}\n").join("")
+  TrialFile { source, digest: Frozen.of(Digest.of(contents).0) }
 }

@@ -1,19 +1,10 @@
-import ./digest { Digest }
-import ./evidence { Source, TrialFile }
-import ./helpers { at, small_study }
-
-const header = "session,booth,ticket,version,time,trial,attention\n"
-
-fn file_of(name: Str, lines: Str, modified: Moment) -> TrialFile {
-  source = Source { name, modified, is_excluded: false }
-  TrialFile { source, digest: Frozen.of(Digest.of(header + lines).0) }
-}
+import ./helpers { at, file_of, small_study }
 
 test "a used assignment is closed in its session's name" {
   var ledger = Ledger {}
   ledger.update(Findings {}, small_study(), at(0s))
   used = copy ledger.reserved[0]
-  file = file_of("data/a.csv", "ann,b1,{used.ticket},{used.version},1,,\n", at(1s))
+  file = file_of("data/a.csv", at(1s), ["ann,b1,{used.ticket},{used.version},1,,"])
   ledger.update(Findings.of([file], []), small_study(), at(1s))
   expect ledger.closed == [Closed { assignment: used, used_by: "ann" }]
 }
@@ -27,9 +18,11 @@ test "an assignment is withdrawn when its booth or its version leaves the study"
 }
 
 test "someone who quit yesterday isn't running because their booth's file has grown since" {
-  lines = "ann,b1,t1,A,0,1,\nbob,b1,t2,B,86398,1,\nbob,b1,t2,B,86399,2,\nbob,b1,t2,B,86400,3,\n"
+  lines: List<Text> = [
+    "ann,b1,t1,A,0,1,", "bob,b1,t2,B,86398,1,", "bob,b1,t2,B,86399,2,", "bob,b1,t2,B,86400,3,",
+  ]
   var ledger = Ledger {}
-  ledger.update(Findings.of([file_of("data/b1.csv", lines, at(24h))], []), small_study(), at(24h))
+  ledger.update(Findings.of([file_of("data/b1.csv", at(24h), lines)], []), small_study(), at(24h))
   expect ledger.sessions["ann"].status == :abandoned and ledger.assignment_of("b1") is not none
 }
 
@@ -39,7 +32,7 @@ type Layout = by_person | by_booth | all_in_one
 test "a session is timed from its own last row, however files are shared" (turns: List<Turn>) {
   layout = each(Layout.all)
   error_of_b1 = each(0h, -5h, 5h)
-  var now = at(100h), last_rows = Map<Text, Moment>(), contents = Map<Text, (Text, Moment)>()
+  var now = at(100h), last_rows = Map<Text, Moment>(), contents = Map<Text, (Moment, List<Text>)>()
   for index, turn in turns {
     now += 1m * Int(turn.pause_in_minutes)
     (id, booth) = ("p{turn.person % 6}", "b{turn.person % 2 + 1}")
@@ -50,7 +43,8 @@ test "a session is timed from its own last row, however files are shared" (turns
     }
 
     time = if booth == "b1" { now + error_of_b1 } else { now }
-    contents[name] = ("{contents.get(name)?.0 else ""}{id},{booth},,A,{time},{index + 1},\n", now)
+    line = "{id},{booth},,A,{time},{index + 1},"
+    contents[name] = (now, (contents.get(name)?.1 else []) + [line])
     last_rows[id] = now
   }
 
@@ -68,7 +62,7 @@ test "a session is timed from its own last row, however files are shared" (turns
 data Beat { row: NextRow, chores: List<Chore>, is_after_a_pause: Bool }
 type NextRow = trial | resume | start_over    // The last two are in the other booth.
 data Chore { file: u8, takes_it_away: Bool }  // If not, it's moved or put back, and is dated anew.
-data Stay { booth: Text, lines: Text = "", date: Moment, is_away: Bool = false }
+data Stay { booth: Text, lines: List<Text> = [], date: Moment, is_away: Bool = false }
 
 // Returns her booth after each pass, as the ledger has it and as it really is.
 fn booths_after(beats: [Beat], error_of_b2: Duration) -> List<(Text, Text)> {
@@ -87,8 +81,8 @@ fn booths_after(beats: [Beat], error_of_b2: Duration) -> List<(Text, Text)> {
     current = stays.size - 1
     booth = copy stays[current].booth
     time = if booth == "b2" { now + error_of_b2 } else { now }
-    stays[current].lines.add(
-      "ann,{booth},t1,A,{time},{if row is :trial { "{trial}" } else { "" }},\n"
+    stays[current].lines.push(
+      "ann,{booth},t1,A,{time},{if row is :trial { "{trial}" } else { "" }},"
     )
     stays[current].date = now
 
@@ -98,7 +92,7 @@ fn booths_after(beats: [Beat], error_of_b2: Duration) -> List<(Text, Text)> {
       (left.date, left.is_away) = (now, chore.takes_it_away)
     }
 
-    files = stays.filter(stay => not stay.is_away).map(stay => file_of("a", stay.lines, stay.date))
+    files = stays.filter(stay => not stay.is_away).map(stay => file_of("a", stay.date, stay.lines))
     ledger.update(Findings.of(files, []), design, now)
     booths.push((ledger.sessions["ann"].record.booth, booth))
   }
