@@ -136,40 +136,20 @@ test "a quote that's never closed doesn't hide the people who come later" {
   expect problems_of(contents) is [problem] and problem.starts_with("line 2: ")
 }
 
-type Answer = plain | empty | quoted | with_quotes | with_comma | on_three_lines
-
-table cell_of(answer: Answer) -> Str {
-  :plain          => "yes"
-  :empty          => ""
-  :quoted         => `"yes"`
-  :with_quotes    => `"a ""b"" c"`
-  :with_comma     => `"a, b"`
-  :on_three_lines => "\"a\nb\nc\""
+// The tests that draw files do so through a Booth: a program with its own columns, its own kind of
+// answers and its own way of quoting.
+type Booth {
+  columns: List<Text> = [
+    "session", "booth", "ticket", "version", "time", "trial", "attention", "answer",
+  ],
+  answers: Answers,
+  quotes_all: Bool = false,
 }
 
-fn lines_of(session: Str, answers: [Answer]) -> Text {
-  var lines = ""
-  for index, answer in answers {
-    lines.add("{session},b1,t-{session},A,{index},{index + 1},pass,{cell_of(answer)}\n")
-  }
-
-  lines
-}
-
-test "wherever a row is cut off, all the rows after its line are read" (
-  torn: Answer,
-  size: u8,
-  later: List<Answer>,
-) {
-  row = lines_of("ann", [torn])
-  rest = lines_of("bob", later)
-  contents = header + row[..Int(size) % row.size] + each("\n", "bob,b1,t-bob,A,0,,,\n") + rest
-  found = rows_of(contents).filter(one => one.session == "bob" and one.trial is not none)
-  expect found == rows_of(header + rest) and found.size == later.size
-}
-
-// A booth's program, with its own columns and its own way of quoting.
-type Booth { columns: List<Text>, quotes_all: Bool }
+type Answers =
+  | words    // None has to be quoted.
+  | phrases  // No quote in one can close a row that was cut.
+  | jumbles  // They look like marks and checks, and have all that CSV has to quote.
 
 // `session` is first, and the lab has up to three columns anywhere after it.
 fn Booth.random(edit rng: random.Rng) -> Booth {
@@ -179,41 +159,75 @@ fn Booth.random(edit rng: random.Rng) -> Booth {
   if rng.below(2) == 0 { rest.push("ends_session") }
   if rng.below(2) == 0 { rng.shuffle(edit rest) }
   rest.insert(0, "session")
-  Booth { columns: rest, quotes_all: rng.below(3) == 0 }
+  Booth { columns: rest, answers: :jumbles, quotes_all: rng.below(3) == 0 }
 }
 
-fn Booth.line_of(self, cells: [Text]) -> Text {
-  cells
-      .map(cell => {
-        is_quoted = @quotes_all or cell.has(',') or cell.has('"') or cell.has('\n')
-        if is_quoted { "\"{cell.replace("\"", "\"\"")}\"" } else { copy cell }
-      })
-      .join(",")
-    + "\n"
+// Any column may be first, and nothing is quoted.
+fn Booth.shuffled(edit rng: random.Rng) -> Booth {
+  var columns = Booth.random(edit rng).columns.map(name => name.replace("Sure, or not?", "rt"))
+  rng.shuffle(edit columns)
+  Booth { columns, answers: :words }
 }
-
-fn Booth.header(self) -> Text { @line_of(@columns) }
 
 fn pick(edit rng: random.Rng, choices: [Text]) -> Text { copy choices[rng.below(choices.size)] }
 
-// The answers look like marks and checks, and have all that CSV has to quote.
+fn Booth.cell_of(self, text: Str) -> Text {
+  is_quoted = @quotes_all or text.has(',') or text.has('"') or text.has('\n')
+  if is_quoted { "\"{text.replace("\"", "\"\"")}\"" } else { copy text }
+}
+
+fn Booth.answer_cell(self, edit rng: random.Rng) -> Text {
+  match @answers {
+    :words => @cell_of(pick(edit rng, ["yes", "412"]))
+    :phrases => pick(edit rng, ["yes", "", `"yes"`, `"a ""b"" c"`, `"a, b"`, "\"a\nb\nc\""])
+    :jumbles => {
+      pieces = List.filled_by(rng.below(4), _ => pick(edit rng, ["yes", "fail", ",", "\"", "\n"]))
+      @cell_of(pieces.join(""))
+    }
+  }
+}
+
+fn Booth.header(self) -> Text { @columns.map(name => @cell_of(name)).join(",") + "\n" }
+
 fn Booth.row(self, id: Str, trial: Int, edit rng: random.Rng) -> Text {
-  @line_of(@columns.map(column => match column {
-    "session" => copy id
-    "booth" => "b1"
-    "ticket" => "t-{id}"
-    "version" => "A"
-    "time" => "{100 + trial}"
-    "trial" => "{trial}"
-    "attention" => pick(edit rng, ["", "pass", "fail"])
-    "ends_session" => pick(edit rng, ["", "no", "yes"])
-    else =>
-      List.filled_by(rng.below(4), _ => pick(edit rng, ["yes", "fail", ",", "\"", "\n"])).join("")
-  }))
+  cells = @columns.map(column => match column {
+    "session" => @cell_of(id)
+    "booth" => @cell_of("b1")
+    "ticket" => @cell_of("t-{id}")
+    "version" => @cell_of("A")
+    "time" => @cell_of("{100 + trial}")
+    "trial" => @cell_of("{trial}")
+    "attention" => @cell_of(pick(edit rng, ["", "pass", "fail"]))
+    "ends_session" => @cell_of(pick(edit rng, ["", "no", "yes"]))
+    else => @answer_cell(edit rng)
+  })
+
+  cells.join(",") + "\n"
 }
 
 fn Booth.rows(self, id: Str, count: Size, edit rng: random.Rng) -> Text {
   List.filled_by(count, index => @row(id, index + 1, edit rng)).join("")
+}
+
+fn Booth.file(self, id: Str, count: Size, edit rng: random.Rng) -> Text {
+  @header() + @rows(id, count, edit rng)
+}
+
+const byte_order_marks: List<Text> = ["", "\u{feff}"]
+
+test "wherever a row is cut off, all the rows after its line are read" (seed: Int, later: u8) {
+  var rng = random.new(seed)
+  booth = Booth { answers: :phrases }
+  row = booth.row("ann", 1, edit rng)
+  rest = booth.rows("bob", later, edit rng)
+  whole = rows_of(booth.header() + rest)
+  expect whole.size == later
+
+  rest_of_line = each("\n", "bob,b1,t-bob,A,0,,,\n")
+  for size in 0..row.size {
+    found = rows_of(booth.header() + row[..size] + rest_of_line + rest)
+    expect found.filter(one => one.session == "bob" and one.trial is not none) == whole
+  }
 }
 
 test "a cut row costs no later row, whatever the columns and the answers are" (seed: Int) {
@@ -234,10 +248,12 @@ test "a cut row costs no later row, whatever the columns and the answers are" (s
   }
 }
 
-test "a whole answer is never read as rows" (before: List<Answer>, after: List<Answer>) {
-  answer = "\"\n{lines_of("eve", [:plain, :empty])}\""
-  contents = header + lines_of("ann", before) + "bob,b1,t,A,{each("1", "noon")},1,,{answer}\n"
-  expect rows_of(contents + lines_of("cat", after)).all(row => row.session != "eve")
+test "a whole answer is never read as rows" (seed: Int, before: u8, after: u8) {
+  var rng = random.new(seed)
+  booth = Booth { answers: :phrases }
+  answer = booth.cell_of("\neve,b1,t-eve,A,0,1,pass,yes\neve,b1,t-eve,A,1,2,pass,\n")
+  contents = booth.file("ann", before, edit rng) + "bob,b1,t,A,{each("1", "noon")},1,,{answer}\n"
+  expect rows_of(contents + booth.rows("cat", after, edit rng)).all(row => row.session != "eve")
 }
 
 test "a file in which every row is broken is read in good time" {
@@ -270,38 +286,25 @@ test "a booth's program may change its columns partway through a file" {
     == ["ann 1", "ann 2", "ann 3"]
 }
 
-// A file of one row, whose columns are in a random order, with up to two of the lab's own.
-fn shuffled_file(seed: Int) -> Text {
-  var rng = random.new(seed)
-  var columns: List<(Text, Text)> = [
-    ("session", "p{seed}"),
-    ("booth", "b1"),
-    ("ticket", "t1"),
-    ("version", "A"),
-    ("time", "7"),
-    ("trial", "1"),
-    ("attention", "fail"),
-    ("answer", "yes"),
-    ("rt", "412"),
-  ]
-  columns.truncate(7 + rng.below(3))
-  if rng.below(2) == 0 { columns.push(("ends_session", "yes")) }
-  rng.shuffle(edit columns)
-  mark = if rng.below(2) == 0 { "\u{feff}" } else { "" }
-  "{mark}{columns.map(one => copy one.0).join(",")}\n{columns.map(one => copy one.1).join(",")}\n"
-}
-
 test "files that are joined end to end have the rows that they had apart" (seeds: List<Int>) {
-  files = seeds.map(shuffled_file)
+  files = seeds.map(seed => {
+    var rng = random.new(seed)
+    booth = Booth.shuffled(edit rng)
+    pick(edit rng, byte_order_marks) + booth.file("p{seed}", 1, edit rng)
+  })
+
   expect rows_of(files.join("")) == files.flat_map(file => rows_of(file))
   expect rows_of(files.join("")).size == files.size and problems_of(files.join("")).is_empty()
 }
 
-test "a header that's written straight after half a row loses no later rows" (seed: Int, size: u8) {
-  file = shuffled_file(seed)
+test "a header that's written straight after half a row loses no later rows" (seed: Int) {
+  var rng = random.new(seed)
+  file = Booth.shuffled(edit rng).file("p{seed}", 1, edit rng)
   row = file.lines()[1]
-  contents = file + row[..Int(size) % row.size] + file.trim_prefix("\u{feff}")
-  expect rows_of(contents) == rows_of(file) + rows_of(file)
+  mark = pick(edit rng, byte_order_marks)
+  for size in 0..row.size {
+    expect rows_of(mark + file + row[..size] + file) == rows_of(file) + rows_of(file)
+  }
 }
 
 fn rows_or_none(contents: Str) -> List<Row> {
@@ -316,8 +319,8 @@ fn is_closed_by_luck(cut: Str, joined: [Row]) -> Bool {
 test "wherever a file is cut, those that are joined to it have the rows that they had" (seed: Int) {
   var rng = random.new(seed)
   (first, second) = (Booth.random(edit rng), Booth.random(edit rng))
-  before = first.header() + first.rows("ann", 2, edit rng)
-  after = each("", "\u{feff}") + second.header() + second.rows("bob", 3, edit rng)
+  before = first.file("ann", 2, edit rng)
+  after = each(byte_order_marks) + second.file("bob", 3, edit rng)
   for size in 0..=before.size {
     cut = before[..size]
     joined = rows_or_none(cut + after)
@@ -349,7 +352,7 @@ fn sloppy_file(id: Str, edit rng: random.Rng) -> Text {
 test "joining files never makes a row say what it didn't, or drops one unreported" (seed: Int) {
   var rng = random.new(seed)
   first = Booth.random(edit rng)
-  start = first.header() + first.rows("ann", 1, edit rng)
+  start = first.file("ann", 1, edit rng)
   last = first.row("ann", 2, edit rng)
   after = sloppy_file("bob", edit rng)
   for size in 0..=last.size {
