@@ -187,6 +187,34 @@ fn Lab.open_file(edit self, who: Size) -> Size {
   @files.size - 1
 }
 
+fn Lab.add_row(edit self, who: Size, take row: Row) {
+  index = @open_file(who)
+  @files[index].rows.push(row)
+  @files[index].write(@now)
+}
+
+// Ends the person's torn row, or else adds their next trial.
+fn Lab.answer(edit self, who: Size, attention: u8, score: Int, is_last: Bool = false) {
+  index = @open_file(who)
+  var row = @files[index].torn.take()?.0 else @next_trial(who, attention, score)
+  if is_last { row.flip_mark(who) }
+  @add_row(who, row)
+}
+
+fn Lab.take_check(edit self, who: Size, attention: u8) {
+  index = @open_file(who)
+  if @files[index].torn is not none { return }
+  @add_row(who, @row_for(who, none, if attention % 3 == 1 { "fail" } else { "pass" }, 0))
+}
+
+fn Lab.tear(edit self, who: Size, attention: u8, size: u8) {
+  index = @open_file(who)
+  if @files[index].torn is not none { return }
+  row = @next_trial(who, attention, 0)
+  @files[index].torn = (row, row.line.size - 1 - Int(size) % row.line.size)
+  @files[index].write(@now)
+}
+
 fn Lab.start_session(edit self, who: Size) {
   index = @open_file(who)
   row = @row_for(who, none, "", 0)
@@ -224,41 +252,14 @@ fn Lab.play(edit self, step: Step) {
       @change_file(Int(file) % @files.size, change)
     }
     _ if @people.is_empty() => {}
-    :answer(person, attention, score) => {
-      who = @person_for(person)
-      index = @open_file(who)
-      row = @files[index].torn.take()?.0 else @next_trial(who, attention, score)
-      @files[index].rows.push(row)
-      @files[index].write(@now)
-    }
-    :last_answer(person, attention) => {
-      who = @person_for(person)
-      index = @open_file(who)
-      var row = @files[index].torn.take()?.0 else @next_trial(who, attention, 0)
-      row.flip_mark(who)
-      @files[index].rows.push(row)
-      @files[index].write(@now)
-    }
+    :answer(person, attention, score) => @answer(@person_for(person), attention, score)
+    :last_answer(person, attention) => @answer(@person_for(person), attention, 0, is_last: true)
     :skip_trial(person) => {
       who = @person_for(person)
       @people[who].last_trial += 1
     }
-    :check(person, attention) => {
-      who = @person_for(person)
-      index = @open_file(who)
-      if @files[index].torn is not none { return }
-      row = @row_for(who, none, if attention % 3 == 1 { "fail" } else { "pass" }, 0)
-      @files[index].rows.push(row)
-      @files[index].write(@now)
-    }
-    :tear(person, attention, size) => {
-      who = @person_for(person)
-      index = @open_file(who)
-      if @files[index].torn is not none { return }
-      row = @next_trial(who, attention, 0)
-      @files[index].torn = (row, row.line.size - 1 - Int(size) % row.line.size)
-      @files[index].write(@now)
-    }
+    :check(person, attention) => @take_check(@person_for(person), attention)
+    :tear(person, attention, size) => @tear(@person_for(person), attention, size)
     :resume(person, booth, starts_over) => {
       @resume(@person_for(person), booths[Int(booth) % booths.size], starts_over)
     }
@@ -483,82 +484,45 @@ fn Person.status(self, now: Moment) -> Status? {
   if known.is_working(now) { :running } else { :abandoned }
 }
 
-// If the watcher is running, has it make one pass, and checks all that it then shows or saves.
-fn Lab.pass(edit self) {
-  edit watcher = @watcher else return
-  locked = @files.filter(file => file.is_locked)
-  for file in locked { file_details.chmod(file.folder(), 0) }
-  shown = with Clock = FakeClock { ms: @now.ms(), frozen: true } { watcher.pass() }
-  expect watcher.status.load() == watcher.state
-  expect watcher.scanner.scan() == Scanner.new("lab").scan()
-  for file in locked { file_details.chmod(file.folder(), 0o755) }
-  for file in @files { expect io.read_text(file.path()) == file.text() }
-
-  state = copy watcher.state
-  var totals = Map.of(small_study().versions, version => (copy version, 0)), busy = Set<Text>()
-  readable = @files.filter(file => not file.is_away and file.shows_rows())
-
-  // Nobody can tell whom such a file was meant to exclude.
-  unknown = places_of(locked + @files.filter(file => file.is_excluded and not file.shows_rows()))
-  var warnings = List<Text>()
-  for who, edit person in @people {
-    files = readable.filter(file => file.owner == who)
-    was_excluded = person.status(@now) == :excluded
-    person.notice(files, tickets_in(readable), unknown, @now)
-    status = person.status(@now)
-    if was_excluded and status != :excluded { person.exclusion_ended = @now }
-    expect excluded_until(shown, "p{who}")
-      == if status == :excluded { none } else { person.exclusion_ended }
-    expect state.sessions.get("p{who}")?.status == status
-    expect (state.sessions.get("p{who}")?.record.failed_checks.size else 0)
-      == person.failed_checks.size
-    expect state.sessions.get("p{who}")?.record.started == person.times.keys().min()
-    known = person.known else continue
-    if status is some(:complete | :running) { totals.increment(known.version()) }
-    if known.is_working(@now) { busy.add(known.booth) }
-    if status == :complete {
-      expect shown.contains(
-        "  p{who} ({known.version()}, {known.booth}): complete, counted: {known.why_complete()}"
-      )
-    }
-
-    tickets = tickets_in(files)
-    @used_tickets.extend(tickets)
-    if tickets.size > 1 and status != :excluded {
-      has = "has {tickets.size} tickets ({tickets.join(", ")})"
-      warnings.push("  session p{who} {has}, so two people may share this ID")
-    }
-  }
-
-  warned = shown.lines().filter(line => line.starts_with("  session ")).map(line => copy line)
-  expect warned == warnings.sorted()
-  @check_progress(totals, shown)
-  @check_sample(shown)
-  @check_offers(edit totals, busy, shown)
-  expect state.sessions.size == @people.count(person => person.known is not none)
-  expect state.reserved.size == @offers.size
-  for line in shown.lines()[1..3] { expect line.ends_with(" {totals[line[..1]]}") }
-}
-
 fn Person.has_completed(self, version: Str, now: Moment) -> Bool {
   @status(now) == :complete and @known?.version() == version
 }
 
-// `seated` has each version's complete and running sessions.
-fn Lab.check_progress(self, seated: Map<Text, Int>, shown: Str) {
-  size = @plan else {
-    expect not shown.contains("Plan:") and not io.exists("lab/status/plan.json")
-    return
+fn Lab.readable_files(self) -> List<File> {
+  @files.filter(file => not file.is_away and file.shows_rows())
+}
+
+// Moves the model on by one pass.
+fn Lab.notice(edit self) {
+  readable = @readable_files()
+  in_use = tickets_in(readable)
+  @used_tickets.extend(in_use)
+
+  // Nobody can tell whom an excluded file that shows no rows was meant to exclude.
+  unknown =
+    places_of(@files.filter(file => file.is_locked or (file.is_excluded and not file.shows_rows())))
+  for who, edit person in @people {
+    was_excluded = person.status(@now) == :excluded
+    person.notice(readable.filter(file => file.owner == who), in_use, unknown, @now)
+    if was_excluded and person.status(@now) != :excluded { person.exclusion_ended = @now }
+  }
+}
+
+// Returns each version's number of complete and running sessions.
+fn Lab.seated(self) -> Map<Text, Int> {
+  var totals = Map.of(small_study().versions, version => (copy version, 0))
+  for person in @people {
+    known = person.known else continue
+    if person.status(@now) is some(:complete | :running) { totals.increment(known.version()) }
   }
 
-  (a, b) = (max(size - seated["A"], 0), max(size - seated["B"], 0))
-  is_done =
-    ["A", "B"].all(version => @people.count(one => one.has_completed(version, @now)) >= size)
-  state = if is_done { "done" } else if a + b == 0 { "full" } else { "open" }
-  expect shown.lines()[3]
-    == "Plan: {size} per version, {state}, {a + b} more to seat (A {a}, B {b})"
-  file = json.parse(io.read("lab/status/plan.json"))
-  expect file.at("state").text() == state and file.at("to_seat").int() == a + b
+  totals
+}
+
+fn Lab.is_busy(self, booth: Str) -> Bool {
+  @people.any(
+    person => person.known is some(known) and known.booth == booth and known.is_working(@now)
+  )
 }
 
 fn Person.start(self) -> Moment { @times.keys().min() else panic("they've been seen") }
@@ -577,6 +541,89 @@ fn Lab.is_spare(self, who: Size) -> Bool {
   ahead >= size
 }
 
+// Comparing the watcher with the model
+
+// If the watcher is running, has it make one pass, and checks all that it then shows or saves.
+fn Lab.pass(edit self) {
+  (shown, state) = @run_watcher() else return
+  @notice()
+
+  for file in @files { expect io.read_text(file.path()) == file.text() }
+  @check_sessions(state, shown)
+  @check_warnings(shown)
+  @check_progress(shown)
+  @check_sample(shown)
+  @check_offers(state, shown)
+}
+
+// Returns the tally and the ledger. It also checks that the watcher's memory is what a new one
+// would load and scan, which has to be done while the folders are locked.
+fn Lab.run_watcher(edit self) -> (Text, Ledger)? {
+  edit watcher = @watcher else return none
+  locked = @files.filter(file => file.is_locked)
+  for file in locked { file_details.chmod(file.folder(), 0) }
+  shown = with Clock = FakeClock { ms: @now.ms(), frozen: true } { watcher.pass() }
+  expect watcher.status.load() == watcher.state
+  expect watcher.scanner.scan() == Scanner.new("lab").scan()
+  for file in locked { file_details.chmod(file.folder(), 0o755) }
+  (shown, copy watcher.state)
+}
+
+fn Lab.check_sessions(self, state: Ledger, shown: Str) {
+  expect state.sessions.size == @people.count(person => person.known is not none)
+  for who, person in @people {
+    (session, status) = (state.sessions.get("p{who}"), person.status(@now))
+    expect session?.status == status
+    expect (session?.record.failed_checks.size else 0) == person.failed_checks.size
+    expect session?.record.started == person.times.keys().min()
+    expect excluded_until(shown, "p{who}")
+      == if status == :excluded { none } else { person.exclusion_ended }
+    if status == :complete and person.known is some(known) {
+      expect shown.contains(
+        "  p{who} ({known.version()}, {known.booth}): complete, counted: {known.why_complete()}"
+      )
+    }
+  }
+}
+
+fn excluded_until(shown: Str, id: Str) -> Moment? {
+  line = try shown.lines().first_where(line => line.starts_with("  {id} ("))
+  rest = try line.cut_text("was excluded until ").1
+  time.parse(rest.first_bytes(20)) else panic("a time follows")
+}
+
+fn Lab.check_warnings(self, shown: Str) {
+  readable = @readable_files()
+  var warnings = List<Text>()
+  for who, person in @people {
+    tickets = tickets_in(readable.filter(file => file.owner == who))
+    if tickets.size > 1 and person.status(@now) != :excluded {
+      has = "has {tickets.size} tickets ({tickets.join(", ")})"
+      warnings.push("  session p{who} {has}, so two people may share this ID")
+    }
+  }
+
+  warned = shown.lines().filter(line => line.starts_with("  session ")).map(line => copy line)
+  expect warned == warnings.sorted()
+}
+
+fn Lab.check_progress(self, shown: Str) {
+  size = @plan else {
+    expect not shown.contains("Plan:") and not io.exists("lab/status/plan.json")
+    return
+  }
+
+  seated = @seated()
+  (a, b) = (max(size - seated["A"], 0), max(size - seated["B"], 0))
+  is_done =
+    ["A", "B"].all(version => @people.count(one => one.has_completed(version, @now)) >= size)
+  state = if is_done { "done" } else if a + b == 0 { "full" } else { "open" }
+  expect shown.lines()[3]
+    == "Plan: {size} per version, {state}, {a + b} more to seat (A {a}, B {b})"
+  file = json.parse(io.read("lab/status/plan.json"))
+  expect file.at("state").text() == state and file.at("to_seat").int() == a + b
+}
+
 fn Lab.check_sample(self, shown: Str) {
   var rows = List<Text>()
   for who, person in @people {
@@ -593,24 +640,19 @@ fn Lab.check_sample(self, shown: Str) {
   expect io.read_text("lab/status/sessions.csv").cut('\n').1 == rows.sorted().join("")[..]
 }
 
-fn excluded_until(shown: Str, id: Str) -> Moment? {
-  line = try shown.lines().first_where(line => line.starts_with("  {id} ("))
-  rest = try line.cut_text("was excluded until ").1
-  time.parse(rest.first_bytes(20)) else panic("a time follows")
-}
-
 fn offer_at(booth: Str) -> Offer? {
   file: Path = "lab/status/next/{booth}.json"
   if io.exists(file) { json.decode<Offer>(io.read(file)) } else { none }
 }
 
-// Adds the reserved places to the totals.
-fn Lab.check_offers(edit self, edit totals: Map<Text, Int>, busy: Set<Text>, shown: Str) {
+// Chance breaks a tie, so the model takes each new offer from the watcher, once it has checked it.
+fn Lab.check_offers(edit self, state: Ledger, shown: Str) {
+  var totals = @seated()
   @offers.retain((_, offer) => not @used_tickets.has(offer.ticket))
   for _, offer in @offers { totals.increment(offer.version) }
 
   for booth in booths {
-    if @offers.has(booth) or busy.has(booth) {
+    if @offers.has(booth) or @is_busy(booth) {
       expect offer_at(booth) == @offers.get(booth)
       continue
     }
@@ -626,7 +668,12 @@ fn Lab.check_offers(edit self, edit totals: Map<Text, Int>, busy: Set<Text>, sho
     totals.increment(offer.version)
     @offers[booth] = offer
   }
+
+  expect state.reserved.size == @offers.size
+  for line in shown.lines()[1..3] { expect line.ends_with(" {totals[line[..1]]}") }
 }
+
+// The days that are tried
 
 fn lab_after(steps: [Step], plan: Positive? = none) -> Lab {
   var lab = Lab.open(plan)
