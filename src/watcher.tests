@@ -730,70 +730,62 @@ test "the watcher agrees with the model all through a busy day" (seed: Int) {
   _ = lab_after(busy_day(seed, 60))
 }
 
-// Many people come, and most of them finish, while the plan keeps changing.
-fn planned_day(seed: Int, length: Size) -> List<Step> {
-  var rng = random.new(seed), steps = List<Step>()
-  for step in busy_day(seed, length) {
-    steps.push(step)
-    choice = u8(rng.below(256))
-    match rng.below(8) {
-      0 => steps.push(:set_plan(choice))
-      1..=3 => steps.extend([Step.seat(choice)] + List.filled(3, Step.answer(0, 0, 0)))
-      else => {}
-    }
-  }
+// A busy day that has more steps drawn after each of its own.
+fn busy_day_with(
+  seed: Int,
+  length: Size,
+  draw_more: fn(edit random.Rng) -> List<Step>,
+) -> List<Step> {
+  var rng = random.new(seed)
+  busy_day(seed, length).flat_map(step => [copy step] + draw_more(edit rng))
+}
 
-  steps
+// Many people come, and most of them finish, while the plan keeps changing.
+fn plans_and_finishers(edit rng: random.Rng) -> List<Step> {
+  choice = u8(rng.below(256))
+  match rng.below(8) {
+    0 => [:set_plan(choice)]
+    1..=3 => [Step.seat(choice)] + List.filled(3, Step.answer(0, 0, 0))
+    else => []
+  }
 }
 
 test "the watcher agrees with the model as a planned study fills up" (seed: Int) {
   set_time_limit(120s)
-  _ = lab_after(planned_day(seed, 15), plan: 2)
+  _ = lab_after(busy_day_with(seed, 15, plans_and_finishers), plan: 2)
 }
 
 // Booths end sessions early, people skip trials, and the staff edit marks.
-fn day_of_early_ends(seed: Int, length: Size) -> List<Step> {
-  var rng = random.new(seed), steps = List<Step>()
-  for step in busy_day(seed, length) {
-    steps.push(step)
-    (person, a, b) = (u8(rng.below(2)), u8(rng.below(256)), u8(rng.below(256)))
-    match rng.below(12) {
-      0 => steps.extend([Step.seat(a), Step.last_answer(0, 0)])
-      1..=2 => steps.push(:last_answer(person, a % 32))
-      3 => steps.push(:skip_trial(person))
-      4..=7 => steps.push(:change_file(a, :edit_mark(b)))
-      else => {}
-    }
+fn early_ends(edit rng: random.Rng) -> List<Step> {
+  (person, a, b) = (u8(rng.below(2)), u8(rng.below(256)), u8(rng.below(256)))
+  match rng.below(12) {
+    0 => [:seat(a), :last_answer(0, 0)]
+    1..=2 => [:last_answer(person, a % 32)]
+    3 => [:skip_trial(person)]
+    4..=7 => [:change_file(a, :edit_mark(b))]
+    else => []
   }
-
-  steps
 }
 
 test "the watcher agrees with the model when sessions end early" (seed: Int) {
   set_time_limit(120s)
-  _ = lab_after(day_of_early_ends(seed, 25), plan: Positive.of(seed.floor_mod(3)))
+  _ = lab_after(busy_day_with(seed, 25, early_ends), plan: Positive.of(seed.floor_mod(3)))
 }
 
 // People share IDs and fail checks, and the staff give files new IDs, rightly or not.
-fn day_of_mends(seed: Int, length: Size) -> List<Step> {
-  var rng = random.new(seed), steps = List<Step>()
-  for step in busy_day(seed, length) {
-    steps.push(step)
-    (person, a, b) = (u8(rng.below(4)), u8(rng.below(256)), u8(rng.below(256)))
-    match rng.below(12) {
-      0..=2 => steps.push(:reuse_id(person, a))
-      3 => steps.push(:answer(person, 7, 0))
-      4..=6 => steps.push(:change_file(b, :give_new_id))
-      else => {}
-    }
+fn mends(edit rng: random.Rng) -> List<Step> {
+  (person, a, b) = (u8(rng.below(4)), u8(rng.below(256)), u8(rng.below(256)))
+  match rng.below(12) {
+    0..=2 => [:reuse_id(person, a)]
+    3 => [:answer(person, 7, 0)]
+    4..=6 => [:change_file(b, :give_new_id)]
+    else => []
   }
-
-  steps
 }
 
 test "the watcher agrees with the model when shared IDs are mended" (seed: Int) {
   set_time_limit(120s)
-  _ = lab_after(day_of_mends(seed, 20), plan: Positive.of(seed.floor_mod(4)))
+  _ = lab_after(busy_day_with(seed, 20, mends), plan: Positive.of(seed.floor_mod(4)))
 }
 
 fn ledger_after(steps: [Step]) -> Ledger? {
