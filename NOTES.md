@@ -30,6 +30,8 @@ README.md explains the terms, and has the Limits that are named here.
 - A booth is in use while an unfinished session's newest row names it and isn't too old, even if that
   session has failed or is invalid. Excluding the session frees the booth at once. A session is
   finished once it has every trial that it owes.
+- If free booths outnumber the plan's places, those listed first in the study get them, and the others read
+  `free, no place left`. A place that opens is offered in the same pass, if a booth can take it.
 - If a session resumes in a booth that already has its next assignment, that assignment stays.
 - A session counts for the version in its rows, even if its ticket is empty, unknown or for another
   version. While the watcher is stopped, nothing replaces a used ticket, and everyone who shares it
@@ -48,9 +50,12 @@ README.md explains the terms, and has the Limits that are named here.
 ### Checks and end marks
 - A failed check stays on a session's record, even if the trial is repeated or the file is edited, unless
   a shared ID is mended.
-- The times of checks that have no trial are compared to the microsecond, and shown to the second. Finer
-  digits are rounded in seconds since 1970, and dropped in the other form. A check whose time is edited
-  counts again.
+- Failed checks that have no trial are added to those in the trials, and a session's rows with the same
+  time are one check. Their times are compared to the microsecond, and shown to the second. Finer digits
+  are rounded in seconds since 1970, and dropped in the other form.
+- A session with every trial up to its end mark is complete in that pass, and later rows don't reopen it,
+  except as the Limits say. Its reason in the tally is like `ended early, at trial 3 of 5`, or is `did every
+  trial` if it has all of the study's.
 - An end mark past the study's last trial changes nothing. One that's added to an old row counts at
   once, even while the old record stands, but it isn't a sign of life or a resumption.
 
@@ -61,7 +66,7 @@ README.md explains the terms, and has the Limits that are named here.
   can't be read.
 - If a file that leaves excluded/ takes away a trial, the end mark or the session's newest row, the
   exclusion is lifted a minute later, when those are given up. One that comes and goes between two passes
-  leaves no trace.
+  leaves no trace. The tally's `was excluded until` gives the time of the pass that last lifted one.
 - A file in excluded/ that has no valid rows is reported as one that can't be read.
 - A file that's renamed while it can't be read is taken to be gone. An excluded session whose files are
   all gone stays excluded.
@@ -72,18 +77,21 @@ README.md explains the terms, and has the Limits that are named here.
 ### The plan and the sample
 - `"planned_per_version": null` is a bad study. To have no plan, leave the field out.
 - A watcher with a plan also logs the state that it finds as it starts.
-- A session's start is by its booth's clock, and only a mend moves it later. Rows in excluded/ count,
-  and correcting a time that was too early changes nothing until you rescore. That goes for a torn row too,
-  if it was taken for that session's for a while.
-- Sessions from an older ledger whose files haven't been seen since have no start. They rank last, by ID.
+- A session's start is by its booth's clock, is compared to the microsecond, and only a mend moves it later.
+  Rows in excluded/ count, and correcting a time that was too early changes nothing until you rescore. That
+  goes for a torn row too, if it was taken for that session's for a while.
+- Sessions from an older ledger get their starts, end marks and tickets from their files. Until those are
+  seen, they have no start. An ID that's mended before its tickets are in the ledger needs a rescore.
+- The tally notes a spare as `spare`.
 - In status/sessions.csv, `trials` counts different trial numbers, even those past the study's last. An
   ID has the bytes that it has in the trial files, even if they aren't UTF-8 or look like a formula.
 
 ### Rows and headers
-- Session IDs and versions are compared exactly, apart from spaces around them. Column names, `pass`
-  and `fail` may be in any case.
-- A row counts only once its line has ended. A file may have several headers, and a row is read only by
-  the last one above it, even if an earlier one would fit.
+- Session IDs and versions are compared exactly, apart from spaces around them. Column names, `pass`,
+  `fail`, `yes` and `no` may be in any case, and have spaces around them too.
+- Any other value in `ends_session`, or `yes` in a row with no trial, makes the row unreadable.
+- A file may have several headers, and a row is read only by the last one above it, even if an earlier
+  one would fit.
 - A line that isn't a valid row is taken for a header if it names four of the seven required columns. A
   valid row is only if six of its cells do, and the next line has another number of cells.
 - A file whose first header is cut or misspelled is read from the next header that can be made out, if
@@ -105,8 +113,8 @@ README.md explains the terms, and has the Limits that are named here.
 - data/ and excluded/ must exist. If one can't be listed, or status/ can't be written, a watcher that's
   starting exits. One that's running logs it, makes no new assignments, and keeps trying.
 - A running watcher knows its folder by its inode, so even a copy of the lab is another folder, and so is
-  the target of a link that has been changed. A plain file at the lab's path is waited out, like nothing
-  at all.
+  the target of a link that has been changed. If another folder is at the lab's path, it writes nothing
+  there, says why and exits with 1. While nothing or a plain file is, it keeps trying and creates nothing.
 - Links inside status/ aren't followed, though status/ itself may be one.
 - Only one watcher may use a lab at a time, and a damaged ledger stops it from starting. If status/
   is deleted and another starts before the first has noticed, the first exits.
